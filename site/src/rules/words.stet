@@ -1,0 +1,29 @@
+// The built-in words, which are all in capitals.
+
+const menu_text: Str = embed "../words/menu.txt"
+const everyday_text: Str = embed "../words/everyday.txt"
+const dictionary_text: Str = embed "../words/dictionary.txt"
+
+// The only words that the storks know.
+pub const menu: List<Text> = list_words(menu_text)
+
+// Words that anyone would know. Sausages are stuffed with these, and hints come from them.
+pub const everyday: List<Text> = list_words(everyday_text)
+
+fn list_words(text: Str) -> List<Text> {
+  var found = List<Text>()
+  for word in text.words() { found.push(word) }
+  found
+}
+
+// Whether a customer would accept this as a word.
+pub fn is_word(text: Str) -> Bool { any_word(word => word == text) }
+
+// The dictionary stays one text, since a list of its words would make the page much larger.
+pub fn any_word(fits: fn(Str) -> Bool) -> Bool {
+  for word in dictionary_text.words() {
+    if fits(word) { return true }
+  }
+
+  false
+}

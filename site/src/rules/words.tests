@@ -1,0 +1,17 @@
+test "customers take real words, including plurals and both spellings" {
+  expect ["AAH", "HAM", "STORKS", "COLOR", "COLOUR", "ZYGOTES"].all(word => is_word(word))
+}
+
+test "customers refuse fragments, abbreviations and numerals" {
+  expect not ["", "STOR", "TORKS", "HAM HAP", "MPH", "ETC", "XIV"].any(word => is_word(word))
+}
+
+test "customers take every everyday word" {
+  known = Set.of(list_words(dictionary_text))
+  expect everyday.filter(word => not known.has(word)) == []
+}
+
+test "the menu has each word once, in capitals" {
+  expect Set.of(menu).size == menu.size
+  expect menu.all(word => word.size >= 3 and word.bytes.all(letter => letter is 'A'..='Z'))
+}
