@@ -1,0 +1,162 @@
+// One day in the shop, from a whole sausage to a bare counter.
+import json { Json }
+import ./customers { Line, price_of }
+import ./links { Link, Word, copies_in, links_of }
+import ./storks { Meal, is_greedy, meal_from }
+import ./words { any_word, is_word, menu }
+
+// A cut names the positions of the links that go in the parcel. A sweep closes the shop, and sends
+// all that's left on the counter to the pavement.
+pub type Move = cut(List<Int>) | sweep
+Move is Json
+
+pub type Refusal = no_order | not_a_word
+
+// What a move would do. The first three lists divide up the counter.
+pub data Preview { chosen: List<Link>, trimmings: List<Link>, uncut: List<Link>, meal: Meal }
+
+// A word, and the spot of the customer who takes it.
+pub data Sale { word: Word, spot: Int }
+
+pub type Game {
+  pub readonly sausage: List<Link>,
+  pub readonly counter: List<Link>,
+  pub readonly parcels: List<Word> = [],
+  pub readonly pavement: List<Link> = [],
+  pub readonly eaten: List<Word> = [],
+  pub readonly line: Line = Line(),
+  pub readonly storks: Int,
+}
+  // No two links of the sausage are the same link.
+  claim every i, link in @sausage { link.position == i }
+  // The counter holds the sausage's far end, in order.
+  claim @counter.size <= @sausage.size and @counter == @sausage[@sausage.size - @counter.size..]
+  // Each link is in exactly one of the four places, and nothing else is in any.
+  claim every link: Link {
+    @counter.count_of(link)
+        + copies_in(@parcels, link)
+        + @pavement.count_of(link)
+        + copies_in(@eaten, link)
+      == @sausage.count_of(link)
+  }
+
+// No letter is ever lost or used twice.
+pub proof fn is_in_one_place(game: Game, position: Int) {
+  require 0 <= position < game.sausage.size
+
+  spec link = game.sausage[position]
+  claim game.counter.count_of(link)
+      + copies_in(game.parcels, link)
+      + game.pavement.count_of(link)
+      + copies_in(game.eaten, link)
+    == 1
+}
+
+pub fn Game.new(letters: [u8], storks: Int) -> Game {
+  sausage = links_of(letters)
+  Game { sausage, counter: sausage, storks }
+}
+
+// This works for a word that's only half picked too, so the player can watch the meal take shape.
+pub fn Game.preview(self, move: Move) -> Preview {
+  claim every link: Link {
+    result.chosen.count_of(link) + result.trimmings.count_of(link) + result.uncut.count_of(link)
+      == @counter.count_of(link)
+  }
+
+  // The cleaver never drops a link that was picked, or goes past the last one.
+  claim every link in result.trimmings { not move.picks(link) }
+  claim if move is :cut(_) {
+    every link in result.trimmings {
+      any kept in result.chosen { link.position < kept.position }
+    }
+  }
+
+  claim identical(result.meal, meal_from(@pavement + result.trimmings, menu))
+
+  reach = @reach(move)
+  chosen = @counter[..reach].filter(link => move.picks(link))
+  trimmings = @counter[..reach].filter(link => not move.picks(link))
+  Preview {
+    chosen,
+    trimmings,
+    uncut: @counter[reach..],
+    meal: meal_from(@pavement + trimmings, menu),
+  }
+}
+
+fn Move.picks(self, link: Link) -> Bool { self is :cut(positions) and positions.has(link.position) }
+
+// How many links a move takes off the counter.
+fn Game.reach(self, move: Move) -> Int {
+  if move is :sweep { return @counter.size }
+  last = @counter.find_last_where(link => move.picks(link)) else return 0
+  last + 1
+}
+
+pub fn Game.sale_of(self, chosen: [Link]) -> Sale {
+  spot = @line.spot_for(chosen.size) else fail Refusal.no_order
+  letters = chosen.map(link => link.letter)
+  text = letters.utf8() else fail Refusal.not_a_word
+  if not is_word(text) { fail Refusal.not_a_word }
+  Sale { word: Word(text, chosen), spot }
+}
+
+pub fn Game.play(edit self, move: Move) {
+  spec shown = (old self).preview(move)
+  claim if fails { identical(self, old self) }
+  claim identical(@sausage, old @sausage)
+
+  // The storks eat just what the preview showed, which is what their rule gives.
+  claim if succeeds {
+    @eaten == old @eaten + shown.meal.words and @pavement == shown.meal.leftovers
+  }
+
+  claim if succeeds {
+    is_greedy(shown.meal.words, old @pavement + shown.trimmings, menu)
+  }
+
+  // A customer is never handed nonsense, or a length that nobody ordered.
+  claim every parcel in @parcels[old @parcels.size..] {
+    is_word(parcel.text)
+      and any customer in (old @line).at_counter() { customer.length == parcel.links.size }
+  }
+
+  preview = @preview(move)
+  if move is :cut(_) {
+    sale = @sale_of(preview.chosen)
+    @line.serve(sale.spot)
+    @parcels.push(sale.word)
+  }
+
+  @counter = preview.uncut
+  @pavement = preview.meal.leftovers
+  @eaten += preview.meal.words
+}
+
+// Picks the earliest links that spell this text, which leaves the fewest trimmings.
+pub fn Game.find(self, text: Str) -> List<Int>? {
+  var positions = List<Int>()
+  for link in @counter {
+    if text.bytes.get(positions.size) == link.letter { positions.push(link.position) }
+  }
+
+  if positions.size == text.size { positions } else { none }
+}
+
+pub fn Game.can_sell(self, text: Str) -> Bool {
+  @line.spot_for(text.size) is not none and @find(text) is not none
+}
+
+pub fn Game.has_a_cut(self) -> Bool { any_word(word => @can_sell(word)) }
+
+pub fn Game.is_over(self) -> Bool { @counter.is_empty() }
+
+pub fn Game.takings(self) -> Int { @parcels.sum(parcel => price_of(parcel.links.size)) }
+
+// Each letter that's eaten scores a point for every stork in the line.
+pub fn Game.points_for(self, meal: [Word]) -> Int { meal.sum(word => word.links.size) * @storks }
+
+pub fn Game.stork_score(self) -> Int { @points_for(@eaten) }
+
+pub fn Game.lead(self) -> Int { @takings() - @stork_score() }

@@ -1,0 +1,57 @@
+import ./links { text_of }
+
+fn cut_for(game: Game, text: Str) -> Move { :cut(game.find(text) else panic("{text} isn't there")) }
+
+fn texts(words: [Word]) -> List<Text> { words.map(word => word.text) }
+
+fn orders(game: Game) -> List<Int> { game.line.at_counter().map(customer => customer.length) }
+
+test "a cut parcels the word, and drops what's before it and between its letters" {
+  var game = Game("XLAZMBQUIT", 2)
+  game.play(cut_for(game, "LAMB"))
+  expect texts(game.parcels) == ["LAMB"]
+  expect text_of(game.pavement) == "XZ"
+  expect text_of(game.counter) == "QUIT"
+  expect (game.takings(), game.stork_score()) == (5, 0)
+}
+
+test "a profitable cut can hand the storks the vowel that they needed" {
+  var game = Game("JLNAKMBSTUEAKZ", 3)
+  game.play(cut_for(game, "LAMB"))
+  expect texts(game.preview(cut_for(game, "STEAK")).meal.words) == ["JUNK"]
+  game.play(cut_for(game, "STEAK"))
+  expect texts(game.eaten) == ["JUNK"] and game.pavement.is_empty()
+  expect (game.takings(), game.stork_score(), game.lead()) == (13, 12, 1)
+}
+
+test "the next in line takes the spot of whoever was served" {
+  var game = Game("STEAKLAMBHAM", 2)
+  expect orders(game) == [4, 5, 6]
+  game.play(cut_for(game, "STEAK"))
+  expect orders(game) == [4, 3, 6]
+  game.play(cut_for(game, "LAMB"))
+  expect orders(game) == [7, 3, 6]
+  game.play(cut_for(game, "HAM"))
+  expect orders(game) == [7, 5, 6] and game.is_over()
+}
+
+test "a cut is refused unless it's a word that someone has ordered" {
+  var game = Game("HAMXZQ", 2)
+  expect game.play(:cut([0, 1, 2])) fails Refusal.no_order
+  expect game.play(:cut([0, 1, 2, 3])) fails Refusal.not_a_word
+  expect game.play(:cut([0, 1, 2, 2, 99, -1])) fails Refusal.no_order
+  expect game.play(:cut([])) fails Refusal.no_order
+}
+
+test "a word reads along the sausage, whatever order it was picked in" {
+  var game = Game("LAMB", 2)
+  game.play(:cut([3, 0, 2, 1]))
+  expect texts(game.parcels) == ["LAMB"]
+}
+
+test "a sweep gives the storks all that's left" {
+  var game = Game("XAWZ", 2)
+  expect not game.has_a_cut() and Game("XLAMZB", 2).has_a_cut()
+  game.play(:sweep)
+  expect texts(game.eaten) == ["WAX"] and text_of(game.pavement) == "Z" and game.is_over()
+}
