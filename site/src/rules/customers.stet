@@ -1,11 +1,11 @@
 // The shop's five regulars, each of whom always orders the same length.
 
 pub table Customer | title: Str   | length: Int | price: Int {
-  pip              | "Pip"        | 3           | 3
-  auntie           | "Aunt Rose"  | 4           | 5
-  constable        | "PC Okello"  | 5           | 8
-  chef             | "Chef Amara" | 6           | 12
-  mayor            | "The Mayor"  | 7           | 17
+  pip              | "Pip"        | 3           | 6
+  auntie           | "Aunt Rose"  | 4           | 10
+  constable        | "PC Okello"  | 5           | 15
+  chef             | "Chef Amara" | 6           | 21
+  mayor            | "The Mayor"  | 7           | 28
 }
 
 const spots = 3

@@ -12,7 +12,7 @@ test "a cut parcels the word, and drops what's before it and between its letters
   expect texts(game.parcels) == ["LAMB"]
   expect text_of(game.pavement) == "XZ"
   expect text_of(game.counter) == "QUIT"
-  expect (game.takings(), game.stork_score()) == (5, 0)
+  expect (game.takings(), game.stork_score()) == (10, 0)
 }
 
 test "a profitable cut can hand the storks the vowel that they needed" {
@@ -21,7 +21,7 @@ test "a profitable cut can hand the storks the vowel that they needed" {
   expect texts(game.preview(cut_for(game, "STEAK")).meal.words) == ["JUNK"]
   game.play(cut_for(game, "STEAK"))
   expect texts(game.eaten) == ["JUNK"] and game.pavement.is_empty()
-  expect (game.takings(), game.stork_score(), game.lead()) == (13, 12, 1)
+  expect (game.takings(), game.stork_score(), game.lead()) == (25, 12, 13)
 }
 
 test "the next in line takes the spot of whoever was served" {

@@ -1,0 +1,90 @@
+// The shop's week, and how each day's sausage is stuffed.
+import json { Json }
+import random { Rng }
+import ./customers { Line }
+import ./game { Game, Move }
+import ./words { everyday }
+
+// `gristle` is how many stray letters go in for every hundred that belong to a word.
+pub table Day | title: Str  | links: Int | storks: Int | gristle: Int | news: Str {
+  monday      | "Monday"    | 40         | 2           | 40           | "Two storks have joined the line."
+  tuesday     | "Tuesday"   | 50         | 3           | 45           | "Word has got around, and a third stork has come."
+  wednesday   | "Wednesday" | 60         | 3           | 65           | "Today's sausage is full of gristle."
+  thursday    | "Thursday"  | 60         | 4           | 60           | "A fourth stork says that it was here first."
+  friday      | "Friday"    | 60         | 5           | 65           | "It's market day, and there are five of them."
+}
+
+Day is Json
+
+pub fn Day.next(self) -> Day? { Day.all.get(Int(self) + 1) }
+
+// `solution` is how the old butcher would cut it, and `par` is how much he'd win by.
+pub data Sausage { letters: List<u8> = [], solution: List<Move> = [], par: Int = 0 }
+
+const least_par = 20
+
+// Common letters are here more often, so that the storks have a fair chance.
+const gristle_letters = "AAAABBCCDDEEEEEEFGGHHIIIKLLLMMNNNOOOPPRRRRSSSTTTUUUVWY"
+
+// Stuffs sausages until the old butcher can win with one, so no day is hopeless.
+pub fn sausage_for(day: Day, seed: Int) -> Sausage {
+  var rng = random.stream(seed, Int(day))
+  loop {
+    var sausage = stuff(day, edit rng)
+    sausage.par = replay(day, sausage.letters, sausage.solution).lead()
+    if sausage.par >= least_par { return sausage }
+  }
+}
+
+// Hides a word for one waiting customer after another, and fills the end with gristle.
+fn stuff(day: Day, edit rng: Rng) -> Sausage {
+  var sausage = Sausage {}, line = Line()
+  loop {
+    spot = rng.below(line.at_counter().size)
+    length = line.at_counter()[spot].length
+    strays = (length * day.gristle + rng.below(100)) / 100
+    if sausage.letters.size + length + strays > day.links { break }
+    word = rng.choice(everyday.filter(word => word.size == length))
+      else panic("there are no words of {length} letters")
+    sausage.hide(word, strays, edit rng)
+    line.serve(spot)
+  }
+
+  if sausage.letters.size < day.links { sausage.solution.push(:sweep) }
+  sausage.add_gristle(day.links - sausage.letters.size, edit rng)
+  sausage
+}
+
+fn Sausage.hide(edit self, word: Str, strays: Int, edit rng: Rng) {
+  // Extra strays go in front of the word, since one with too many inside it is hard to see.
+  gaps = List.filled_by(strays, _ => if rng.below(3) == 0 { 0 } else { rng.below(word.size) })
+  var positions = List<Int>()
+  for i, letter in word.bytes {
+    @add_gristle(gaps.count(gap => gap == i), edit rng)
+    positions.push(@letters.size)
+    @letters.push(letter)
+  }
+
+  @solution.push(:cut(positions))
+}
+
+fn Sausage.add_gristle(edit self, count: Int, edit rng: Rng) {
+  for _ in 0..count {
+    @letters.push(gristle_letters[rng.below(gristle_letters.size)])
+  }
+}
+
+// Plays a day from its start. Saved moves may have been damaged, so it stops at one that's refused.
+pub fn replay(day: Day, letters: [u8], moves: [Move]) -> Game {
+  var game = Game(letters, day.storks)
+  for move in moves {
+    game.play(move) catch _ { break }
+  }
+
+  game
+}
+
+// A win earns one star, half of par earns two, and par earns three.
+pub fn stars_for(lead: Int, par: Int) -> Int {
+  if lead <= 0 { 0 } else if lead >= par { 3 } else if lead * 2 >= par { 2 } else { 1 }
+}

@@ -1,0 +1,21 @@
+test "the old butcher wins with every sausage, and uses all of it" (day: Day, seed: Int) {
+  sausage = sausage_for(day, seed)
+  var game = Game(sausage.letters, day.storks)
+  for move in sausage.solution { game.play(move) }
+  expect sausage.letters.size == day.links
+  expect game.is_over() and game.lead() == sausage.par and sausage.par > 0
+}
+
+test "a seed always gives the same sausage, and another seed gives another" {
+  expect sausage_for(:monday, 1).letters.utf8_lossy() == "AORANHGEVAPNLLBRAVERHAMMEYREHATIRLBEDILL"
+  expect sausage_for(:monday, 2).letters != sausage_for(:monday, 1).letters
+}
+
+test "a replay stops at a move that's refused" {
+  game = replay(:monday, "LAMBSTEAK", [:cut([0, 1, 2, 3]), :cut([0, 1, 2, 3]), :sweep])
+  expect game.parcels.size == 1 and game.counter.size == 5
+}
+
+test "a draw earns no star" {
+  expect [-3, 0, 1, 20, 21, 40, 41, 60].map(lead => stars_for(lead, 41)) == [0, 0, 1, 1, 2, 2, 3, 3]
+}
