@@ -1,0 +1,25 @@
+fn holds(area: Area, middle: Point, size: F64) -> Bool {
+  inner = area.grown(0.01 - size / 2.0)
+  inner.x <= middle.x <= inner.x + inner.width and inner.y <= middle.y <= inner.bottom()
+}
+
+test "each link lies on the counter, and is found where it's drawn" {
+  layout = each(wide, tall)
+  count = each(40, 50, 60)
+  for position in 0..count {
+    middle = layout.link_at(position, count)
+    expect holds(layout.counter, middle, layout.link_size)
+    expect layout.position_under(middle.moved(15.0, -15.0), count) == position
+  }
+
+  expect layout.position_under(layout.scraps.at(0.5, 0.5), count) is none
+}
+
+test "a whole sausage of scraps fits on the pavement" {
+  layout = each(wide, tall)
+  for count in 1..=60 {
+    for i in 0..count {
+      expect holds(layout.scraps, layout.scrap_at(i, count), layout.scrap_size(count))
+    }
+  }
+}

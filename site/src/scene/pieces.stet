@@ -1,0 +1,46 @@
+// Works out where each letter is drawn, and how it looks.
+import ../rules/game { Game, Preview }
+import ../rules/links { Link }
+import ./geometry { Point, jitter }
+import ./layout { Layout }
+
+// A link is `doomed` if it's part of the storks' next meal.
+pub table Look | skin: Str | shade: Str | letter: Str {
+  fresh        | "#c8503f" | "#96332b"  | "#fff7e6"
+  picked       | "#ffd75e" | "#b9801a"  | "#2b2024"
+  scrap        | "#ecd6cc" | "#a3857c"  | "#5c4540"
+  doomed       | "#434a66" | "#22263a"  | "#ffffff"
+}
+
+pub data Piece { link: Link, at: Point, size: F64, look: Look, angle: F64 = 0.0 }
+
+pub fn on_counter(layout: Layout, link: Link, count: Int, look: Look) -> Piece {
+  piece = Piece { link, at: layout.link_at(link.position, count), size: layout.link_size, look }
+  match look {
+    :fresh => piece
+    :picked => Piece { ..piece, at: piece.at.moved(0.0, -piece.size * 0.08) }
+    :scrap | :doomed => Piece { ..piece, size: piece.size * 0.84, angle: tilt_of(link) }
+  }
+}
+
+// Scraps lie in alphabetical order, which makes them easier to take stock of.
+pub fn on_pavement(layout: Layout, link: Link, scraps: [Link], look: Look) -> Piece {
+  index = scraps.count(other => (other.letter, other.position) < (link.letter, link.position))
+  size = layout.scrap_size(scraps.size) * 0.94
+  Piece { link, at: layout.scrap_at(index, scraps.size), size, look, angle: tilt_of(link) }
+}
+
+fn tilt_of(link: Link) -> F64 { jitter(link.position) * 0.24 }
+
+// The counter and the pavement, marked to show what the previewed move would do.
+pub fn pieces_at_rest(layout: Layout, game: Game, preview: Preview) -> List<Piece> {
+  count = game.sausage.size
+  game.pavement.map(link => on_pavement(layout, link, game.pavement, fate_of(link, preview)))
+    + preview.uncut.map(link => on_counter(layout, link, count, :fresh))
+    + preview.trimmings.map(link => on_counter(layout, link, count, fate_of(link, preview)))
+    + preview.chosen.map(link => on_counter(layout, link, count, :picked))
+}
+
+pub fn fate_of(scrap: Link, preview: Preview) -> Look {
+  if preview.meal.leftovers.has(scrap) { :scrap } else { :doomed }
+}

@@ -1,0 +1,36 @@
+// The canvas, which keeps the picture up to date.
+import browser
+import ./play
+import ./scene/geometry { Point }
+import ./scene/layout { layout_for }
+import ./scene/pen { Pen }
+import ./scene/picture { draw_picture }
+
+pub view Stage() {
+  <canvas id="stage" role="img" aria-label="The shop" on.mount={await animate(element)}></canvas>
+}
+
+fn animate(canvas: HTMLCanvasElement) {
+  pen = Pen { context: canvas.get_context("2d") else return }
+  loop {
+    match_screen(canvas)
+    layout = layout_for(F64(canvas.width), F64(canvas.height))
+    pen.place(Point(0.0, 0.0), scale: F64(canvas.width) / layout.width, () => {
+      draw_picture(pen, layout, play.game, play.preview)
+    })
+
+    _ = await Window.next_frame()
+  }
+}
+
+// Gives the canvas a pixel for each of the screen's, so that the letters are sharp.
+fn match_screen(canvas: HTMLCanvasElement) {
+  width = screen_pixels(canvas.client_width)
+  height = screen_pixels(canvas.client_height)
+  if canvas.width != width { canvas.width = width }
+  if canvas.height != height { canvas.height = height }
+}
+
+fn screen_pixels(length: Int) -> Int {
+  (F64(length) * window.device_pixel_ratio).round().to_int_clamped(1, 8192)
+}
