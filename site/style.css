@@ -6,10 +6,11 @@
   --font-heading: Rockwell, "Roboto Slab", "DejaVu Serif", Georgia, serif;
   --cream: #fff7e6;
   --red: #b5322e;
+  --gold: #ffcd4d;
   --slate: #343a4e;
 }
 
-body { background: #f3e7cf }
+html, body { background: #261c1d }
 
 /* The page narrows in a low window, so that the scene and its controls show together. */
 main {
@@ -26,7 +27,7 @@ main > header {
   padding: 0.5rem 0;
 }
 
-h1 { margin: 0 auto 0 0; color: var(--red); font-size: 1.5rem; font-weight: 700 }
+h1 { margin: 0 auto 0 0; color: var(--cream); font-size: 1.5rem; font-weight: 700 }
 
 /* The canvas's two shapes are those of scene/layout.stet. */
 canvas {
@@ -38,9 +39,53 @@ canvas {
   -webkit-tap-highlight-color: transparent;
 }
 
+canvas.pointing { cursor: pointer }
+canvas:focus-visible { outline: 2px solid #fff7e655; outline-offset: 2px }
+
+.controls {
+  position: sticky;
+  bottom: 0;
+  display: flex;
+  align-items: center;
+  gap: 0.5rem 1rem;
+  min-height: 4.75rem;
+  padding: 0.6rem 1.1rem;
+  border-radius: 0 0 12px 12px;
+  background: var(--cream);
+}
+
+.captions { flex: 1; min-width: 0; overflow-wrap: anywhere }
+.captions p { margin: 0 }
+.verdict { font: 700 1.1rem / 1.35 var(--font-heading) }
+.outlook { color: var(--slate) }
+
+.buttons { display: flex; gap: 0.5rem }
+.buttons button { min-height: 2.75rem; white-space: nowrap }
+.buttons button:nth-last-child(-n + 2) { min-width: 7rem }
+.buttons .primary { font: 700 1.05rem var(--font-heading) }
+
+.ledger {
+  display: grid;
+  grid-template-columns: repeat(auto-fit, minmax(11rem, 1fr));
+  gap: 1rem 2rem;
+  padding: 1.25rem 1.1rem;
+  color: #dccbbb;
+}
+
+.ledger h2 { margin: 0 0 0.5rem; padding-bottom: 0.4rem; border-bottom: 1px solid #fff3; color: var(--cream); font-size: 1rem }
+.ledger small { color: var(--gold); font: 0.85rem var(--font-sans); white-space: nowrap }
+.ledger p { margin: 0; word-spacing: 0.15em }
+.ledger ul { margin: 0; padding: 0; list-style: none }
+.ledger li { display: flex; justify-content: space-between; margin: 0 }
+.ledger .total { color: var(--cream); font-weight: 700; text-align: right; word-spacing: normal }
+
 @media (max-width: 640px) {
   main { width: 100% }
   main > header { padding-inline: 0.75rem }
   h1 { font-size: 1.1rem }
   canvas { aspect-ratio: 400 / 600; border-radius: 0 }
+  .controls { flex-direction: column; align-items: stretch; padding: 0.5rem 0.75rem; border-radius: 0 }
+  .captions { min-height: 3.4rem; font-size: 0.8rem }
+  .verdict { font-size: 0.85rem }
+  .buttons button:nth-child(n) { flex: auto; min-width: 0; padding-inline: 0.5rem }
 }

@@ -1,8 +1,32 @@
+import ./controls { Controls }
+import ./ledger { Ledger }
+import ./play
 import ./stage { Stage }
 
 view Page() {
-  <main>
+  <main class="light" on.keydown={press(event)}>
     <header><h1>"Scraps for the Storks"</h1></header>
-    <Stage/>
+    <div class="shop">
+      <Stage/>
+      <Controls/>
+    </div>
+    <Ledger/>
   </main>
+}
+
+fn press(event: KeyEvent) {
+  if event.ctrl or event.meta or event.alt { return }
+  match event.key {
+    "Backspace" => play.unpick_last()
+    "Escape" => play.put_back()
+    else => {
+      [letter] = event.key.upper_ascii().bytes else return
+      if letter is not 'A'..='Z' or event.repeat { return }
+      play.pick_letter(letter)
+    }
+  }
+
+  // Enter only chops while the scene has the focus, since it has to press buttons too.
+  event.prevent_default()
+  Window.focus("stage")
 }

@@ -1,10 +1,110 @@
-import test_tabs { css, open_tab }
+import test_tabs { css }
+import ./helpers { chop, click_scene, letter_counts, open_shop, outlook_of, spell, verdict_of }
 
 with test_tabs
 
 test "the shop fits a desk and a phone" {
-  tab = open_tab("/")
+  tab = open_shop()
   tab.resize(each(1280, 700, 360), 800)
   expect tab.is_visible(css("canvas"))
   expect not tab.overflows_horizontally(css("html"))
+}
+
+test "a typed word is priced, chopped and accounted for" {
+  tab = open_shop()
+  expect verdict_of(tab) == "Spell a word of 4, 5 or 6 letters, from left to right."
+  spell(tab, "orange")
+  expect verdict_of(tab) == "Chef Amara will pay 21 for ORANGE."
+  expect outlook_of(tab) == "2 scraps fall, but the storks can't spell anything yet."
+  expect letter_counts(tab) == [40, 0, 0, 0]
+  tab.click("Chop")
+  expect letter_counts(tab) == [32, 6, 2, 0]
+  expect tab.texts(css("#parcels li")) == ["ORANGE 21"]
+  expect tab.texts(css("#pavement p")) == ["A H"]
+  expect verdict_of(tab) == "Spell a word of 3, 4 or 5 letters, from left to right."
+}
+
+test "the storks eat the meal that was previewed" {
+  tab = open_shop()
+  chop(tab, "orange brave")
+  spell(tab, "hammer")
+  expect outlook_of(tab) == "2 scraps fall, and the storks eat LARVA for 10."
+  tab.press("escape")
+  spell(tab, "here")
+  expect outlook_of(tab) == "5 scraps fall, and the storks eat LARVA and HAM for 16."
+  tab.press("enter")
+  expect tab.texts(css("#storks li")) == ["LARVA 10", "HAM 6"]
+  expect tab.texts(css("#pavement p")) == ["L M N P Y"]
+  expect tab.texts(css("#counter p")) == ["H A T I R L B E D I L L"]
+  expect tab.texts(css(".total")) == ["Your takings: 46", "Their score: 16"]
+  expect letter_counts(tab) == [12, 15, 5, 8]
+}
+
+test "links are picked by clicking in any order, and a second click puts one back" {
+  tab = open_shop()
+  for column in [7, 2, 5, 6, 3, 5] { click_scene(tab, (68.0 + 56.0 * F64(column)) / 1200.0, 0.4) }
+  expect verdict_of(tab) == "Aunt Rose will pay 10 for RAGE."
+  tab.press("enter")
+  click_scene(tab, 68.0 / 1200.0, 0.4)
+  click_scene(tab, 0.5, 0.9)
+  expect verdict_of(tab) == "Spell a word of 3, 5 or 6 letters, from left to right."
+}
+
+test "on a phone, the sausage has ten links to a row" {
+  tab = open_shop()
+  tab.resize(400, 850)
+  for column in [0, 4] { click_scene(tab, (29.0 + 38.0 * F64(column)) / 400.0, 0.405) }
+  expect verdict_of(tab) == "PB… The orders are for 4, 5 or 6 letters."
+}
+
+test "a mistake is explained, and can't be chopped" {
+  tab = open_shop()
+  chop(tab, "ran")
+  expect verdict_of(tab) == "RAN… The orders are for 4, 5 or 6 letters."
+  chop(tab, "h")
+  expect verdict_of(tab) == "RANH isn't a word that the customers know." and tab.is_disabled("Chop")
+  spell(tab, "z")
+  expect verdict_of(tab) == "There's no Z further along the sausage."
+  expect letter_counts(tab) == [40, 0, 0, 0]
+  for key in ["backspace", "ctrl+a", "7", "shift+g"] { tab.press(key) }
+  expect verdict_of(tab) == "Aunt Rose will pay 10 for RANG."
+}
+
+test "pressing Enter twice chops once" {
+  tab = open_shop()
+  chop(tab, "orange")
+  tab.press("enter")
+  expect letter_counts(tab) == [32, 6, 2, 0]
+}
+
+test "closing early is previewed, and can be called off" {
+  tab = open_shop()
+  chop(tab, "orange brave here")
+  tab.click("Close shop")
+  expect outlook_of(tab) == "12 scraps fall, and the storks eat BELLY, DIRT and HAM for 24."
+  tab.click("Stay open")
+  tab.press("enter")
+  expect letter_counts(tab) == [12, 15, 5, 8]
+  tab.click("Close shop")
+  tab.click("Sweep up")
+  expect verdict_of(tab) == "You beat the storks, 46 to 40!"
+}
+
+test "a reload keeps the day, and a move in another tab drops this one's picks" {
+  tab = open_shop()
+  chop(tab, "orange")
+  tab.reload()
+  expect letter_counts(tab) == [32, 6, 2, 0]
+  spell(tab, "ham")
+  chop(open_shop(), "brave")
+  expect letter_counts(tab) == [21, 11, 8, 0] and tab.is_disabled("Chop")
+}
+
+test "the game goes on when storage is damaged or full" {
+  tab = open_shop()
+  tab.store(:local, "round", "\{\"day\":")
+  tab.reload()
+  tab.set_storage_full(true)
+  chop(tab, "orange brave")
+  expect letter_counts(tab) == [21, 11, 8, 0]
 }

@@ -1,4 +1,4 @@
-// The canvas, which keeps the picture up to date.
+// The canvas, which keeps the picture up to date and turns clicks into picks.
 import browser
 import ./play
 import ./scene/geometry { Point }
@@ -7,7 +7,27 @@ import ./scene/pen { Pen }
 import ./scene/picture { draw_picture }
 
 pub view Stage() {
-  <canvas id="stage" role="img" aria-label="The shop" on.mount={await animate(element)}></canvas>
+  var is_over_link = false
+
+  <canvas
+    id="stage"
+    tabindex="0"
+    role="application"
+    aria-label="The butcher's counter. Type a word, and press Enter to chop it."
+    class.pointing={@is_over_link}
+    on.mount={await animate(element)}
+    on.pointermove={@is_over_link = link_under(event) is not none}
+    on.click={if link_under(event) is some(position) { play.toggle(position) }}
+    on.keydown.enter={if not event.repeat { play.make_move() }}
+  ></canvas>
+}
+
+fn link_under(event: PointerEvent) -> Int? {
+  layout = layout_for(event.width, event.height)
+  scale = layout.width / event.width
+  position =
+    try layout.position_under(Point(event.x * scale, event.y * scale), play.game.sausage.size)
+  if play.is_pickable(position) { position } else { none }
 }
 
 fn animate(canvas: HTMLCanvasElement) {

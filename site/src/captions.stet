@@ -1,0 +1,50 @@
+// The sentences that tell the player what a move would do.
+import ./rules/game { Game, Preview }
+import ./rules/links { Link, Word, text_of }
+
+// Gives "A", "A or B", or "A, B or C".
+pub fn in_a_list(items: [Text], conjunction: Str) -> Text {
+  if items.size < 2 { return items.join("") }
+  "{items[..items.size - 1].join(", ")} {conjunction} {items[items.size - 1]}"
+}
+
+pub fn spelled_out(links: [Link]) -> Text { links.map(link => "{Char(link.letter)}").join(" ") }
+
+pub fn orders_text(game: Game) -> Text {
+  lengths = game.line.at_counter().map(customer => customer.length).sorted()
+  "{in_a_list(lengths.map(length => "{length}"), "or")} letters"
+}
+
+pub fn cut_text(game: Game, chosen: [Link]) -> Text {
+  if chosen.is_empty() {
+    return "Spell a word of {orders_text(game)}, from left to right."
+  }
+
+  sale = game.sale_of(chosen) catch refusal {
+    return match refusal {
+      :no_order => "{text_of(chosen)}… The orders are for {orders_text(game)}."
+      :not_a_word => "{text_of(chosen)} isn't a word that the customers know."
+    }
+  }
+
+  customer = game.line.at_counter()[sale.spot]
+  "{customer.title} will pay {customer.price} for {sale.word.text}."
+}
+
+pub fn meal_text(game: Game, preview: Preview) -> Text {
+  if preview.uncut.size == game.counter.size {
+    return "Pick or type its letters. Any that you skip will fall to the storks."
+  }
+
+  if preview.trimmings.is_empty() { return "Nothing falls, so the storks go hungry." }
+  falling = preview.trimmings.size.with_noun("scrap falls", "scraps fall")
+  words = preview.meal.words
+  if words.is_empty() { return "{falling}, but the storks can't spell anything yet." }
+  "{falling}, and the storks eat {in_a_list(words.map(word => word.text), "and")} for {game.points_for(words)}."
+}
+
+pub fn result_text(game: Game) -> Text {
+  score = "{game.takings()} to {game.stork_score()}"
+  if game.lead() > 0 { return "You beat the storks, {score}!" }
+  if game.lead() == 0 { "It's a draw, {score}." } else { "You lost to the storks, {score}." }
+}
