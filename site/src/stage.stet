@@ -1,6 +1,7 @@
 // The canvas, which keeps the picture up to date and turns clicks into picks.
 import browser
 import ./play
+import ./scene/frame { Frame }
 import ./scene/geometry { Point }
 import ./scene/layout { layout_for }
 import ./scene/pen { Pen }
@@ -33,13 +34,15 @@ fn link_under(event: PointerEvent) -> Int? {
 fn animate(canvas: HTMLCanvasElement) {
   pen = Pen { context: canvas.get_context("2d") else return }
   loop {
+    time = await Window.next_frame() / 1000.0
     match_screen(canvas)
     layout = layout_for(F64(canvas.width), F64(canvas.height))
-    pen.place(Point(0.0, 0.0), scale: F64(canvas.width) / layout.width, () => {
-      draw_picture(pen, layout, play.game, play.preview)
-    })
-
-    _ = await Window.next_frame()
+    frame = Frame { layout, game: play.game, preview: play.preview, buyer: play.sale?.spot, time }
+    pen.place(
+      Point(0.0, 0.0),
+      scale: F64(canvas.width) / layout.width,
+      () => draw_picture(pen, frame),
+    )
   }
 }
 

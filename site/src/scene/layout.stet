@@ -4,6 +4,11 @@ import ./geometry { Area, Point }
 pub data Layout {
   width: F64,
   height: F64,
+  chalkboard: Area,
+  first_order: Area,
+  // How far each customer stands from the next.
+  spot_width: F64,
+  customer_scale: F64,
   counter: Area,
   links_per_row: Int,
   link_size: F64,
@@ -16,6 +21,10 @@ pub data Layout {
 pub const wide = Layout {
   width: 1200.0,
   height: 660.0,
+  chalkboard: Area(944.0, 58.0, 228.0, 116.0),
+  first_order: Area(140.0, 66.0, 156.0, 92.0),
+  spot_width: 304.0,
+  customer_scale: 1.0,
   counter: Area(0.0, 196.0, 1200.0, 196.0),
   links_per_row: 20,
   link_size: 56.0,
@@ -26,6 +35,10 @@ pub const wide = Layout {
 pub const tall = Layout {
   width: 400.0,
   height: 600.0,
+  chalkboard: Area(10.0, 26.0, 380.0, 28.0),
+  first_order: Area(56.0, 66.0, 76.0, 54.0),
+  spot_width: 131.0,
+  customer_scale: 0.5,
   counter: Area(0.0, 140.0, 400.0, 252.0),
   links_per_row: 10,
   link_size: 38.0,
@@ -38,6 +51,14 @@ pub fn layout_for(width: F64, height: F64) -> Layout {
 }
 
 pub fn Layout.is_tall(self) -> Bool { @width < @height }
+
+pub fn Layout.customer_at(self, spot: Int) -> Point {
+  Point(@first_order.x / 2.0 + F64(spot) * @spot_width, @counter.y)
+}
+
+pub fn Layout.order_at(self, spot: Int) -> Area {
+  Area { ..@first_order, x: @first_order.x + F64(spot) * @spot_width }
+}
 
 pub fn Layout.row_height(self) -> F64 { @link_size * 1.04 }
 

@@ -1,0 +1,13 @@
+import ../rules/game { Game, Preview }
+import ./layout { Layout }
+
+// All that one picture is drawn from.
+pub data Frame {
+  layout: Layout,
+  game: read Game,
+  preview: read Preview,
+  // The spot of the customer who'd buy the picked word.
+  buyer: Int?,
+  // In seconds. It only drives the fidgeting.
+  time: F64,
+}

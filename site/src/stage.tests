@@ -1,0 +1,49 @@
+// These read the drawing back from the canvas's pixels.
+import test_tabs { BrowserTab, css, wait }
+import ./helpers { chop, open_shop, spell }
+
+with test_tabs
+
+const fresh = "c8503f"
+const picked = "ffd75e"
+const scrap = "ecd6cc"
+const doomed = "434a66"
+
+// The colors at some points along a line across the wide scene, in its own units.
+fn colors(tab: BrowserTab, xs: [F64], y: F64) -> List<Text> {
+  wait(400ms)
+  scale = tab.bounding_box(css("canvas")).width / 1200.0
+  xs.map(x => {
+    color = tab.color_at(css("canvas"), x * scale, y * scale)
+    "{color.r.hex(2)}{color.g.hex(2)}{color.b.hex(2)}"
+  })
+}
+
+// The colors of some links in the top row, just to the right of their letters.
+fn link_colors(tab: BrowserTab, columns: [Int]) -> List<Text> {
+  colors(tab, columns.map(column => 68.0 + 56.0 * F64(column) + 17.0), 261.0)
+}
+
+test "picked links, trimmings and uncut links each have their own color" {
+  tab = open_shop()
+  spell(tab, "orange")
+  expect link_colors(tab, [0, 1, 5, 7, 8]) == [scrap, picked, scrap, picked, fresh]
+}
+
+test "the scraps that would be eaten turn dark, on the counter and the pavement" {
+  tab = open_shop()
+  chop(tab, "orange")
+  wait(3s)
+
+  // The pavement has A and H. Picking B and V drops V A P N L L R A, which makes LARVA.
+  expect colors(tab, [347.0, 396.0], 593.0) == [scrap, scrap]
+  spell(tab, "bv")
+  expect colors(tab, [347.0, 396.0], 593.0) == [doomed, scrap]
+  expect link_colors(tab, [8, 9, 10, 12, 13, 15]) == [doomed, doomed, scrap, doomed, scrap, doomed]
+}
+
+test "only the order that the word would fill lights up" {
+  tab = open_shop()
+  spell(tab, "range")
+  expect colors(tab, [285.0, 589.0, 893.0], 140.0) == ["ffffff", "ffcd4d", "ffffff"]
+}
