@@ -17,6 +17,7 @@ main {
   width: min(100% - 2rem, max(50rem, (100dvh - 10rem) * 1200 / 660), 90rem);
   margin: 0 auto;
   padding-bottom: 2rem;
+  background: none;
 }
 
 main > header {
@@ -40,7 +41,8 @@ canvas {
 }
 
 canvas.pointing { cursor: pointer }
-canvas:focus-visible { outline: 2px solid #fff7e655; outline-offset: 2px }
+canvas:focus-visible { outline: none }
+.shop:has(canvas:focus-visible) { border-radius: 12px; outline: 2px solid #fff7e655; outline-offset: 2px }
 
 .controls {
   position: sticky;

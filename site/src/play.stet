@@ -1,6 +1,7 @@
 // The day that's being played, and the move that the player is lining up.
 import json { Json }
 import storage
+import ./rules/advice { Craving, cravings_for }
 import ./rules/days { Day, replay, sausage_for }
 import ./rules/game { Move, Sale }
 
@@ -27,6 +28,14 @@ pub live move: Move = if @is_closing or not @can_pick { :sweep } else { :cut(@pi
 pub live preview = @game.preview(@move)
 pub live sale: Sale? = some(@game.sale_of(@preview.chosen)) catch _ { none }
 pub live is_ready = not @game.is_over() and (@move is :sweep or @sale is not none)
+
+// Once a meal is coming, another letter could change all of it, so the preview takes over from
+// these.
+pub live cravings: List<Craving> = if @preview.meal.words.is_empty() {
+  cravings_for(@preview.meal.leftovers)
+} else {
+  []
+}
 
 pub fn is_pickable(position: Int) -> Bool {
   @can_pick and @game.counter.any(link => link.position == position)

@@ -37,7 +37,15 @@ fn animate(canvas: HTMLCanvasElement) {
     time = await Window.next_frame() / 1000.0
     match_screen(canvas)
     layout = layout_for(F64(canvas.width), F64(canvas.height))
-    frame = Frame { layout, game: play.game, preview: play.preview, buyer: play.sale?.spot, time }
+    frame = Frame {
+      layout,
+      game: play.game,
+      preview: play.preview,
+      cravings: play.cravings,
+      buyer: play.sale?.spot,
+      time,
+    }
+
     pen.place(
       Point(0.0, 0.0),
       scale: F64(canvas.width) / layout.width,

@@ -47,3 +47,13 @@ test "only the order that the word would fill lights up" {
   spell(tab, "range")
   expect colors(tab, [285.0, 589.0, 893.0], 140.0) == ["ffffff", "ffcd4d", "ffffff"]
 }
+
+test "a feather marks just the links that would finish a word" {
+  tab = open_shop()
+  chop(tab, "orange brave")
+  wait(3s)
+
+  // The second row begins H A M M E Y R. An M makes HAM, an E makes VEAL and an R makes LARVA.
+  corners = colors(tab, List.filled_by(7, column => 84.5 + 56.0 * F64(column)), 300.0)
+  expect corners.map(color => color < "6") == [false, false, true, true, true, false, true]
+}

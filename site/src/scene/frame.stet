@@ -1,3 +1,4 @@
+import ../rules/advice { Craving }
 import ../rules/game { Game, Preview }
 import ./layout { Layout }
 
@@ -6,6 +7,7 @@ pub data Frame {
   layout: Layout,
   game: read Game,
   preview: read Preview,
+  cravings: [Craving],
   // The spot of the customer who'd buy the picked word.
   buyer: Int?,
   // In seconds. It only drives the fidgeting.

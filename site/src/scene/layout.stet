@@ -15,6 +15,10 @@ pub data Layout {
   // Where the shop's front meets the pavement.
   ground: F64,
   scraps: Area,
+  thought: Area,
+  // The storks' feet are in here.
+  queue: Area,
+  stork_scale: F64,
 }
 
 // style.css gives the canvas one of these two shapes.
@@ -30,6 +34,9 @@ pub const wide = Layout {
   link_size: 56.0,
   ground: 530.0,
   scraps: Area(30.0, 542.0, 650.0, 104.0),
+  thought: Area(226.0, 407.0, 450.0, 108.0),
+  queue: Area(810.0, 634.0, 310.0, 14.0),
+  stork_scale: 1.0,
 }
 
 pub const tall = Layout {
@@ -43,7 +50,10 @@ pub const tall = Layout {
   links_per_row: 10,
   link_size: 38.0,
   ground: 500.0,
-  scraps: Area(6.0, 508.0, 236.0, 82.0),
+  scraps: Area(6.0, 508.0, 260.0, 82.0),
+  thought: Area(6.0, 403.0, 244.0, 84.0),
+  queue: Area(312.0, 546.0, 66.0, 46.0),
+  stork_scale: 0.56,
 }
 
 pub fn layout_for(width: F64, height: F64) -> Layout {
@@ -58,6 +68,11 @@ pub fn Layout.customer_at(self, spot: Int) -> Point {
 
 pub fn Layout.order_at(self, spot: Int) -> Area {
   Area { ..@first_order, x: @first_order.x + F64(spot) * @spot_width }
+}
+
+// Every other stork stands further back, so that each head shows.
+pub fn Layout.stork_at(self, index: Int, count: Int) -> Point {
+  @queue.at(F64(index) / F64(max(count - 1, 2)), F64(1 - index % 2))
 }
 
 pub fn Layout.row_height(self) -> F64 { @link_size * 1.04 }

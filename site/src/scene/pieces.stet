@@ -30,6 +30,17 @@ pub fn on_pavement(layout: Layout, link: Link, scraps: [Link], look: Look) -> Pi
   Piece { link, at: layout.scrap_at(index, scraps.size), size, look, angle: tilt_of(link) }
 }
 
+pub fn in_thought(layout: Layout, word: [Link], index: Int, look: Look) -> Piece {
+  size = min(layout.link_size * 0.92, layout.thought.width * 0.94 / F64(word.size))
+  across = F64(index) - F64(word.size - 1) / 2.0
+  Piece {
+    link: word[index],
+    at: layout.thought.at(0.5, 0.49).moved(across * size, 0.0),
+    size,
+    look,
+  }
+}
+
 fn tilt_of(link: Link) -> F64 { jitter(link.position) * 0.24 }
 
 // The counter and the pavement, marked to show what the previewed move would do.

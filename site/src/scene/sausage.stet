@@ -2,7 +2,7 @@
 import ../rules/links { Link }
 import ./geometry { Area, Point }
 import ./layout { Layout }
-import ./pen { Pen }
+import ./pen { Pen, cream, slate }
 import ./pieces { Piece }
 
 // A link is drawn this wide, and then scaled.
@@ -17,6 +17,16 @@ pub fn draw_piece(pen: Pen, piece: Piece) {
     pen.box(Area(-24.5, -19.5, 49.0, 37.0), look.skin, radius: 17.5)
     pen.line("M-19 -7 Q-17 -14 -10 -15", "#fff6", 3.0)
     pen.write("{Char(piece.link.letter)}", Point(0.0, -0.5), 27.0, look.letter)
+  })
+}
+
+// A feather on a link warns that the storks would eat at once if it fell.
+pub fn draw_feather(pen: Pen, at: Point, link_size: F64) {
+  pen.place(at, scale: link_size / full_size, () => {
+    vane = "M13 -12 C10 -23 19 -28 28 -28 C28 -18 23 -11 13 -12Z"
+    pen.line(vane, cream, 3.0)
+    pen.shape(vane, slate)
+    pen.line("M12 -11 L23 -23", cream, 1.2)
   })
 }
 
