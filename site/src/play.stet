@@ -4,6 +4,7 @@ import storage
 import ./rules/advice { Craving, cravings_for }
 import ./rules/days { Day, replay, sausage_for }
 import ./rules/game { Move, Sale }
+import ./scene/playback { Playback }
 
 // Only the moves are saved, and the rules work out the rest. So nothing in storage can put a letter
 // in two places. Everyone's first sausage is the same gentle one.
@@ -18,6 +19,9 @@ pub var is_closing = false
 
 // A letter that was just typed, but isn't there to pick.
 pub var missing_letter: u8? = none
+
+// The latest move, for as long as it's being acted out.
+pub var playback: Playback? = none
 
 pub live day = @round.value.day
 live seed = @round.value.seed
@@ -69,6 +73,7 @@ fn set_picks(take positions: List<Int>) {
   @picks = positions.sorted()
   @is_closing = false
   @missing_letter = none
+  @playback = none
 }
 
 // This only previews the sweep, which the player then has to confirm.
@@ -80,6 +85,17 @@ pub fn offer_to_close() {
 pub fn make_move() {
   if not @is_ready { return }
   made = copy @move
+  acting = Playback { before: @game, preview: @preview, buyer: @sale?.spot }
   @round.change(it => it.moves.push(made))
   put_back()
+  if not wants_stillness() { @playback = acting }
+}
+
+pub fn wants_stillness() -> Bool { Window.matches_media("(prefers-reduced-motion: reduce)") }
+
+pub fn advance(seconds: F64) {
+  if edit @playback is some(playback) {
+    playback.elapsed += seconds
+    if playback.is_done() { @playback = none }
+  }
 }

@@ -33,25 +33,30 @@ fn link_under(event: PointerEvent) -> Int? {
 
 fn animate(canvas: HTMLCanvasElement) {
   pen = Pen { context: canvas.get_context("2d") else return }
+  var last_frame = await Window.next_frame()
   loop {
-    time = await Window.next_frame() / 1000.0
-    match_screen(canvas)
-    layout = layout_for(F64(canvas.width), F64(canvas.height))
-    frame = Frame {
-      layout,
-      game: play.game,
-      preview: play.preview,
-      cravings: play.cravings,
-      buyer: play.sale?.spot,
-      time,
-    }
-
-    pen.place(
-      Point(0.0, 0.0),
-      scale: F64(canvas.width) / layout.width,
-      () => draw_picture(pen, frame),
-    )
+    paint(canvas, pen, if play.wants_stillness() { 0.0 } else { last_frame / 1000.0 })
+    now = await Window.next_frame()
+    play.advance((now - last_frame) / 1000.0)
+    last_frame = now
   }
+}
+
+fn paint(canvas: HTMLCanvasElement, pen: Pen, time: F64) {
+  match_screen(canvas)
+  layout = layout_for(F64(canvas.width), F64(canvas.height))
+  frame = Frame {
+    layout,
+    game: play.game,
+    preview: play.preview,
+    cravings: play.cravings,
+    buyer: play.sale?.spot,
+    playback: play.playback,
+    time,
+  }
+
+  scale = F64(canvas.width) / layout.width
+  pen.place(Point(0.0, 0.0), scale: scale, () => draw_picture(pen, frame))
 }
 
 // Gives the canvas a pixel for each of the screen's, so that the letters are sharp.

@@ -57,3 +57,17 @@ test "a feather marks just the links that would finish a word" {
   corners = colors(tab, List.filled_by(7, column => 84.5 + 56.0 * F64(column)), 300.0)
   expect corners.map(color => color < "6") == [false, false, true, true, true, false, true]
 }
+
+test "picking a letter cuts short the last move's playback, so the preview always shows" {
+  tab = open_shop()
+  chop(tab, "orange")
+  spell(tab, "van")
+  expect link_colors(tab, [8, 10, 11]) == [picked, scrap, picked]
+}
+
+test "with reduced motion, the scraps are on the pavement at once" {
+  tab = open_shop()
+  tab.set_reduced_motion(true)
+  chop(tab, "orange")
+  expect colors(tab, [347.0, 396.0], 593.0) == [scrap, scrap]
+}

@@ -1,6 +1,7 @@
 import ../rules/advice { Craving }
 import ../rules/game { Game, Preview }
 import ./layout { Layout }
+import ./playback { Playback }
 
 // All that one picture is drawn from.
 pub data Frame {
@@ -10,6 +11,7 @@ pub data Frame {
   cravings: [Craving],
   // The spot of the customer who'd buy the picked word.
   buyer: Int?,
+  playback: Playback? = none,
   // In seconds. It only drives the fidgeting.
   time: F64,
 }

@@ -21,3 +21,11 @@ pub fn Area.grown(self, margin: F64) -> Area {
 
 // A number from -1 to 1 that looks random, but is the same in every frame.
 pub fn jitter(seed: Int) -> F64 { (F64(seed * seed + 1) * 12.9898).sin() }
+
+pub fn mix(from: F64, to: F64, fraction: F64) -> F64 { from + (to - from) * fraction }
+
+// Starts and ends a movement gently.
+pub fn eased(fraction: F64) -> F64 { fraction * fraction * (3.0 - 2.0 * fraction) }
+
+// Rises from 0 to 1 at the halfway point, and falls back.
+pub fn hump(fraction: F64) -> F64 { 4.0 * fraction * (1.0 - fraction) }

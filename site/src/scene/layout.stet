@@ -75,6 +75,10 @@ pub fn Layout.stork_at(self, index: Int, count: Int) -> Point {
   @queue.at(F64(index) / F64(max(count - 1, 2)), F64(1 - index % 2))
 }
 
+pub fn Layout.bill_at(self, index: Int, count: Int) -> Point {
+  @stork_at(index, count).moved(-56.0 * @stork_scale, -220.0 * @stork_scale)
+}
+
 pub fn Layout.row_height(self) -> F64 { @link_size * 1.04 }
 
 // The middle of a link, in a sausage of `count` links. Every row reads from left to right.

@@ -7,6 +7,7 @@ import ./frame { Frame }
 import ./layout { Layout }
 import ./pen { Pen, cream, red, slate }
 import ./pieces { Piece, in_thought }
+import ./playback { Playback }
 import ./sausage { draw_piece }
 
 // The middle line has either a word's pieces or a remark.
@@ -18,11 +19,24 @@ pub data Thought {
 }
 
 pub fn thought_in(frame: Frame) -> Thought {
+  if frame.playback is some(playback) { return while_eating(playback) }
   meal = frame.preview.meal
   if frame.game.is_over() { return Thought { remark: last_word(frame.game) } }
   if not meal.words.is_empty() { return of_meal(frame.layout, frame.game, meal.words) }
   if frame.cravings.is_empty() { return Thought { remark: "Drop something, butcher." } }
   of_cravings(frame.layout, frame.cravings)
+}
+
+// The playback itself brings the word's pieces into the bubble.
+fn while_eating(playback: Playback) -> Thought {
+  words = playback.preview.meal.words
+  if playback.preview.trimmings.is_empty() { return Thought { remark: "Not even a crumb?" } }
+  if words.is_empty() { return Thought { remark: "We can't spell with that." } }
+  course = playback.course() else return Thought { remark: "How very kind." }
+  Thought {
+    heading: "DOWN THE HATCH",
+    footer: "{playback.before.points_for([words[course]])} points",
+  }
 }
 
 fn last_word(game: Game) -> Text {
