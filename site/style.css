@@ -14,21 +14,33 @@ html, body { background: #261c1d }
 
 /* The page narrows in a low window, so that the scene and its controls show together. */
 main {
-  width: min(100% - 2rem, max(50rem, (100dvh - 10rem) * 1200 / 660), 90rem);
+  width: min(100% - 2rem, max(50rem, (100dvh - 10.75rem) * 1200 / 660), 90rem);
   margin: 0 auto;
   padding-bottom: 2rem;
   background: none;
 }
 
 main > header {
+  container-type: inline-size;
   display: flex;
   flex-wrap: wrap;
   align-items: center;
-  gap: 0.25rem 0.75rem;
+  gap: 0.15rem;
   padding: 0.5rem 0;
 }
 
 h1 { margin: 0 auto 0 0; color: var(--cream); font-size: 1.5rem; font-weight: 700 }
+
+main > header button { border: 0; background: none; box-shadow: none; color: #dccbbb }
+main > header button:hover { background: #fff2; color: var(--cream) }
+main > header nav { display: flex; gap: 0.15rem; margin-right: auto }
+main > header nav button { gap: 0.3rem; padding-inline: 0.6rem }
+main > header nav small { color: var(--gold) }
+main > header [aria-pressed="true"]:enabled { background: var(--red); color: var(--cream) }
+
+@container (max-width: 68rem) {
+  main > header > button span { display: none }
+}
 
 /* The canvas's two shapes are those of scene/layout.stet. */
 canvas {
@@ -82,8 +94,10 @@ canvas:focus-visible { outline: none }
 .ledger .total { color: var(--cream); font-weight: 700; text-align: right; word-spacing: normal }
 
 @media (max-width: 640px) {
+  main > header { padding: 0.25rem 0.6rem }
+  main > header nav { order: 1; width: 100% }
+  main > header nav button { flex: 1; gap: 0.15rem; min-height: 2rem; padding-inline: 0; font-size: 0.8rem }
   main { width: 100% }
-  main > header { padding-inline: 0.75rem }
   h1 { font-size: 1.1rem }
   canvas { aspect-ratio: 400 / 600; border-radius: 0 }
   .controls { flex-direction: column; align-items: stretch; padding: 0.5rem 0.75rem; border-radius: 0 }

@@ -1,16 +1,19 @@
+import widgets/dialog
 import ./controls { Controls }
+import ./header { Header }
 import ./ledger { Ledger }
 import ./play
 import ./stage { Stage }
 
 view Page() {
   <main class="light" on.keydown={press(event)}>
-    <header><h1>"Scraps for the Storks"</h1></header>
+    <Header/>
     <div class="shop">
       <Stage/>
       <Controls/>
     </div>
     <Ledger/>
+    <dialog.ConfirmDialog/>
   </main>
 }
 

@@ -102,7 +102,7 @@ test "a reload keeps the day, and a move in another tab drops this one's picks" 
 
 test "the game goes on when storage is damaged or full" {
   tab = open_shop()
-  tab.store(:local, "round", "\{\"day\":")
+  tab.store(:local, "week", "\{\"today\":")
   tab.reload()
   tab.set_storage_full(true)
   chop(tab, "orange brave")

@@ -1,18 +1,16 @@
 // The bar under the scene, which says what the next move would do and has its buttons.
 import ./captions { cut_text, meal_text, result_text }
 import ./play
+import ./rules/week { first_seed }
 
 pub view Controls() {
   <div class="controls">
     <div class="captions" role="status">
       <p class="verdict">{verdict()}</p>
-      if not play.game.is_over() {
-        <p class="outlook">{meal_text(play.game, play.preview)}</p>
-      }
+      <p class="outlook">{outlook()}</p>
     </div>
-    // The focus goes back to the scene, so that Enter chops and doesn't press this button again.
-    <div class="buttons" on.click={Window.focus("stage")}>
-      if not play.game.is_over() { <MoveButtons/> }
+    <div class="buttons">
+      if play.game.is_over() { <EndButtons/> } else { <MoveButtons/> }
     </div>
   </div>
 }
@@ -34,16 +32,57 @@ fn verdict() -> Text {
   cut_text(play.game, play.preview.chosen)
 }
 
-view MoveButtons() {
-  if play.is_closing {
-    <button on.click={play.put_back()}>"Stay open"</button>
-  } else if play.preview.chosen.is_empty() {
-    <button disabled={not play.can_pick} on.click={play.offer_to_close()}>"Close shop"</button>
-  } else {
-    <button on.click={play.put_back()}>"Put back"</button>
+fn outlook() -> Text {
+  goal = "Win by {play.sausage.par.ceil_div(2)} for two stars, or by {play.sausage.par} for three."
+  if play.game.is_over() {
+    return if play.stars == 3 {
+      "That's three stars. The old butcher would be proud."
+    } else {
+      goal
+    }
   }
 
-  <button class="primary" disabled={not play.is_ready} on.click={play.make_move()}>
+  if play.preview.uncut.size < play.game.sausage.size { return meal_text(play.game, play.preview) }
+  if play.day == :monday and play.seed == first_seed {
+    return "Try ORANGE. Pick or type its letters, and the A and H that you skip will fall to the storks."
+  }
+
+  "{play.day.news} They score {play.day.storks} a letter. {goal}"
+}
+
+view MoveButtons() {
+  if play.is_closing {
+    <Button on.press={play.put_back()}>"Stay open"</Button>
+  } else if play.preview.chosen.is_empty() {
+    <Button disabled={not play.can_pick} on.press={play.offer_to_close()}>"Close shop"</Button>
+  } else {
+    <Button on.press={play.put_back()}>"Put back"</Button>
+  }
+
+  <Button class="primary" disabled={not play.is_ready} on.press={play.make_move()}>
     if play.move is :sweep { "Sweep up" } else { "Chop" }
+  </Button>
+}
+
+view EndButtons() {
+  <Button on.press={play.try_again()}>"Try again"</Button>
+  if play.stars > 0 and play.day.next() is some(next) {
+    <Button class="primary" on.press={play.go_to(next)}>"On to {next.title}"</Button>
+  } else {
+    <Button class="primary" on.press={play.stuff_another()}>"Stuff another"</Button>
+  }
+}
+
+// These buttons replace each other, so the second half of a double click would land on another.
+// The focus goes back to the scene, where Enter chops.
+view Button(children: view(), on.press, ...button) {
+  <button
+    ...
+    on.click={
+      Window.focus("stage")
+      if event.click_count < 2 { on.press() }
+    }
+  >
+    children()
   </button>
 }

@@ -1,17 +1,12 @@
 // The day that's being played, and the move that the player is lining up.
-import json { Json }
 import storage
 import ./rules/advice { Craving, cravings_for }
-import ./rules/days { Day, replay, sausage_for }
+import ./rules/days { Day, replay, sausage_for, stars_for }
 import ./rules/game { Move, Sale }
+import ./rules/week { Week }
 import ./scene/playback { Playback }
 
-// Only the moves are saved, and the rules work out the rest. So nothing in storage can put a letter
-// in two places. Everyone's first sausage is the same gentle one.
-data Round { day: Day = :monday, seed: Int = 1, moves: List<Move> = [] }
-Round is Json
-
-live round = storage.slot("round", Round {}, on.outside_change: put_back())
+live week = storage.slot("week", Week {}, on.outside_change: put_back())
 
 // The positions of the picked links, in order.
 var picks: List<Int> = []
@@ -23,15 +18,19 @@ pub var missing_letter: u8? = none
 // The latest move, for as long as it's being acted out.
 pub var playback: Playback? = none
 
-pub live day = @round.value.day
-live seed = @round.value.seed
+pub live day = @week.value.today
+pub live seed = @week.value.round().seed
 pub live sausage = sausage_for(@day, @seed)
-pub live game = replay(@day, @sausage.letters, @round.value.moves)
+pub live game = replay(@day, @sausage.letters, @week.value.round().moves)
+pub live stars = stars_for(@game.lead(), @sausage.par)
 pub live can_pick = @game.has_a_cut()
 pub live move: Move = if @is_closing or not @can_pick { :sweep } else { :cut(@picks) }
 pub live preview = @game.preview(@move)
 pub live sale: Sale? = some(@game.sale_of(@preview.chosen)) catch _ { none }
-pub live is_ready = not @game.is_over() and (@move is :sweep or @sale is not none)
+
+// A playback hides the preview, so no move can be made until it ends.
+pub live is_ready =
+  @playback is none and not @game.is_over() and (@move is :sweep or @sale is not none)
 
 // Once a meal is coming, another letter could change all of it, so the preview takes over from
 // these.
@@ -86,9 +85,31 @@ pub fn make_move() {
   if not @is_ready { return }
   made = copy @move
   acting = Playback { before: @game, preview: @preview, buyer: @sale?.spot }
-  @round.change(it => it.moves.push(made))
+  @week.change(it => it.round().record(made, acting.before))
   put_back()
+  if @game.is_over() { keep_stars() }
   if not wants_stillness() { @playback = acting }
+}
+
+fn keep_stars() {
+  earned = @stars
+  @week.change(it => it.round().best = max(it.round().best, earned))
+}
+
+pub fn best_on(other: Day) -> Int { @week.value.rounds[Int(other)].best }
+
+pub fn go_to(other: Day) {
+  @week.change(it => it.today = other)
+  put_back()
+}
+
+pub fn try_again() { restart(@seed) }
+
+pub fn stuff_another() { restart(Random.below(1_000_000_000)) }
+
+fn restart(new_seed: Int) {
+  @week.change(it => it.round().restart(new_seed))
+  put_back()
 }
 
 pub fn wants_stillness() -> Bool { Window.matches_media("(prefers-reduced-motion: reduce)") }

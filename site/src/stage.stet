@@ -52,6 +52,7 @@ fn paint(canvas: HTMLCanvasElement, pen: Pen, time: F64) {
     cravings: play.cravings,
     buyer: play.sale?.spot,
     playback: play.playback,
+    stars: play.stars,
     time,
   }
 

@@ -71,3 +71,12 @@ test "with reduced motion, the scraps are on the pavement at once" {
   chop(tab, "orange")
   expect colors(tab, [347.0, 396.0], 593.0) == [scrap, scrap]
 }
+
+test "the closing sign fills in the stars that were earned" {
+  tab = open_shop()
+  chop(tab, "orange brave here")
+  tab.click("Close shop")
+  tab.click("Sweep up")
+  tab.press("escape")
+  expect colors(tab, [538.0, 600.0, 662.0], 326.0) == ["ffcd4d", "fff7e6", "fff7e6"]
+}

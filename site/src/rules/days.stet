@@ -9,7 +9,7 @@ import ./words { everyday }
 pub table Day | title: Str  | links: Int | storks: Int | gristle: Int | news: Str {
   monday      | "Monday"    | 40         | 2           | 40           | "Two storks have joined the line."
   tuesday     | "Tuesday"   | 50         | 3           | 45           | "Word has got around, and a third stork has come."
-  wednesday   | "Wednesday" | 60         | 3           | 65           | "Today's sausage is full of gristle."
+  wednesday   | "Wednesday" | 60         | 3           | 65           | "The storks have heard that today's sausage is full of gristle."
   thursday    | "Thursday"  | 60         | 4           | 60           | "A fourth stork says that it was here first."
   friday      | "Friday"    | 60         | 5           | 65           | "It's market day, and there are five of them."
 }

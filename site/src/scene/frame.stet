@@ -12,6 +12,8 @@ pub data Frame {
   // The spot of the customer who'd buy the picked word.
   buyer: Int?,
   playback: Playback? = none,
+  // What the day has earned, once it's over.
+  stars: Int = 0,
   // In seconds. It only drives the fidgeting.
   time: F64,
 }

@@ -9,6 +9,7 @@ import ./people { draw_chalkboard, draw_customer, draw_order }
 import ./pieces { pieces_at_rest }
 import ./playback { Playback, landed_at }
 import ./props { draw_cleaver, draw_parcel }
+import ./result { draw_result }
 import ./sausage { draw_feather, draw_piece, draw_twine }
 import ./shop { draw_counter, draw_street, draw_wall }
 import ./thought { draw_thought, thought_in }
@@ -30,6 +31,7 @@ pub fn draw_picture(pen: Pen, frame: Frame) {
     draw_twine(pen, layout, frame.preview.uncut, game.sausage.size)
     for piece in pieces_at_rest(layout, game, frame.preview) { draw_piece(pen, piece) }
     draw_feathers(pen, frame)
+    if game.is_over() { draw_result(pen, layout, frame.stars) }
   }
 }
 

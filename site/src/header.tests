@@ -1,0 +1,68 @@
+import test_tabs { css, wait }
+import ./helpers { chop, letter_counts, open_shop, outlook_of, verdict_of }
+
+with test_tabs
+
+test "a perfect day earns three stars, which a worse one doesn't take away" {
+  tab = open_shop()
+  expect outlook_of(tab).starts_with("Try ORANGE.")
+  chop(tab, "orange van brave hammer hair bed")
+
+  // A stray Enter can't sweep up before the sweep has been previewed.
+  tab.press("enter")
+  expect verdict_of(tab) == "No order can be cut from what's left, so it's time to sweep up."
+  wait(4s)
+  tab.double_click("Sweep up")
+  expect verdict_of(tab) == "You beat the storks, 79 to 10!"
+  expect letter_counts(tab) == [0, 27, 8, 5]
+  tab.click("Try again")
+  expect letter_counts(tab) == [40, 0, 0, 0]
+  tab.click("Close shop")
+  tab.click("Sweep up")
+  expect verdict_of(tab).starts_with("You lost to the storks, 0 to ")
+  expect tab.is_visible("Stuff another")
+  tab.reload()
+  expect tab.is_visible("Monday, 3 stars")
+}
+
+test "a narrow win earns one star, and leads on to the next day" {
+  tab = open_shop()
+  chop(tab, "orange brave here")
+  tab.click("Close shop")
+  tab.press("enter")
+  expect tab.is_visible("Monday, 1 star")
+  expect outlook_of(tab) == "Win by 35 for two stars, or by 69 for three."
+  tab.click("On to Tuesday")
+  expect letter_counts(tab) == [50, 0, 0, 0] and outlook_of(tab).contains("They score 3 a letter.")
+}
+
+test "looking at another day loses nothing" {
+  tab = open_shop()
+  chop(tab, "orange")
+  tab.click("Friday, 0 stars")
+  expect letter_counts(tab) == [60, 0, 0, 0]
+  tab.click("Monday, 0 stars")
+  expect letter_counts(tab) == [32, 6, 2, 0]
+}
+
+test "a half-cut sausage is only replaced after asking" {
+  tab = open_shop()
+  first = tab.texts(css("#counter p"))
+  chop(tab, "orange")
+  tab.click("New sausage")
+  tab.click("Cancel")
+  expect letter_counts(tab) == [32, 6, 2, 0]
+  tab.click("New sausage")
+  tab.click("Start over")
+  expect letter_counts(tab) == [40, 0, 0, 0] and tab.texts(css("#counter p")) != first
+}
+
+test "a saved move that the rules refuse doesn't block the next" {
+  tab = open_shop()
+  chop(tab, "orange van")
+  saved = tab.stored(:local, "week") else panic("nothing was saved")
+  tab.store(:local, "week", saved.replace("[8,9,11]", "[8,10,11]"))
+  expect tab.texts(css("#parcels li")) == ["ORANGE 21"]
+  chop(tab, "brave")
+  expect tab.texts(css("#parcels li")) == ["ORANGE 21", "BRAVE 15"]
+}
