@@ -10,6 +10,9 @@ pub view Controls() {
       <p class="outlook">{outlook()}</p>
     </div>
     <div class="buttons">
+      <Button class="ghost" can_repeat={true} disabled={not play.can_undo} on.press={play.undo()}>
+        "Undo"
+      </Button>
       if play.game.is_over() { <EndButtons/> } else { <MoveButtons/> }
     </div>
   </div>
@@ -25,10 +28,7 @@ fn verdict() -> Text {
     return "Closing sweeps the rest of the sausage onto the pavement."
   }
 
-  if play.missing_letter is some(letter) {
-    return "There's no {Char(letter)} further along the sausage."
-  }
-
+  if play.notice is some(notice) { return notice }
   cut_text(play.game, play.preview.chosen)
 }
 
@@ -51,6 +51,9 @@ fn outlook() -> Text {
 }
 
 view MoveButtons() {
+  <Button class="ghost" disabled={not play.can_hint} on.press={play.hint()}>
+    "Hint ({play.hints_left})"
+  </Button>
   if play.is_closing {
     <Button on.press={play.put_back()}>"Stay open"</Button>
   } else if play.preview.chosen.is_empty() {
@@ -73,14 +76,14 @@ view EndButtons() {
   }
 }
 
-// These buttons replace each other, so the second half of a double click would land on another.
-// The focus goes back to the scene, where Enter chops.
-view Button(children: view(), on.press, ...button) {
+// Most of these buttons replace each other, so the second half of a double click would land on
+// another. The focus goes back to the scene, where Enter chops.
+view Button(can_repeat: Bool = false, children: view(), on.press, ...button) {
   <button
     ...
     on.click={
       Window.focus("stage")
-      if event.click_count < 2 { on.press() }
+      if can_repeat or event.click_count < 2 { on.press() }
     }
   >
     children()

@@ -1,6 +1,6 @@
 // The day that's being played, and the move that the player is lining up.
 import storage
-import ./rules/advice { Craving, cravings_for }
+import ./rules/advice { Craving, cravings_for, hint_for }
 import ./rules/days { Day, replay, sausage_for, stars_for }
 import ./rules/game { Move, Sale }
 import ./rules/week { Week }
@@ -12,8 +12,8 @@ live week = storage.slot("week", Week {}, on.outside_change: put_back())
 var picks: List<Int> = []
 pub var is_closing = false
 
-// A letter that was just typed, but isn't there to pick.
-pub var missing_letter: u8? = none
+// Why the last thing that the player tried did nothing.
+pub var notice: Text? = none
 
 // The latest move, for as long as it's being acted out.
 pub var playback: Playback? = none
@@ -24,6 +24,9 @@ pub live sausage = sausage_for(@day, @seed)
 pub live game = replay(@day, @sausage.letters, @week.value.round().moves)
 pub live stars = stars_for(@game.lead(), @sausage.par)
 pub live can_pick = @game.has_a_cut()
+pub live can_undo = @game.counter.size < @game.sausage.size
+pub live hints_left = @week.value.round().hints_left()
+pub live can_hint = @can_pick and @week.value.round().allows_hint(@game.counter.size)
 pub live move: Move = if @is_closing or not @can_pick { :sweep } else { :cut(@picks) }
 pub live preview = @game.preview(@move)
 pub live sale: Sale? = some(@game.sale_of(@preview.chosen)) catch _ { none }
@@ -58,7 +61,7 @@ pub fn pick_letter(letter: u8) {
       is some(link) {
     toggle(link.position)
   } else {
-    @missing_letter = letter
+    @notice = "There's no {Char(letter)} further along the sausage."
   }
 }
 
@@ -71,7 +74,7 @@ pub fn put_back() { set_picks([]) }
 fn set_picks(take positions: List<Int>) {
   @picks = positions.sorted()
   @is_closing = false
-  @missing_letter = none
+  @notice = none
   @playback = none
 }
 
@@ -89,6 +92,25 @@ pub fn make_move() {
   put_back()
   if @game.is_over() { keep_stars() }
   if not wants_stillness() { @playback = acting }
+}
+
+pub fn undo() {
+  so_far = copy @game
+  @week.change(it => it.round().undo(so_far))
+  put_back()
+}
+
+pub fn hint() {
+  if not @can_hint { return }
+  positions = hint_for(@game) else {
+    put_back()
+    @notice = "No hint comes to mind, though there's still a word to be found."
+    return
+  }
+
+  links_left = @game.counter.size
+  @week.change(it => it.round().spend_hint(links_left))
+  set_picks(positions)
 }
 
 fn keep_stars() {

@@ -1,0 +1,43 @@
+import test_tabs
+import ./helpers { chop, letter_counts, open_shop, verdict_of }
+
+with test_tabs
+
+test "undo takes back a sweep and then each cut, with the storks' meals and the orders" {
+  tab = open_shop()
+  expect tab.is_disabled("Undo")
+  chop(tab, "orange brave here")
+  tab.click("Close shop")
+  tab.click("Sweep up")
+  expect letter_counts(tab) == [0, 15, 5, 20]
+  tab.click("Undo")
+  expect letter_counts(tab) == [12, 15, 5, 8]
+  tab.double_click("Undo")
+  expect letter_counts(tab) == [32, 6, 2, 0]
+  expect verdict_of(tab) == "Spell a word of 3, 4 or 5 letters, from left to right."
+}
+
+test "there are three hints, which undo doesn't refund, and seeing one again is free" {
+  tab = open_shop()
+  tab.click("Hint (3)")
+  expect verdict_of(tab) == "Chef Amara will pay 21 for ORANGE."
+  tab.click("Put back")
+  for label in ["Hint (2)", "Hint (2)", "Hint (1)"] {
+    tab.click(label)
+    tab.press("enter")
+  }
+
+  expect tab.is_disabled("Hint (0)")
+  tab.click("Undo")
+  expect tab.is_enabled("Hint (0)")
+}
+
+test "a hint that finds nothing isn't spent" {
+  tab = open_shop()
+
+  // This leaves D I L L. Pip would buy ILL, but it isn't one of the everyday words.
+  chop(tab, "orange tile")
+  tab.click("Hint (3)")
+  expect verdict_of(tab) == "No hint comes to mind, though there's still a word to be found."
+  expect tab.is_enabled("Hint (3)")
+}
