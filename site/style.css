@@ -93,6 +93,17 @@ canvas:focus-visible { outline: none }
 .ledger li { display: flex; justify-content: space-between; margin: 0 }
 .ledger .total { color: var(--cream); font-weight: 700; text-align: right; word-spacing: normal }
 
+dialog { background: var(--cream) }
+.help { width: min(40rem, 100% - 1rem); max-width: none }
+.help ol li { margin-block: 0.35rem }
+.help details p { margin-block: 0.5rem; font-size: 0.85rem }
+.legend { display: flex; flex-wrap: wrap; gap: 0.5rem 1.25rem; padding: 0; list-style: none }
+.legend li { margin: 0 }
+.legend span { display: inline-block; margin-right: 0.4rem; padding: 0.2rem 0.7rem; border: 2px solid #0004; border-radius: 1rem; font: 700 1.1rem var(--font-heading) }
+.legend .picked { background: #ffd75e }
+.legend .scrap { background: #ecd6cc; rotate: -10deg }
+.legend .doomed { background: #434a66; color: white; rotate: 10deg }
+
 @media (max-width: 640px) {
   main > header { padding: 0.25rem 0.6rem }
   main > header nav { order: 1; width: 100% }

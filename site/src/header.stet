@@ -1,10 +1,13 @@
 // The title, and the buttons that aren't about one move.
 import icons { Icon }
 import widgets/dialog
+import ./help { Help }
 import ./play
 import ./rules/days { Day }
 
 pub view Header() {
+  var shows_help = false
+
   <header>
     <h1>"Scraps for the Storks"</h1>
     <nav aria-label="Days">
@@ -13,7 +16,11 @@ pub view Header() {
     <button aria-label="New sausage" on.click={await replace_sausage()}>
       <Icon name={icons.refresh_cw}/><span>"New sausage"</span>
     </button>
+    <button aria-label="How to play" on.click={@shows_help = true}>
+      <Icon name={icons.circle_question_mark}/><span>"How to play"</span>
+    </button>
   </header>
+  if @shows_help { <Help on.close={@shows_help = false}/> }
 }
 
 view DayButton(day: Day) {

@@ -66,3 +66,14 @@ test "a saved move that the rules refuse doesn't block the next" {
   chop(tab, "brave")
   expect tab.texts(css("#parcels li")) == ["ORANGE 21", "BRAVE 15"]
 }
+
+test "the help lists the storks' words, and keys don't reach the counter behind it" {
+  tab = open_shop()
+  chop(tab, "ora")
+  tab.click("How to play")
+  tab.click("The 303 words that the storks know")
+  expect tab.texts(css("details p")).last() == "10 letters: undertaker"
+  tab.press("n")
+  tab.press("escape")
+  expect tab.count(css("dialog")) == 0 and verdict_of(tab).starts_with("ORA…")
+}
