@@ -4,6 +4,7 @@ import widgets/dialog
 import ./help { Help }
 import ./play
 import ./rules/days { Day }
+import ./sound
 
 pub view Header() {
   var shows_help = false
@@ -18,6 +19,9 @@ pub view Header() {
     </button>
     <button aria-label="How to play" on.click={@shows_help = true}>
       <Icon name={icons.circle_question_mark}/><span>"How to play"</span>
+    </button>
+    <button aria-label={if sound.is_muted { "Unmute" } else { "Mute" }} on.click={sound.toggle()}>
+      <Icon name={if sound.is_muted { icons.volume_x } else { icons.volume_2 }}/>
     </button>
   </header>
   if @shows_help { <Help on.close={@shows_help = false}/> }

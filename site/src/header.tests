@@ -77,3 +77,10 @@ test "the help lists the storks' words, and keys don't reach the counter behind 
   tab.press("escape")
   expect tab.count(css("dialog")) == 0 and verdict_of(tab).starts_with("ORA…")
 }
+
+test "muting is remembered" {
+  tab = open_shop()
+  tab.click("Mute")
+  tab.reload()
+  expect tab.is_visible("Unmute")
+}

@@ -5,6 +5,7 @@ import ./rules/days { Day, replay, sausage_for, stars_for }
 import ./rules/game { Move, Sale }
 import ./rules/week { Week }
 import ./scene/playback { Playback }
+import ./sound
 
 live week = storage.slot("week", Week {}, on.outside_change: put_back())
 
@@ -91,7 +92,7 @@ pub fn make_move() {
   @week.change(it => it.round().record(made, acting.before))
   put_back()
   if @game.is_over() { keep_stars() }
-  if not wants_stillness() { @playback = acting }
+  if wants_stillness() { sound.make(:chop) } else { @playback = acting }
 }
 
 pub fn undo() {
@@ -137,6 +138,11 @@ fn restart(new_seed: Int) {
 pub fn wants_stillness() -> Bool { Window.matches_media("(prefers-reduced-motion: reduce)") }
 
 pub fn advance(seconds: F64) {
+  // A hidden tab gets no frames, and shouldn't catch up on its noises when it's shown again.
+  if seconds < 0.5 {
+    for cue in @playback?.cues_within(seconds) else [] { sound.make(cue) }
+  }
+
   if edit @playback is some(playback) {
     playback.elapsed += seconds
     if playback.is_done() { @playback = none }

@@ -14,6 +14,11 @@ pub const landed_at = 1.05
 const customer_gone_at = 1.85
 const customer_replaced_at = 2.15
 
+// How many times the cleaver comes down.
+pub const strokes = 3
+
+pub type Cue = chop | coin | gulp
+
 pub data Playback { before: Game, preview: Preview, buyer: Int?, elapsed: F64 = 0.0 }
 
 // How far it has got from one time to another, from 0 to 1.
@@ -59,6 +64,17 @@ pub fn Playback.ducking(self) -> F64 {
     @between(customer_gone_at - 0.3, customer_gone_at)
       - @between(customer_gone_at, customer_replaced_at)
   )
+}
+
+// The noises that are due in the next few seconds.
+pub fn Playback.cues_within(self, seconds: F64) -> List<Cue> {
+  var cues = List.filled_by(strokes, i => (chopped_at * (F64(i) + 0.5) / F64(strokes), Cue.chop))
+  if @buyer is not none { cues.push((landed_at, :coin)) }
+  for course in 0..@preview.meal.words.size {
+    cues.push((@course_starts_at(course + 1) - 0.2, :gulp))
+  }
+
+  cues.filter(((time, _)) => @elapsed <= time < @elapsed + seconds).map(((_, cue)) => cue)
 }
 
 // Every letter that hasn't yet been wrapped or swallowed.

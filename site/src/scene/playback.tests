@@ -32,3 +32,15 @@ test "a playback goes from one picture to the next, and never shows a letter twi
       == places(pieces_at_rest(wide, game, game.preview(:cut([]))))
   }
 }
+
+test "each noise is made once, in order" {
+  game = Game("WAXLAMB", 2)
+  var playback = Playback { before: game, preview: game.preview(:cut([3, 4, 5, 6])), buyer: 0 }
+  var heard = List<Cue>()
+  while not playback.is_done() {
+    heard += playback.cues_within(0.05)
+    playback.elapsed += 0.05
+  }
+
+  expect heard == [:chop, :chop, :chop, :coin, :gulp]
+}

@@ -3,9 +3,7 @@ import math { pi }
 import ./geometry { Area, Point }
 import ./layout { Layout }
 import ./pen { Pen, cream, ink }
-import ./playback { Playback, chopped_at }
-
-pub const strokes = 3
+import ./playback { Playback, chopped_at, strokes }
 
 // The cleaver's strokes are spread along the cut, and the last comes at its end.
 pub fn draw_cleaver(pen: Pen, layout: Layout, playback: Playback) {
