@@ -14,7 +14,7 @@ html, body { background: #261c1d }
 
 /* The page narrows in a low window, so that the scene and its controls show together. */
 main {
-  width: min(100% - 2rem, max(50rem, (100dvh - 10.75rem) * 1200 / 660), 90rem);
+  width: min(100% - 2rem, max(54rem, (100dvh - 10.75rem) * 1200 / 660), 90rem);
   margin: 0 auto;
   padding-bottom: 2rem;
   background: none;
@@ -40,6 +40,10 @@ main > header [aria-pressed="true"]:enabled { background: var(--red); color: var
 
 @container (max-width: 68rem) {
   main > header > button span { display: none }
+}
+
+@container (max-width: 53rem) {
+  main > header nav { order: 1; width: 100% }
 }
 
 /* The canvas's two shapes are those of scene/layout.stet. */
@@ -80,7 +84,7 @@ canvas:focus-visible { outline: none }
 
 .ledger {
   display: grid;
-  grid-template-columns: repeat(auto-fit, minmax(11rem, 1fr));
+  grid-template-columns: repeat(auto-fit, minmax(9rem, 1fr));
   gap: 1rem 2rem;
   padding: 1.25rem 1.1rem;
   color: #dccbbb;
@@ -92,6 +96,8 @@ canvas:focus-visible { outline: none }
 .ledger ul { margin: 0; padding: 0; list-style: none }
 .ledger li { display: flex; justify-content: space-between; margin: 0 }
 .ledger .total { color: var(--cream); font-weight: 700; text-align: right; word-spacing: normal }
+
+.answer { padding-inline: 1.1rem; color: #dccbbb }
 
 dialog { background: var(--cream) }
 .help { width: min(40rem, 100% - 1rem); max-width: none }
@@ -106,13 +112,17 @@ dialog { background: var(--cream) }
 
 @media (max-width: 640px) {
   main > header { padding: 0.25rem 0.6rem }
-  main > header nav { order: 1; width: 100% }
   main > header nav button { flex: 1; gap: 0.15rem; min-height: 2rem; padding-inline: 0; font-size: 0.8rem }
   main { width: 100% }
   h1 { font-size: 1.1rem }
-  canvas { aspect-ratio: 400 / 600; border-radius: 0 }
+  canvas {
+    width: min(100%, max(20rem, (100dvh - 13.1rem) * 400 / 600));
+    margin-inline: auto;
+    aspect-ratio: 400 / 600;
+    border-radius: 0;
+  }
   .controls { flex-direction: column; align-items: stretch; padding: 0.5rem 0.75rem; border-radius: 0 }
-  .captions { min-height: 3.4rem; font-size: 0.8rem }
-  .verdict { font-size: 0.85rem }
+  .captions { min-height: 4.15rem; font-size: 0.8rem; line-height: 1.25 }
+  .verdict { font-size: 0.85rem; line-height: 1.25 }
   .buttons button:nth-child(n) { flex: auto; min-width: 0; padding-inline: 0.5rem }
 }

@@ -10,6 +10,15 @@ test "the shop fits a desk and a phone" {
   expect not tab.overflows_horizontally(css("html"))
 }
 
+test "the controls don't hide the pavement on a laptop or a phone" {
+  tab = open_shop()
+  for (width, height) in [(1366, 680), (375, 720)] {
+    tab.resize(width, height)
+    scene = tab.bounding_box(css("canvas"))
+    expect scene.y + scene.height <= tab.bounding_box(css(".controls")).y + 1.0
+  }
+}
+
 test "a typed word is priced, chopped and accounted for" {
   tab = open_shop()
   expect verdict_of(tab) == "Spell a word of 4, 5 or 6 letters, from left to right."

@@ -8,7 +8,9 @@ pub fn in_a_list(items: [Text], conjunction: Str) -> Text {
   "{items[..items.size - 1].join(", ")} {conjunction} {items[items.size - 1]}"
 }
 
-pub fn spelled_out(links: [Link]) -> Text { links.map(link => "{Char(link.letter)}").join(" ") }
+pub fn spelled_out(links: [Link]) -> Text {
+  if links.is_empty() { "Nothing" } else { links.map(link => "{Char(link.letter)}").join(" ") }
+}
 
 pub fn orders_text(game: Game) -> Text {
   lengths = game.line.at_counter().map(customer => customer.length).sorted()

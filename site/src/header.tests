@@ -32,7 +32,11 @@ test "a narrow win earns one star, and leads on to the next day" {
   tab.press("enter")
   expect tab.is_visible("Monday, 1 star")
   expect outlook_of(tab) == "Win by 35 for two stars, or by 69 for three."
+  tab.click("How the old butcher cut it")
+  expect tab.texts(css(".answer p"))
+    == ["He sold ORANGE, VAN, BRAVE, HAMMER, HAIR and BED, and won 79 to 10."]
   tab.click("On to Tuesday")
+  expect tab.count(css(".answer")) == 0
   expect letter_counts(tab) == [50, 0, 0, 0] and outlook_of(tab).contains("They score 3 a letter.")
 }
 

@@ -1,7 +1,8 @@
 // Accounts for every letter of the sausage, in words.
-import ./captions { spelled_out }
+import ./captions { in_a_list, spelled_out }
 import ./play
 import ./rules/customers { price_of }
+import ./rules/days { replay }
 
 pub view Ledger() {
   game = play.game
@@ -30,6 +31,17 @@ pub view Ledger() {
       <p class="total">"Their score: {game.stork_score()}"</p>
     </Place>
   </div>
+  if game.is_over() { <Answer/> }
+}
+
+view Answer() {
+  best = replay(play.day, play.sausage.letters, play.sausage.solution)
+  words = in_a_list(best.parcels.map(word => word.text), "and")
+
+  <details class="answer">
+    <summary>"How the old butcher cut it"</summary>
+    <p>"He sold {words}, and won {best.takings()} to {best.stork_score()}."</p>
+  </details>
 }
 
 view Place(title: Str, letters: Int, children: view(), ...section) {

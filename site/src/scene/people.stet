@@ -1,8 +1,6 @@
-// The customers, their orders, and the chalkboard that keeps score.
+// The customers and their orders.
 import ../rules/customers { Customer }
-import ../rules/game { Game }
 import ./geometry { Area, Point }
-import ./layout { Layout }
 import ./pen { Pen, cream, gold, ink, red }
 
 const shoulders = "M-54 12 C-54 -44 -34 -56 0 -56 C34 -56 54 -44 54 12Z"
@@ -105,23 +103,4 @@ pub fn draw_order(pen: Pen, bubble: Area, customer: Customer, is_filled: Bool) {
   pen.write(customer.title, bubble.at(0.5, 0.19), max(size * 0.55, 9.5), "#6b5a55")
   pen.write("{customer.length} letters", bubble.at(0.5, 0.49), max(size, 14.0), ink)
   pen.write("pays {customer.price}", bubble.at(0.5, 0.78), max(size * 0.7, 11.5), red)
-}
-
-pub fn draw_chalkboard(pen: Pen, layout: Layout, game: Game) {
-  board = layout.chalkboard
-  next = "Next order: {game.line.next_up().length}"
-  pen.box(board.grown(board.height * 0.06), "#96642f", radius: 6.0)
-  pen.box(board, "#27332f", radius: 3.0)
-  if layout.is_tall() {
-    pen.write("You {game.takings()}", board.at(0.13, 0.5), 16.0, gold)
-    pen.write("Storks {game.stork_score()}", board.at(0.44, 0.5), 16.0, cream)
-    pen.write(next, board.at(0.82, 0.5), 12.0, "#b9c9c0")
-    return
-  }
-
-  pen.write("YOU", board.at(0.26, 0.17), 15.0, gold)
-  pen.write("{game.takings()}", board.at(0.26, 0.47), 42.0, gold)
-  pen.write("STORKS", board.at(0.73, 0.17), 15.0, cream)
-  pen.write("{game.stork_score()}", board.at(0.73, 0.47), 42.0, cream)
-  pen.write("{next} letters", board.at(0.5, 0.84), 14.0, "#b9c9c0")
 }

@@ -2,10 +2,11 @@
 import ../rules/customers { Customer }
 import ../rules/links { text_of }
 import ./birds { Pose, draw_stork }
+import ./chalkboard { draw_chalkboard }
 import ./frame { Frame }
 import ./geometry { eased }
 import ./pen { Pen }
-import ./people { draw_chalkboard, draw_customer, draw_order }
+import ./people { draw_customer, draw_order }
 import ./pieces { pieces_at_rest }
 import ./playback { Playback, landed_at }
 import ./props { draw_cleaver, draw_parcel }

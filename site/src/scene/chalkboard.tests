@@ -1,0 +1,14 @@
+import ./layout { tall, wide }
+
+fn read_board(layout: Layout, game: Game) -> Text {
+  labels_for(layout, game).map(label => label.text).join(" ")
+}
+
+test "the board has both scores, and the next order while there's sausage to fill it" {
+  layout = each(wide, tall)
+  var game = Game("WAXLAMBS", 2)
+  game.play(:cut([3, 4, 5, 6]))
+  expect read_board(layout, game) == "YOU 10 STORKS 6 Next up: 7 letters"
+  game.play(:sweep)
+  expect read_board(layout, game) == "YOU 10 STORKS 6 Sold out"
+}
