@@ -117,3 +117,9 @@ test "the game goes on when storage is damaged or full" {
   chop(tab, "orange brave")
   expect letter_counts(tab) == [21, 11, 8, 0]
 }
+
+test "random clicks and keys don't break the page" {
+  tab = open_shop()
+  chop(tab, "orange")
+  tab.run_random_steps(40)
+}

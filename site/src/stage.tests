@@ -80,3 +80,16 @@ test "the closing sign fills in the stars that were earned" {
   tab.press("escape")
   expect colors(tab, [538.0, 600.0, 662.0], 326.0) == ["ffcd4d", "fff7e6", "fff7e6"]
 }
+
+test "the day's storks are all there, and a served customer gives way to the next" {
+  tab = open_shop()
+  wing = "343a4e"
+  expect colors(tab, [825.0, 980.0, 1135.0], 462.0).map(color => color == wing)
+    == [true, true, false]
+  expect colors(tab, [706.0], 179.0) == ["ffffff"]
+  chop(tab, "orange")
+  wait(3s)
+  expect colors(tab, [706.0], 179.0) == ["ee9a2c"]
+  tab.click("Tuesday, 0 stars")
+  expect colors(tab, [825.0, 980.0, 1135.0], 462.0) == [wing, wing, wing]
+}

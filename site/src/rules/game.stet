@@ -53,6 +53,8 @@ pub proof fn is_in_one_place(game: Game, position: Int) {
 }
 
 pub fn Game.new(letters: [u8], storks: Int) -> Game {
+  claim result.sausage.map(link => link.letter) == letters
+
   sausage = links_of(letters)
   Game { sausage, counter: sausage, storks }
 }
@@ -102,6 +104,12 @@ pub fn Game.sale_of(self, chosen: [Link]) -> Sale {
   Sale { word: Word(text, chosen), spot }
 }
 
+spec fn Game.is_wanted(self, chosen: [Link]) -> Bool {
+  @line.at_counter().any(customer => customer.length == chosen.size)
+    and chosen.map(link => link.letter).utf8() is some(text)
+    and is_word(text)
+}
+
 pub fn Game.play(edit self, move: Move) {
   spec shown = (old self).preview(move)
   claim if fails { identical(self, old self) }
@@ -114,6 +122,18 @@ pub fn Game.play(edit self, move: Move) {
 
   claim if succeeds {
     is_greedy(shown.meal.words, old @pavement + shown.trimmings, menu)
+  }
+
+  // A sweep is always allowed, and so is any word of a length that's been ordered.
+  claim if move is :sweep {
+    succeeds and @counter.is_empty() and @parcels == old @parcels
+  }
+
+  claim if move is :cut(_) { succeeds == (old self).is_wanted(shown.chosen) }
+  claim if move is :cut(_) and succeeds {
+    @counter == shown.uncut
+      and @parcels.map(parcel => parcel.links)
+        == (old @parcels).map(parcel => parcel.links) + [shown.chosen]
   }
 
   // A customer is never handed nonsense, or a length that nobody ordered.

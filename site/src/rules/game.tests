@@ -1,4 +1,6 @@
+import ./days { Day, sausage_for }
 import ./links { text_of }
+import ./words { everyday }
 
 fn cut_for(game: Game, text: Str) -> Move { :cut(game.find(text) else panic("{text} isn't there")) }
 
@@ -54,4 +56,44 @@ test "a sweep gives the storks all that's left" {
   expect not game.has_a_cut() and Game("XLAMZB", 2).has_a_cut()
   game.play(:sweep)
   expect texts(game.eaten) == ["WAX"] and text_of(game.pavement) == "Z" and game.is_over()
+}
+
+// A slow model of the storks, which tries the whole menu in order of preference after every word.
+fn model_meal(edit scraps: List<u8>) -> List<Text> {
+  for word in menu.sorted().sorted_by(word => -word.size) {
+    scraps = without(scraps, word) else continue
+    return [word] + model_meal(edit scraps)
+  }
+
+  []
+}
+
+fn without(take scraps: List<u8>, word: Str) -> List<u8>? {
+  for letter in word.bytes { _ = scraps.remove(try scraps.find(letter)) }
+  scraps
+}
+
+test "a day of careless cuts matches a plain model" (day: Day, seed: u8, choices: [u16; 4]) {
+  var counter = sausage_for(day, seed).letters, scraps = List<u8>(), eaten = List<Text>()
+  var game = Game(counter, day.storks), takings = 0
+  for choice in choices {
+    options = everyday.filter(word => game.can_sell(word))
+    if options.is_empty() { break }
+    word = options[Int(choice) % options.size]
+    game.play(cut_for(game, word))
+    for letter in word.bytes {
+      while counter[0] != letter { scraps.push(counter.remove(0)) }
+      _ = counter.remove(0)
+    }
+
+    takings += word.size * (word.size + 1) / 2
+    eaten += model_meal(edit scraps)
+    expect texts(game.eaten) == eaten and text_of(game.counter).bytes == counter
+  }
+
+  game.play(:sweep)
+  scraps += counter
+  eaten += model_meal(edit scraps)
+  expect texts(game.eaten) == eaten and text_of(game.pavement).bytes == scraps
+  expect game.lead() == takings - eaten.join("").size * day.storks
 }
