@@ -57,8 +57,8 @@ canvas {
 }
 
 canvas.pointing { cursor: pointer }
-canvas:focus-visible { outline: none }
-.shop:has(canvas:focus-visible) { border-radius: 12px; outline: 2px solid #fff7e655; outline-offset: 2px }
+#stage:focus-visible { outline: none }
+.shop:has(#stage:focus-visible) { border-radius: 12px; outline: 2px solid #fff7e655; outline-offset: 2px }
 
 .controls {
   position: sticky;

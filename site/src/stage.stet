@@ -10,17 +10,22 @@ import ./scene/picture { draw_picture }
 pub view Stage() {
   var is_over_link = false
 
-  <canvas
+  // The captions and the ledger say in words all that a player needs from the picture.
+  <div
     id="stage"
     tabindex="0"
     role="application"
     aria-label="The butcher's counter. Type a word, and press Enter to chop it."
-    class.pointing={@is_over_link}
-    on.mount={await animate(element)}
-    on.pointermove={@is_over_link = link_under(event) is not none}
-    on.click={if link_under(event) is some(position) { play.toggle(position) }}
     on.keydown.enter={if not event.repeat { play.make_move() }}
-  ></canvas>
+  >
+    <canvas
+      role="presentation"
+      class.pointing={@is_over_link}
+      on.mount={await animate(element)}
+      on.pointermove={@is_over_link = link_under(event) is not none}
+      on.click={if link_under(event) is some(position) { play.toggle(position) }}
+    ></canvas>
+  </div>
 }
 
 fn link_under(event: PointerEvent) -> Int? {
