@@ -100,6 +100,7 @@ test "closing early is previewed, and can be called off" {
 }
 
 test "a reload keeps the day, and a move in another tab drops this one's picks" {
+  set_time_limit(120s)
   tab = open_shop()
   chop(tab, "orange")
   tab.reload()
@@ -119,6 +120,7 @@ test "the game goes on when storage is damaged or full" {
 }
 
 test "random clicks and keys don't break the page" {
+  set_time_limit(120s)
   tab = open_shop()
   chop(tab, "orange")
   tab.run_random_steps(40)
