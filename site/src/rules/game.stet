@@ -68,6 +68,10 @@ pub fn Game.preview(self, move: Move) -> Preview {
 
   // The cleaver never drops a link that was picked, or goes past the last one.
   claim every link in result.trimmings { not move.picks(link) }
+  claim if move is :cut(positions) {
+    result.chosen == @counter.filter(link => positions.has(link.position))
+  }
+
   claim if move is :cut(_) {
     every link in result.trimmings {
       any kept in result.chosen { link.position < kept.position }
@@ -77,6 +81,10 @@ pub fn Game.preview(self, move: Move) -> Preview {
   claim identical(result.meal, meal_from(@pavement + result.trimmings, menu))
 
   reach = @reach(move)
+  prove @counter == @counter[..reach] + @counter[reach..]
+  prove @counter[reach..].filter(link => move.picks(link)) == []
+  prove @counter.filter(link => move.picks(link))
+    == @counter[..reach].filter(link => move.picks(link))
   chosen = @counter[..reach].filter(link => move.picks(link))
   trimmings = @counter[..reach].filter(link => not move.picks(link))
   Preview {
