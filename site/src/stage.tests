@@ -93,3 +93,12 @@ test "the day's storks are all there, and a served customer gives way to the nex
   tab.click("Tuesday, 0 stars")
   expect colors(tab, [825.0, 980.0, 1135.0], 462.0) == [wing, wing, wing]
 }
+
+test "the feathers count the scraps that are about to fall" {
+  tab = open_shop()
+  expect colors(tab, [196.5], 300.0)[0] > "6"
+
+  // ORANGE would drop A and H, which leaves the storks an M short of HAM.
+  spell(tab, "orange")
+  expect colors(tab, [196.5], 300.0)[0] < "6"
+}
