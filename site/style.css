@@ -91,13 +91,13 @@ canvas.pointing { cursor: pointer }
 }
 
 .ledger h2 { margin: 0 0 0.5rem; padding-bottom: 0.4rem; border-bottom: 1px solid #fff3; color: var(--cream); font-size: 1rem }
-.ledger small { color: var(--gold); font: 0.85rem var(--font-sans); white-space: nowrap }
+.ledger small { display: block; color: var(--gold); font: 0.85rem var(--font-sans); white-space: nowrap }
 .ledger p { margin: 0; word-spacing: 0.15em }
 .ledger ul { margin: 0; padding: 0; list-style: none }
 .ledger li { display: flex; justify-content: space-between; margin: 0 }
 .ledger .total { color: var(--cream); font-weight: 700; text-align: right; word-spacing: normal }
 
-.answer { padding-inline: 1.1rem; color: #dccbbb }
+.answer { padding-inline: 1.1rem; border: 0; color: #dccbbb }
 
 dialog { background: var(--cream) }
 .help { width: min(40rem, 100% - 1rem); max-width: none }

@@ -72,7 +72,8 @@ fn of_cravings(layout: Layout, cravings: [Craving]) -> Thought {
     ),
     footer: match others.size {
       0 => ""
-      1..=6 => "{in_a_list(others, "or")} would feed us too"
+      1 => "The letter {others[0]} would feed us too"
+      2..=6 => "{in_a_list(others, "or")} would feed us too"
       else => "{others.size} other letters would feed us too"
     },
   }

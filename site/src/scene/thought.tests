@@ -22,6 +22,6 @@ test "the bubble spells out the next meal, and gives its whole score" {
 }
 
 test "with no meal coming, it shows what one more letter would spell" {
-  expect read_bubble("LWJZ") == ["WE ONLY NEED ONE O FOR", "JOWL", "A would feed us too"]
+  expect read_bubble("LWJZ") == ["WE ONLY NEED ONE O FOR", "JOWL", "The letter A would feed us too"]
   expect read_bubble("QZ") == ["", "Drop something, butcher.", ""]
 }
