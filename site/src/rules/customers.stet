@@ -11,24 +11,40 @@ pub table Customer | title: Str   | length: Int | price: Int {
 const spots = 3
 
 // The first three are at the counter, and the others wait behind them.
-pub type Line { customers: List<Customer> } where customers.size == 5
+pub type Line { pub readonly customers: List<Customer> } where customers.size == 5
+  // Nobody leaves the line, or stands in it twice.
+  claim every customer: Customer { @customers.count_of(customer) == 1 }
 
 pub fn Line.new() -> Line {
   Line { customers: [:auntie, :constable, :chef, :pip, :mayor] }
 }
 
-pub fn Line.at_counter(self) -> [Customer] { @customers[..spots] }
+pub fn Line.at_counter(self) -> [Customer] {
+  claim result == @customers[..3]
+
+  @customers[..spots]
+}
 
 pub fn Line.next_up(self) -> Customer { @customers[spots] }
 
 // Where the customer stands who has ordered this length, if one has.
 pub fn Line.spot_for(self, length: Int) -> Int? {
+  claim every spot, customer in @at_counter() { (result == spot) == (customer.length == length) }
+
   @at_counter().find_where(customer => customer.length == length)
 }
 
-// The next in line steps into the spot, and whoever was served goes to the back.
+// Whoever was served has gone to the back, the one who was next up has their spot, and the others
+// at the counter haven't moved.
+pub spec fn Line.follows_serving(self, before: Line, served: Customer) -> Bool {
+  @customers.last() == served and every spot, customer in before.at_counter() {
+    @customers[spot] == if customer == served { before.next_up() } else { customer }
+  }
+}
+
 pub fn Line.serve(edit self, spot: Int) {
   require 0 <= spot < spots
+  claim @follows_serving(old self, old @customers[spot])
 
   @customers.swap(spot, spots)
   @customers.swap(spots, spots + 1)

@@ -150,6 +150,14 @@ pub fn Game.play(edit self, move: Move) {
       and any customer in (old @line).at_counter() { customer.length == parcel.links.size }
   }
 
+  // The line only moves for a sale, and it's the buyer who goes to the back.
+  claim if move is :sweep { @line == old @line }
+  claim if move is :cut(_) and succeeds {
+    every buyer in (old @line).at_counter() {
+      if buyer.length == shown.chosen.size { @line.follows_serving(old @line, buyer) }
+    }
+  }
+
   preview = @preview(move)
   if move is :cut(_) {
     sale = @sale_of(preview.chosen)
