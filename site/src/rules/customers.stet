@@ -50,7 +50,24 @@ pub fn Line.serve(edit self, spot: Int) {
   @customers.swap(spots, spots + 1)
 }
 
+// The prices that README.md gives, written out apart from the table that they check.
+pub spec fn listed_price(length: Int) -> Int {
+  match length {
+    3 => 6
+    4 => 10
+    5 => 15
+    6 => 21
+    7 => 28
+    else => 0
+  }
+}
+
+// What an order says that it pays is what the till takes.
+claim every customer: Customer { customer.price == listed_price(customer.length) }
+
 pub fn price_of(length: Int) -> Int {
+  claim result == listed_price(length)
+
   Customer.all.first_where(customer => customer.length == length)?.price
     else panic("nobody orders {length} letters")
 }

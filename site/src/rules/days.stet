@@ -86,5 +86,10 @@ pub fn replay(day: Day, letters: [u8], moves: [Move]) -> Game {
 
 // A win earns one star, half of par earns two, and par earns three.
 pub fn stars_for(lead: Int, par: Int) -> Int {
+  claim 0 <= result <= 3
+  claim (result >= 1) == (lead > 0)
+  claim (result >= 2) == (lead > 0 and lead >= par.ceil_div(2))
+  claim (result == 3) == (lead > 0 and lead >= par)
+
   if lead <= 0 { 0 } else if lead >= par { 3 } else if lead * 2 >= par { 2 } else { 1 }
 }

@@ -1,8 +1,8 @@
 // One day in the shop, from a whole sausage to a bare counter.
 import json { Json }
-import ./customers { Line, price_of }
-import ./links { Link, Word, copies_in, links_of }
-import ./storks { Meal, is_greedy, meal_from }
+import ./customers { Line, listed_price, price_of }
+import ./links { Link, Word, copies_in, letters_in, links_of }
+import ./storks { Meal, is_available, is_greedy, meal_from }
 import ./words { any_word, is_word, menu }
 
 // A cut names the positions of the links that go in the parcel. A sweep closes the shop, and sends
@@ -39,6 +39,8 @@ pub type Game {
         + copies_in(@eaten, link)
       == @sausage.count_of(link)
   }
+  // The storks never leave one of their words lying on the pavement.
+  claim every word in menu { not is_available(word, @pavement, []) }
 
 // No letter is ever lost or used twice.
 pub proof fn is_in_one_place(game: Game, position: Int) {
@@ -53,7 +55,8 @@ pub proof fn is_in_one_place(game: Game, position: Int) {
 }
 
 pub fn Game.new(letters: [u8], storks: Int) -> Game {
-  claim result.sausage.map(link => link.letter) == letters
+  claim result.sausage.map(link => link.letter) == letters and result.storks == storks
+  claim result.counter == result.sausage and result.earned() == 0 and result.scored() == 0
 
   sausage = links_of(letters)
   Game { sausage, counter: sausage, storks }
@@ -121,7 +124,7 @@ spec fn Game.is_wanted(self, chosen: [Link]) -> Bool {
 pub fn Game.play(edit self, move: Move) {
   spec shown = (old self).preview(move)
   claim if fails { identical(self, old self) }
-  claim identical(@sausage, old @sausage)
+  claim identical(@sausage, old @sausage) and @storks == old @storks
 
   // The storks eat just what the preview showed, which is what their rule gives.
   claim if succeeds {
@@ -149,6 +152,20 @@ pub fn Game.play(edit self, move: Move) {
     is_word(parcel.text)
       and any customer in (old @line).at_counter() { customer.length == parcel.links.size }
   }
+
+  // Only a sale earns anything, and the storks score just for the meal that was shown.
+  claim if succeeds {
+    @earned()
+      == (old self).earned() + if move is :sweep { 0 } else { listed_price(shown.chosen.size) }
+  }
+
+  claim if succeeds {
+    @scored() == (old self).scored() + letters_in(shown.meal.words) * @storks
+  }
+
+  // No word is given away, and the storks never score from a move that drops nothing.
+  claim if move is :cut(_) and succeeds { @earned() > (old self).earned() }
+  claim if shown.trimmings.is_empty() { @scored() == (old self).scored() }
 
   // The line only moves for a sale, and it's the buyer who goes to the back.
   claim if move is :sweep { @line == old @line }
@@ -188,11 +205,32 @@ pub fn Game.has_a_cut(self) -> Bool { any_word(word => @can_sell(word)) }
 
 pub fn Game.is_over(self) -> Bool { @counter.is_empty() }
 
-pub fn Game.takings(self) -> Int { @parcels.sum(parcel => price_of(parcel.links.size)) }
+// The two scores, as the rules give them. Each parcel earns its listed price, and each letter
+// that's eaten scores a point for every stork in the line.
+pub spec fn Game.earned(self) -> Int { @parcels.sum(parcel => listed_price(parcel.links.size)) }
 
-// Each letter that's eaten scores a point for every stork in the line.
-pub fn Game.points_for(self, meal: [Word]) -> Int { meal.sum(word => word.links.size) * @storks }
+pub spec fn Game.scored(self) -> Int { letters_in(@eaten) * @storks }
 
-pub fn Game.stork_score(self) -> Int { @points_for(@eaten) }
+pub fn Game.takings(self) -> Int {
+  claim result == @earned()
 
-pub fn Game.lead(self) -> Int { @takings() - @stork_score() }
+  @parcels.sum(parcel => price_of(parcel.links.size))
+}
+
+pub fn Game.points_for(self, meal: [Word]) -> Int {
+  claim result == letters_in(meal) * @storks
+
+  meal.sum(word => word.links.size) * @storks
+}
+
+pub fn Game.stork_score(self) -> Int {
+  claim result == @scored()
+
+  @points_for(@eaten)
+}
+
+pub fn Game.lead(self) -> Int {
+  claim result == @earned() - @scored()
+
+  @takings() - @stork_score()
+}

@@ -20,6 +20,8 @@ pub fn links_of(letters: [u8]) -> List<Link> {
 
 pub fn text_of(links: [Link]) -> Text { links.map(link => link.letter).utf8_lossy() }
 
+pub spec fn letters_in(words: [Word]) -> Int { words.sum(word => word.links.size) }
+
 pub spec fn copies_in(words: [Word], link: Link) -> Int {
   words.sum(word => word.links.count_of(link))
 }

@@ -39,6 +39,7 @@ pub fn meal_from(scraps: [Link], menu: [Text]) -> Meal {
   }
 
   claim every word in menu { not is_available(word, result.leftovers, []) }
+  claim result.words.is_empty() == every word in menu { not is_available(word, scraps, []) }
 
   var words = List<Word>(), leftovers = scraps.list()
   while best_word(leftovers, menu) is some(text) {
