@@ -25,7 +25,7 @@ pub live sausage = sausage_for(@day, @seed)
 pub live game = replay(@day, @sausage.letters, @week.value.round().moves)
 pub live stars = stars_for(@game.lead(), @sausage.par)
 pub live can_pick = @game.has_a_cut()
-pub live can_undo = @game.counter.size < @game.sausage.size
+pub live can_undo = @game.moves_made > 0
 pub live hints_left = @week.value.round().hints_left()
 pub live can_hint = @can_pick and @week.value.round().allows_hint(@game.counter.size)
 pub live move: Move = if @is_closing or not @can_pick { :sweep } else { :cut(@picks) }

@@ -74,11 +74,25 @@ fn Sausage.add_gristle(edit self, count: Int, edit rng: Rng) {
   }
 }
 
-// Plays a day from its start. Saved moves may have been damaged, so it stops at one that's refused.
+// Where some moves lead. Saved moves may have been damaged, so they stop at one that's refused.
+pub spec fn replayed(game: Game, moves: [Move]) -> Game {
+  claim 0 <= result.moves_made - game.moves_made <= moves.size
+
+  first = moves.first() else return game
+  next = game.after(first) else return game
+  replayed(next, moves[1..])
+}
+
+// Plays a day from its start.
 pub fn replay(day: Day, letters: [u8], moves: [Move]) -> Game {
+  claim identical(result, replayed(Game(letters, day.storks), moves))
+
   var game = Game(letters, day.storks)
-  for move in moves {
-    game.play(move) catch _ { break }
+  spec start = game
+  for at, move in moves {
+    invariant identical(replayed(game, moves[at..]), replayed(start, moves))
+
+    game = game.after(move) else break
   }
 
   game

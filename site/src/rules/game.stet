@@ -26,6 +26,7 @@ pub type Game {
   pub readonly eaten: List<Word> = [],
   pub readonly line: Line = Line(),
   pub readonly storks: Int,
+  pub readonly moves_made: Int = 0,
 }
   // No two links of the sausage are the same link.
   claim every i, link in @sausage { link.position == i }
@@ -57,6 +58,7 @@ pub proof fn is_in_one_place(game: Game, position: Int) {
 pub fn Game.new(letters: [u8], storks: Int) -> Game {
   claim result.sausage.map(link => link.letter) == letters and result.storks == storks
   claim result.counter == result.sausage and result.earned() == 0 and result.scored() == 0
+  claim result.moves_made == 0
 
   sausage = links_of(letters)
   Game { sausage, counter: sausage, storks }
@@ -125,6 +127,7 @@ pub fn Game.play(edit self, move: Move) {
   spec shown = (old self).preview(move)
   claim if fails { identical(self, old self) }
   claim identical(@sausage, old @sausage) and @storks == old @storks
+  claim if succeeds { @moves_made == old @moves_made + 1 }
 
   // The storks eat just what the preview showed, which is what their rule gives.
   claim if succeeds {
@@ -185,6 +188,26 @@ pub fn Game.play(edit self, move: Move) {
   @counter = preview.uncut
   @pavement = preview.meal.leftovers
   @eaten += preview.meal.words
+  @moves_made += 1
+}
+
+// The game that a move leads to, or none if it's refused or the day is over.
+pub fn Game.after(self, move: Move) -> Game? {
+  spec shown = @preview(move)
+  claim (result is none) == (@is_over() or (move is :cut(_) and not @is_wanted(shown.chosen)))
+  claim if result is some(next) {
+    next.moves_made == @moves_made + 1
+      and next.counter == shown.uncut
+      and next.pavement == shown.meal.leftovers
+      and next.eaten == @eaten + shown.meal.words
+      and next.parcels.flat_map(parcel => parcel.links)
+        == @parcels.flat_map(parcel => parcel.links) + shown.chosen
+  }
+
+  if @is_over() { return none }
+  var next = copy self
+  next.play(move) catch _ { return none }
+  next
 }
 
 // Picks the earliest links that spell this text, which leaves the fewest trimmings.

@@ -1,7 +1,7 @@
 // What's kept between visits. It has only seeds and moves, and the rules work out the rest, so
 // nothing in storage can put a letter in two places.
 import json { Json }
-import ./days { Day }
+import ./days { Day, replayed }
 import ./game { Game, Move }
 
 // Everyone starts with the same five sausages, so friends can compare scores.
@@ -27,16 +27,93 @@ Week is Json
 
 pub fn Week.round(self) -> edit Round { @rounds[Int(@today)] }
 
+// Whether `replay` gives this game, on a day that opens as `start`.
+spec fn Round.leads_to(self, game: Game, start: Game) -> Bool {
+  start.moves_made == 0 and identical(replayed(start, @moves), game)
+}
+
 // `game` is this round so far. Any saved moves that it refused are dropped, or they'd block this
 // one.
 pub fn Round.record(edit self, move: Move, game: Game) {
-  @moves.truncate(game.parcels.size)
+  // Whatever was saved, it now replays to the game that was previewed.
+  claim every start: Game {
+    if (old self).leads_to(game, start) { @leads_to(game.after(move) else game, start) }
+  }
+
+  // The moves that led here are kept, for Undo to go back through.
+  claim every i, made in old @moves {
+    if i < game.moves_made { @moves.get(i) == made }
+  }
+
+  claim identical(self, Round { ..old self, moves: @moves })
+
+  prove every start: Game {
+    if @leads_to(game, start) {
+      identical(replayed(start, @moves[..game.moves_made] + [move]), replayed(game, [move]))
+    }
+  } by {
+    resumes(start, @moves, [move])
+  }
+
+  @moves.truncate(game.moves_made)
   @moves.push(move)
 }
 
 pub fn Round.undo(edit self, game: Game) {
-  cuts = game.parcels.size
-  @moves.truncate(if @moves.get(cuts) == :sweep { cuts } else { max(cuts - 1, 0) })
+  // It now replays to the game that the latest move was made in.
+  claim every start: Game {
+    if (old self).leads_to(game, start) and game.moves_made > 0 {
+      identical(replayed(start, @moves).after(old @moves[game.moves_made - 1]), some(game))
+    }
+  } by {
+    steps_back(start, old @moves)
+  }
+
+  claim every i, kept in @moves { (old @moves).get(i) == kept }
+  claim identical(self, Round { ..old self, moves: @moves })
+
+  @moves.truncate(max(game.moves_made - 1, 0))
+}
+
+// Undo gives back the very game that a move was made in, with its line and both scores.
+pub fn undo_reverses_a_move(
+  take round: Round,
+  start: Game,
+  game: Game,
+  move: Move,
+) -> ProofOnly<Bool> {
+  proved require round.leads_to(game, start)
+  claim result
+
+  proof resumes(start, round.moves, [])
+  next = game.after(move) else return proof_only(true)
+  round.record(move, game)
+  round.undo(next)
+  proof_only(round.leads_to(game, start))
+}
+
+// If the moves that were refused are replaced, a replay goes on from where it stopped.
+proof fn resumes(start: Game, moves: [Move], rest: [Move]) {
+  spec game = replayed(start, moves)
+  spec made = game.moves_made - start.moves_made
+  claim identical(replayed(start, moves[..made] + rest), replayed(game, rest))
+
+  if moves.first() is some(first) and start.after(first) is some(next) {
+    resumes(next, moves[1..], rest)
+  }
+}
+
+// A replay's last move leads to it from the replay of those before.
+proof fn steps_back(start: Game, moves: [Move]) {
+  spec game = replayed(start, moves)
+  spec last = game.moves_made - start.moves_made - 1
+  claim if last >= 0 {
+    identical(replayed(start, moves[..last]).after(moves[last]), some(game))
+  }
+
+  if moves.first() is some(first) and start.after(first) is some(next) {
+    steps_back(next, moves[1..])
+  }
 }
 
 pub fn Round.hints_left(self) -> Int { max(hints_per_round - @hinted_at.size, 0) }

@@ -1,0 +1,53 @@
+import ./days { replay }
+
+const letters = "WAXLAMBJSTUEAKNHAMKBRISKET"
+
+fn game_of(round: Round) -> Game { replay(:monday, letters, round.moves) }
+
+// Some of these will have been cut already, or won't have been ordered.
+table Step | move: Move? {
+  lamb     | :cut([3, 4, 5, 6])
+  steak    | :cut([8, 9, 11, 12, 13])
+  ham      | :cut([15, 16, 17])
+  brisket  | :cut([19, 20, 21, 22, 23, 24, 25])
+  sweep    | :sweep
+  undo     | none
+}
+
+test "from any save, moves and undos match a plain stack of games" (
+  saved: [Step; 3],
+  steps: [Step; 6],
+) {
+  var round = Round { moves: saved.filter_map(step => step.move) }
+  var game = Game(letters, 2), earlier = List<Game>()
+  for move in round.moves {
+    if not play_on_stack(move, edit game, edit earlier) { break }
+  }
+
+  for step in steps {
+    if step.move is some(move) {
+      round.record(move, game)
+      _ = play_on_stack(move, edit game, edit earlier)
+    } else {
+      round.undo(game)
+      game = earlier.pop() else game
+    }
+
+    expect game_of(round) == game
+  }
+}
+
+fn play_on_stack(move: Move, edit game: Game, edit earlier: List<Game>) -> Bool {
+  if game.is_over() { return false }
+  before = copy game
+  game.play(move) catch _ { return false }
+  earlier.push(before)
+  true
+}
+
+test "undo takes back the cut that bared the counter, even if a sweep was saved after it" {
+  var round = Round { moves: [Step.lamb, :steak, :brisket, :sweep].filter_map(step => step.move) }
+  expect game_of(round).parcels.size == 3
+  round.undo(game_of(round))
+  expect game_of(round).parcels.map(word => word.text) == ["LAMB", "STEAK"]
+}
