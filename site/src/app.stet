@@ -3,7 +3,11 @@ import ./controls { Controls }
 import ./header { Header }
 import ./ledger { Ledger }
 import ./play
+import ./sound
 import ./stage { Stage }
+
+// Every change to a saved round goes through `Week.apply`, whose claims then cover the whole page.
+claim never uses Storage.set except [play.apply, play.go_to, sound.toggle]
 
 view Page() {
   <main class="light" on.keydown={press(event)}>

@@ -4,9 +4,10 @@
 //     H A M M E Y R E H A T I R L B E D I L L
 import test_tabs { BrowserTab, css, open_blank_tab }
 
-pub fn open_shop() -> BrowserTab {
+pub fn open_shop(saved: Str? = none) -> BrowserTab {
   tab = open_blank_tab()
   tab.set_frame_rate(5)
+  if saved is not none { tab.store(:local, "week", saved) }
   tab.visit("/")
   tab
 }

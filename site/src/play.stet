@@ -3,7 +3,7 @@ import storage
 import ./rules/advice { Craving, cravings_for, hint_for }
 import ./rules/days { Day, replay, sausage_for, stars_for }
 import ./rules/game { Move, Sale }
-import ./rules/week { Week }
+import ./rules/week { Change, Week }
 import ./scene/playback { Playback }
 import ./sound
 
@@ -85,21 +85,25 @@ pub fn offer_to_close() {
   @is_closing = true
 }
 
+// Saves a change to the round that's showing, and puts back any picks. It returns false, and shows
+// the newer round, if this tab had missed another's save.
+pub fn apply(change: Change) -> Bool {
+  (seen, so_far) = (copy @week.value, copy @game)
+  is_made = @week.change(it => it.apply(change, seen, so_far))
+  put_back()
+  if not is_made { @notice = "The game had moved on in another tab." }
+  is_made
+}
+
 pub fn make_move() {
   if not @is_ready { return }
-  made = copy @move
   acting = Playback { before: @game, preview: @preview, buyer: @sale?.spot }
-  @week.change(it => it.round().record(made, acting.before))
-  put_back()
-  if @game.is_over() { keep_stars() }
+  if not apply(:make(@move)) { return }
+  if @game.is_over() { _ = apply(:earn(@stars)) }
   if wants_stillness() { sound.make(:chop) } else { @playback = acting }
 }
 
-pub fn undo() {
-  so_far = copy @game
-  @week.change(it => it.round().undo(so_far))
-  put_back()
-}
+pub fn undo() { _ = apply(:undo) }
 
 pub fn hint() {
   if not @can_hint { return }
@@ -109,14 +113,7 @@ pub fn hint() {
     return
   }
 
-  links_left = @game.counter.size
-  @week.change(it => it.round().spend_hint(links_left))
-  set_picks(positions)
-}
-
-fn keep_stars() {
-  earned = @stars
-  @week.change(it => it.round().best = max(it.round().best, earned))
+  if apply(:hint) { set_picks(positions) }
 }
 
 pub fn best_on(other: Day) -> Int { @week.value.rounds[Int(other)].best }
@@ -126,14 +123,9 @@ pub fn go_to(other: Day) {
   put_back()
 }
 
-pub fn try_again() { restart(@seed) }
+pub fn try_again() { _ = apply(:restart(@seed)) }
 
-pub fn stuff_another() { restart(Random.below(1_000_000_000)) }
-
-fn restart(new_seed: Int) {
-  @week.change(it => it.round().restart(new_seed))
-  put_back()
-}
+pub fn stuff_another() { _ = apply(:restart(Random.below(1_000_000_000))) }
 
 pub fn wants_stillness() -> Bool { Window.matches_media("(prefers-reduced-motion: reduce)") }
 

@@ -27,14 +27,69 @@ Week is Json
 
 pub fn Week.round(self) -> edit Round { @rounds[Int(@today)] }
 
+// All that a player can do to today's round.
+pub type Change = make(Move) | undo | hint | earn(Stars) | restart(seed: Int)
+
+// `seen` is the week that the player was looking at, and `game` is what its round replays to. If
+// another tab has changed the day or that round since, this does nothing and returns false.
+pub fn Week.apply(edit self, change: Change, seen: Week, game: Game) -> Bool {
+  claim result == (old @today == seen.today and old @round() == seen.round())
+  claim result or identical(self, old self)
+
+  // A move leads to the game that was previewed, and Undo to the one before the latest move.
+  claim every start: Game {
+    if result and seen.round().leads_to(game, start) and change is :make(move) {
+      @round().leads_to(game.after(move) else game, start)
+    }
+  }
+
+  claim every start: Game {
+    if result and seen.round().leads_to(game, start) and change is :undo and game.moves_made > 0 {
+      @round().is_one_move_short_of(seen.round(), game, start)
+    }
+  }
+
+  // No other day is touched, and no star is ever lost.
+  claim @today == old @today
+  claim every i, round in old @rounds { i == Int(@today) or @rounds[i] == round }
+  claim @round().best
+    == max(old @round().best, if result and change is :earn(stars) { stars } else { 0 })
+
+  // Only starting over changes the sausage, or gives back a hint.
+  claim if change is not :restart(_) {
+    @round().seed == old @round().seed and @round().hints_left() <= old @round().hints_left()
+  }
+
+  claim if change is :hint | :earn(_) { @round().moves == old @round().moves }
+
+  if @today != seen.today or @round() != seen.round() { return false }
+  edit round = @round()
+  match change {
+    :make(move) => round.record(move, game)
+    :undo => round.undo(game)
+    :hint => round.spend_hint(game.counter.size)
+    :earn(stars) => round.best = max(round.best, stars)
+    :restart(seed) => round.restart(seed)
+  }
+
+  true
+}
+
 // Whether `replay` gives this game, on a day that opens as `start`.
 spec fn Round.leads_to(self, game: Game, start: Game) -> Bool {
   start.moves_made == 0 and identical(replayed(start, @moves), game)
 }
 
+// `later` led to `game`. This round has the moves that were made there, except for the last.
+spec fn Round.is_one_move_short_of(self, later: Round, game: Game, start: Game) -> Bool {
+  last = later.moves.get(@moves.size) else return false
+  @moves == later.moves[..@moves.size]
+    and identical(replayed(start, @moves).after(last), some(game))
+}
+
 // `game` is this round so far. Any saved moves that it refused are dropped, or they'd block this
 // one.
-pub fn Round.record(edit self, move: Move, game: Game) {
+fn Round.record(edit self, move: Move, game: Game) {
   // Whatever was saved, it now replays to the game that was previewed.
   claim every start: Game {
     if (old self).leads_to(game, start) { @leads_to(game.after(move) else game, start) }
@@ -59,17 +114,16 @@ pub fn Round.record(edit self, move: Move, game: Game) {
   @moves.push(move)
 }
 
-pub fn Round.undo(edit self, game: Game) {
+fn Round.undo(edit self, game: Game) {
   // It now replays to the game that the latest move was made in.
   claim every start: Game {
     if (old self).leads_to(game, start) and game.moves_made > 0 {
-      identical(replayed(start, @moves).after(old @moves[game.moves_made - 1]), some(game))
+      @is_one_move_short_of(old self, game, start)
     }
   } by {
     steps_back(start, old @moves)
   }
 
-  claim every i, kept in @moves { (old @moves).get(i) == kept }
   claim identical(self, Round { ..old self, moves: @moves })
 
   @moves.truncate(max(game.moves_made - 1, 0))
@@ -122,8 +176,8 @@ pub fn Round.allows_hint(self, links_left: Int) -> Bool {
   @hints_left() > 0 or @hinted_at.has(links_left)
 }
 
-pub fn Round.spend_hint(edit self, links_left: Int) {
+fn Round.spend_hint(edit self, links_left: Int) {
   if not @hinted_at.has(links_left) { @hinted_at.push(links_left) }
 }
 
-pub fn Round.restart(edit self, seed: Int) { self = Round { seed, best: @best } }
+fn Round.restart(edit self, seed: Int) { self = Round { seed, best: @best } }

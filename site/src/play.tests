@@ -1,0 +1,49 @@
+// A tab that's frozen, or in the browser's history, can miss what another one saves.
+import test_tabs { BrowserTab, css }
+import ./helpers { chop, letter_counts, open_shop, spell, verdict_of }
+
+with test_tabs
+
+fn saved_week(tab: BrowserTab) -> Text {
+  tab.stored(:local, "week") else panic("nothing was saved")
+}
+
+// WATCH has been cut on Friday, and ORANGE on Monday, which is showing.
+fn open_two_days() -> BrowserTab {
+  open_shop(
+    saved: `{"today":"monday","rounds":[{"moves":[{"cut":[1,2,3,4,6,7]}]},{},{},{},{"moves":[{"cut":[1,3,4,6,7]}]}]}`
+  )
+}
+
+test "a tab that missed a change of day doesn't act on the day that it isn't showing" {
+  tab = open_two_days()
+  spell(tab, "brave")
+  elsewhere = saved_week(tab).replace("monday", "friday")
+  tab.store(:local, "week", elsewhere, is_heard: false)
+  tab.click(each("Chop", "Undo", "Hint (3)"))
+  expect saved_week(tab) == elsewhere
+  expect tab.texts(css("#parcels li")) == ["WATCH 15"]
+  expect verdict_of(tab) == "The game had moved on in another tab."
+}
+
+test "a tab that missed an undo doesn't make a cut that it never previewed" {
+  tab = open_shop()
+  chop(tab, "orange")
+  undone = saved_week(tab)
+  chop(tab, "van")
+  spell(tab, "brave")
+  tab.store(:local, "week", undone, is_heard: false)
+  tab.click("Chop")
+  expect letter_counts(tab) == [32, 6, 2, 0]
+  chop(tab, "brave")
+  expect letter_counts(tab) == [21, 11, 8, 0]
+}
+
+test "agreeing to replace one day's sausage doesn't replace another's" {
+  tab = open_two_days()
+  tab.click("New sausage")
+  elsewhere = saved_week(tab).replace("monday", "friday")
+  tab.store(:local, "week", elsewhere)
+  tab.click("Start over")
+  expect saved_week(tab) == elsewhere
+}
