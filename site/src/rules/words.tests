@@ -1,3 +1,5 @@
+import ./saves { fingerprint }
+
 test "customers take real words, including plurals and both spellings" {
   expect ["AAH", "HAM", "STORKS", "COLOR", "COLOUR", "ZYGOTES"].all(word => is_word(word))
 }
@@ -14,4 +16,9 @@ test "customers take every everyday word" {
 test "the menu has each word once, in capitals" {
   expect Set.of(menu).size == menu.size
   expect menu.all(word => word.size >= 3 and word.bytes.all(letter => letter is 'A'..='Z'))
+}
+
+// Adding a word is harmless. But a saved day stops short at a word that's been taken out.
+test "the dictionary is as it was" {
+  expect fingerprint(list_words(dictionary_text).sorted()) == "15aaef3b18fcc266"
 }

@@ -1,0 +1,67 @@
+// A save holds only seeds and moves, so it means what the stuffing and the word lists make of it.
+// If one of these fails, your change alters the days that people have under way. Before you update
+// what's pinned, decide what becomes of their saves.
+import codec
+import json
+import sha256
+import ./days { Day, replay, sausage_for }
+import ./links { Word }
+import ./week { Week }
+import ./words { everyday, menu }
+
+pub fn fingerprint(words: [Text]) -> Text { codec.hex(sha256.sha256(words.join(" "))[..8]) }
+
+fn stuffing(day: Day, seed: Int) -> Text {
+  sausage = sausage_for(day, seed)
+  "{sausage.letters.utf8_lossy()} {sausage.par}"
+}
+
+test "each day's first sausage, and its par, are as they were" {
+  expect Day.all.map(day => stuffing(day, 1)) == [
+    "AORANHGEVAPNLLBRAVERHAMMEYREHATIRLBEDILL 69",
+    "BTIDSESWIGGNWEATHUERLLAKEUPENRLIBRARHOYCNFOAMUEBPE 59",
+    "RESHBADELPOTPWAERRLCELNIBBAKEMBPIGEESTIORMNTLAODDEWRNKMITEKR 53",
+    "OCONRAALFEOUGCEKSHOETTSTGREALMDONALPEHAINLKBEYRSSWONDEFREUVP 23",
+    "SWTATTCHODWAITNDOWUPLIGERFROESTLJUSNGLLHEGARLETTUCEEIWTULIRP 51",
+  ]
+}
+
+test "other seeds give the sausages that they did" {
+  seeds = [0, 2, 40_503, 999_999_999]
+  expect fingerprint(Day.all.flat_map(day => seeds.map(seed => stuffing(day, seed))))
+    == "63ac8e9f0d40db99"
+}
+
+// The menu decides each meal, and so which sausages the old butcher can win with. Its order
+// doesn't.
+test "the storks' menu is as it was" {
+  expect (menu.size, fingerprint(menu.sorted())) == (303, "44ed9a90b9b505da")
+}
+
+// A sausage's words are drawn by their places in this list.
+test "the everyday words are as they were, in order" {
+  expect fingerprint(everyday) == "35591134ea4d18ec"
+}
+
+const saved_week: Str = embed "saved_week.json"
+
+fn spelled(words: [Word]) -> Text { words.map(word => word.text).join(" ") }
+
+test "a week that was saved earlier replays to the same games" {
+  week = json.decode<Week>(saved_week)
+  games = Day.all.map(day => {
+    round = week.rounds[Int(day)]
+    game = replay(day, sausage_for(day, round.seed).letters, round.moves)
+    (spelled(game.parcels), game.takings(), spelled(game.eaten), game.stork_score())
+  })
+
+  expect games == [
+    ("ORANGE VAN BRAVE HAMMER HAIR BED", 79, "HEART", 10),
+    ("HARP BOY", 16, "", 0),
+    ("SHADE POT PARCEL BAKE PIG STORM LADDER KITE", 104, "BREW BRINE BILL NEWT", 51),
+    ("PARTY BUN SOUP", 31, "RAT", 12),
+    ("WATCH WINDOW PIG FROST", 57, "TOAD SUET", 40),
+  ]
+  expect week.today == :thursday and week.round().hints_left() == 1
+  expect week.rounds.map(round => round.best) == [3, 1, 3, 0, 2]
+}
