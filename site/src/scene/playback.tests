@@ -1,5 +1,6 @@
 import ../rules/days { Day, sausage_for }
-import ./layout { wide }
+import ../rules/game { Move }
+import ./layout { tall, wide }
 import ./pieces { pieces_at_rest }
 
 fn places(pieces: [Piece]) -> List<Text> {
@@ -31,6 +32,60 @@ test "a playback goes from one picture to the next, and never shows a letter twi
     expect places(playback.pieces(wide))
       == places(pieces_at_rest(wide, game, game.preview(:cut([]))))
   }
+}
+
+fn is_within(distance: F64, a: Point, b: Point) -> Bool { (a.x - b.x).hypot(a.y - b.y) <= distance }
+
+fn is_in_sight(piece: Piece, layout: Layout) -> Bool {
+  0.0 < piece.at.x < layout.width and 0.0 < piece.at.y < layout.height and piece.size >= 7.0
+}
+
+// The only place where a letter may go out of sight, which is its buyer's hands or its stork's
+// bill.
+fn exit_for(link: Link, playback: Playback, layout: Layout) -> Point? {
+  if playback.preview.chosen.has(link) { return layout.customer_at(try playback.buyer) }
+  course = try playback.preview.meal.words.find_where(word => word.links.has(link))
+  layout.bill_at(playback.diner(course), playback.before.storks)
+}
+
+// Follows each letter from one frame to the next, until the move has been acted out.
+fn follow_letters(game: Game, move: Move, layout: Layout) {
+  preview = game.preview(move)
+  var playback = Playback { before: game, preview, buyer: game.line.spot_for(preview.chosen.size) }
+  var earlier = playback.pieces(layout)
+  expect earlier.map(piece => piece.link).sorted_by(link => link.position)
+    == (game.counter + game.pavement).sorted_by(link => link.position)
+  while not playback.is_done() {
+    playback.elapsed += 0.01
+    pieces = playback.pieces(layout)
+    var followed = 0
+    for piece in earlier {
+      if pieces.first_where(other => other.link == piece.link) is some(moved) {
+        expect is_in_sight(moved, layout) and is_within(layout.width / 10.0, piece.at, moved.at)
+        followed += 1
+      } else {
+        expect exit_for(piece.link, playback, layout) is some(exit)
+          and is_within(layout.link_size * 0.6, piece.at, exit)
+      }
+    }
+
+    expect followed == pieces.size
+    earlier = pieces
+  }
+}
+
+test "a letter stays in sight until it reaches its buyer's hands or its stork's bill" {
+  (day, layout) = (each(Day.monday, Day.friday), each(wide, tall))
+  sausage = sausage_for(day, 1)
+  var game = Game(sausage.letters, day.storks)
+  for move in sausage.solution {
+    follow_letters(game, move, layout)
+    game.play(move)
+  }
+}
+
+test "no letter goes missing when the storks hurry through a whole sausage" {
+  follow_letters(Game(sausage_for(:friday, 1).letters, 5), :sweep, each(wide, tall))
 }
 
 test "each noise is made once, in order" {
