@@ -29,7 +29,7 @@ main > header {
   padding: 0.5rem 0;
 }
 
-h1 { margin: 0 auto 0 0; color: var(--cream); font-size: 1.5rem; font-weight: 700 }
+h1 { margin: 0 auto 0 0; color: var(--cream); font-size: 1.5rem; font-weight: 700; overflow: hidden; text-overflow: ellipsis; white-space: nowrap }
 
 main > header button { border: 0; background: none; box-shadow: none; color: #dccbbb }
 main > header button:hover { background: #fff2; color: var(--cream) }
@@ -60,9 +60,8 @@ canvas.pointing { cursor: pointer }
 #stage:focus-visible { outline: none }
 .shop:has(#stage:focus-visible) { border-radius: 12px; outline: 2px solid #fff7e655; outline-offset: 2px }
 
+/* A long caption grows the bar away from the scene, so it never covers it or moves the links. */
 .controls {
-  position: sticky;
-  bottom: 0;
   display: flex;
   align-items: center;
   gap: 0.5rem 1rem;
@@ -110,19 +109,46 @@ dialog { background: var(--cream) }
 .legend .scrap { background: #ecd6cc; rotate: -10deg }
 .legend .doomed { background: #434a66; color: white; rotate: 10deg }
 
-@media (max-width: 640px) {
+/* An upright phone has the tall scene, with room under it for five lines of captions. */
+@media (max-width: 640px) and (orientation: portrait), (max-width: 640px) and (height >= 600px) {
   main > header { padding: 0.25rem 0.6rem }
   main > header nav button { flex: 1; gap: 0.15rem; min-height: 2rem; padding-inline: 0; font-size: 0.8rem }
   main { width: 100% }
-  h1 { font-size: 1.1rem }
+  h1 { flex: 1; font-size: min(1.1rem, 4.7vw) }
   canvas {
-    width: min(100%, max(20rem, (100dvh - 13.1rem) * 400 / 600));
+    width: min(100%, max(16rem, (100dvh - 14.1rem) * 400 / 600));
     margin-inline: auto;
     aspect-ratio: 400 / 600;
     border-radius: 0;
   }
   .controls { flex-direction: column; align-items: stretch; padding: 0.5rem 0.75rem; border-radius: 0 }
-  .captions { min-height: 4.15rem; font-size: 0.8rem; line-height: 1.25 }
+  .captions { min-height: 5.15rem; font-size: 0.8rem; line-height: 1.25 }
   .verdict { font-size: 0.85rem; line-height: 1.25 }
   .buttons button:nth-child(n) { flex: auto; min-width: 0; padding-inline: 0.5rem }
+}
+
+/* In a low window, such as a phone on its side, the bar stands beside the scene. */
+@media (height < 600px) and (orientation: landscape) {
+  main { width: min(100%, (100dvh - 2.5rem) * 1200 / 660 + 14rem) }
+  main > header { flex-wrap: nowrap; height: 2.25rem; padding: 0 0.5rem }
+  main > header nav { order: 0; width: auto }
+  main > header button { min-height: 2rem; padding-block: 0 }
+  main > header nav button { gap: 0.15rem; padding-inline: 0.3rem; font-size: 0.75rem }
+  h1 { font-size: 1rem }
+  .shop {
+    display: grid;
+    grid-template-columns: min(100% - 11rem, (100dvh - 2.5rem) * 1200 / 660) minmax(0, 1fr);
+  }
+  canvas { border-radius: 0 }
+  .controls {
+    flex-direction: column;
+    align-items: stretch;
+    min-height: calc(100dvh - 2.5rem);
+    padding: 0.5rem;
+    border-radius: 0;
+  }
+  .captions { font-size: 0.8rem; line-height: 1.25 }
+  .verdict { font-size: 0.85rem; line-height: 1.25 }
+  .buttons { flex-wrap: wrap; gap: 0.25rem }
+  .buttons button:nth-child(n) { flex: 1 0 40%; min-width: max-content; padding-inline: 0.25rem; font-size: 0.8rem }
 }

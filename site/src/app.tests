@@ -1,4 +1,4 @@
-import test_tabs { css }
+import test_tabs { BrowserTab, css }
 import ./helpers { chop, click_scene, letter_counts, open_shop, outlook_of, spell, verdict_of }
 
 with test_tabs
@@ -16,6 +16,55 @@ test "the controls don't hide the pavement on a laptop or a phone" {
     tab.resize(width, height)
     scene = tab.bounding_box(css("canvas"))
     expect scene.y + scene.height <= tab.bounding_box(css(".controls")).y + 1.0
+  }
+}
+
+// All of the scene and the bar are in the window, and neither covers the other.
+fn expect_all_in_sight(tab: BrowserTab, width: Int, height: Int) {
+  scene = tab.bounding_box(css("canvas"))
+  for box in [scene] + tab.bounding_boxes(css(".captions p, .buttons button")) {
+    expect box.x >= 0.0 and box.x + box.width <= F64(width)
+    expect box.y >= 0.0 and box.y + box.height <= F64(height)
+  }
+
+  expect not scene.overlaps(tab.bounding_box(css(".controls")))
+  expect not tab.overflows_horizontally(css("html, .buttons button"))
+}
+
+test "the longest captions hide nothing, and don't move the links" {
+  set_time_limit(120s)
+  (width, height) = each((375, 667), (360, 640), (740, 360), (640, 360), (1024, 560), (1366, 680))
+  tab = open_shop()
+  tab.resize(width, height)
+  scene = tab.bounding_box(css("canvas"))
+
+  // The scene mustn't be made to fit by shrinking the links too far.
+  link_width = if scene.width < scene.height { 38.0 / 400.0 } else { 56.0 / 1200.0 }
+  expect scene.width * link_width >= 21.0
+  for label in ["Monday, 0 stars", "Wednesday, 0 stars", "Friday, 0 stars", "Close shop"] {
+    tab.click(label)
+    expect_all_in_sight(tab, width, height)
+  }
+
+  chop(tab, "watch")
+  tab.click("Close shop")
+  expect outlook_of(tab).starts_with("52 scraps fall")
+  expect_all_in_sight(tab, width, height)
+  expect tab.bounding_box(css("canvas")) == scene
+  tab.press("enter")
+  expect tab.is_visible("Stuff another")
+  expect_all_in_sight(tab, width, height)
+}
+
+test "where the bar doesn't fit, it runs off the window and leaves the scene in sight" {
+  tab = open_shop()
+  tab.click("Friday, 0 stars")
+  tab.click("Close shop")
+  for (width, height) in [(320, 480), (568, 320), (740, 280), (641, 600), (800, 600), (1280, 600)] {
+    tab.resize(width, height)
+    scene = tab.bounding_box(css("canvas"))
+    expect scene.y >= 0.0 and scene.y + scene.height <= F64(height)
+    expect not scene.overlaps(tab.bounding_box(css(".controls")))
   }
 }
 
