@@ -28,6 +28,8 @@ const gristle_letters = "AAAABBCCDDEEEEEEFGGHHIIIKLLLMMNNNOOOPPRRRRSSSTTTUUUVWY"
 
 // Stuffs sausages until the old butcher can win with one, so no day is hopeless.
 pub fn sausage_for(day: Day, seed: Int) -> Sausage {
+  claim result.par > 0 and result.par == replay(day, result.letters, result.solution).lead()
+
   var rng = random.stream(seed, Int(day))
   loop {
     var sausage = stuff(day, edit rng)

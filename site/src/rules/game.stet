@@ -83,6 +83,12 @@ pub fn Game.preview(self, move: Move) -> Preview {
     }
   }
 
+  // All that's skipped falls, so what stays on the counter lies past every picked link.
+  claim every link in result.uncut {
+    every kept in result.chosen { kept.position < link.position }
+  }
+
+  claim if move is :sweep { result.trimmings == @counter }
   claim identical(result.meal, meal_from(@pavement + result.trimmings, menu))
 
   reach = @reach(move)
@@ -110,6 +116,12 @@ fn Game.reach(self, move: Move) -> Int {
 }
 
 pub fn Game.sale_of(self, chosen: [Link]) -> Sale {
+  // The page offers Chop, and names the buyer, by this.
+  claim succeeds == @is_wanted(chosen)
+  claim if succeeds {
+    result.word.links == chosen and @line.at_counter()[result.spot].length == chosen.size
+  }
+
   spot = @line.spot_for(chosen.size) else fail Refusal.no_order
   letters = chosen.map(link => link.letter)
   text = letters.utf8() else fail Refusal.not_a_word

@@ -17,7 +17,11 @@ fn list_words(text: Str) -> List<Text> {
 }
 
 // Whether a customer would accept this as a word.
-pub fn is_word(text: Str) -> Bool { any_word(word => word == text) }
+pub fn is_word(text: Str) -> Bool {
+  claim result == any word in dictionary_text.words() { word == text }
+
+  any_word(word => word == text)
+}
 
 // The dictionary stays one text, since a list of its words would make the page much larger.
 pub fn any_word(fits: fn(Str) -> Bool) -> Bool {
