@@ -44,6 +44,14 @@ pub live cravings: List<Craving> = if @preview.meal.words.is_empty() {
   []
 }
 
+// A proof can't follow live values, so each page test checks after each event that a move has led
+// to the game that its preview showed.
+tested claim if @playback is some(playback) {
+  @game.counter == playback.preview.uncut
+    and @game.pavement == playback.preview.meal.leftovers
+    and @game.eaten == playback.before.eaten + playback.preview.meal.words
+}
+
 pub fn is_pickable(position: Int) -> Bool {
   @can_pick and @game.counter.any(link => link.position == position)
 }

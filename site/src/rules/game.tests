@@ -97,3 +97,10 @@ test "a day of careless cuts matches a plain model" (day: Day, seed: u8, choices
   expect texts(game.eaten) == eaten and text_of(game.pavement).bytes == scraps
   expect game.lead() == takings - eaten.join("").size * day.storks
 }
+
+// If `has_a_cut` overlooked a word, the page would make the player sweep it away.
+test "the shop only has to close when no choice of links would sell" (picks: [u8; 6]) {
+  game = Game(picks.map(pick => "AEOLLSTQX"[Int(pick) % 9]), 2)
+  choices = List.filled_by(64, bits => [0, 1, 2, 3, 4, 5].filter(at => ((bits >> at) & 1) == 1))
+  expect game.has_a_cut() == choices.any(positions => game.after(:cut(positions)) is not none)
+}
