@@ -28,29 +28,58 @@ It's written in Stet, whose pages are experimental. It has only been tried in Ch
 - Every sausage can be won with everyday words. A win earns one star, half of the old butcher's
   margin earns two, and all of it earns three. Each day keeps its best.
 - Undo is free. Each try at a sausage has three hints, which look only one cut ahead.
+- Tabs share the week. If one has missed another's change to the day, its next move, undo or hint
+  isn't made, and it shows the newer game.
+- The controls never cover the scene. In a window under 600 pixels high and wider than it's high,
+  they stand beside it.
 
 SPEC.md leaves two things open. I took "whatever lies between" to include letters inside a word, and
 let a meal be several words.
 
 ## What's proved, and what's tested
 
-These are proved of the rules, in site/src/rules/game.stet and storks.stet, for every sausage and
-every move that returns:
+These are proved in site/src/rules, for every sausage and every saved list of moves, even a damaged
+one. They cover the calls that return, and don't rule out a panic or an endless loop.
 
-- Each letter is in exactly one of the four places, and every word is spelled by the letters in it.
-- Each word that the storks eat is the longest then available, with ties going by the alphabet, and
-  they stop only when none is left.
-- A move parcels, drops and feeds just what its preview gave.
-- A cut never drops a picked letter, or one past the last that's picked.
-- A cut is accepted exactly when it has an ordered length and the dictionary says that it's a word,
-  and one that's refused changes nothing. Looking a word up is only tested.
+- **Letters.** Each is in exactly one of the four places, and every word is spelled by the letters in
+  it.
+- **Storks.** Each word that they eat is the longest then available, with ties going by the
+  alphabet, and they never leave one on the pavement.
+- **Cuts.** A cut drops all that it skips, and never a picked letter or one past the last that's
+  picked. It's accepted exactly when it has an ordered length and is in the dictionary, and one
+  that's refused changes nothing.
+- **The preview.** A move parcels, drops and feeds just what its preview gave. Once it's recorded,
+  the round replays to that very game.
+- **Undo** gives back the game that the latest move was made in.
+- **Scores.** The takings are the parcels' prices, and the storks have a point each for every letter
+  eaten. Every sale earns something, and a move that drops nothing gives the storks nothing.
+- **The line** has each of the five customers once. The buyer goes to the back, the next takes that
+  spot, and the others at the counter stay put.
+- **Stars** follow from the lead and the old butcher's margin as above. A change to a round never
+  lowers its best or touches another day, and is refused if the round isn't the one that was seen.
 
-The rest is only tested: the scores, the line of customers, the stars, hints, feathers, undo and
-saving, and that the page shows the same preview and game as the rules hold. Whole days are compared
-with a plain model, and page tests read back the captions, the ledger and the canvas's colors. The
-score and the storks' bubble are checked just before they're painted, but no test reads lettering
-off the canvas, or listens to the sound. That a sausage can be won is checked each time one is
-stuffed.
+The proofs stop at `Week.apply`, and the compiler checks that the page saves only through
+`play.apply`, which calls it, or to change the day or to mute. That the page hands it the move and
+the game that it's showing is only tested: after each event of a page test, a move that's being
+acted out is compared with its preview.
+
+That a sausage can be won is checked each time one is stuffed.
+
+The rest is only tested:
+
+- Whole days are compared with a plain model, and runs of moves and undos with a stack of games.
+- Hints, feathers, starting over, when the shop has to close, and writing and reading a save.
+- What a save depends on is pinned: 25 sausages, the three word lists and a saved week.
+- The letters on the counter, on the pavement and in the bubble are read off the canvas's pixels,
+  with shapes learned from another day's sausage. That leaves out J, Q, X and Z.
+- The scores and the bubble's sentences are checked just before they're painted. On the canvas, tests
+  see only that the sentences take up room, and that each score is on its own side. The lettering
+  on orders, parcels and signs isn't read.
+- In a playback, each letter is followed from frame to frame until it reaches its buyer or its stork.
+- With long captions, the scene and the buttons are all in sight in six windows, from 360 by 640 and
+  640 by 360 up. In six tighter ones the scene is, though the buttons may need a scroll.
+
+No test listens to the sound.
 
 ## The code
 
@@ -64,5 +93,6 @@ nothing to sort.
 In site/src/words, menu.txt and everyday.txt were written for this game. dictionary.txt has the
 words of three to seven letters from the English spelling list that comes with Vim 9, less the
 abbreviations and slurs that I found. Check that list's license before you publish the page. A save
-holds only seeds and moves, so changing the first two lists, or how a sausage is stuffed, changes
-the days that people have under way.
+holds only seeds and moves, so changing the first two lists or how a sausage is stuffed, or taking a
+word out of the dictionary, changes the days that people have under way. rules/saves.tests or
+rules/words.tests then fails.
