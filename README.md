@@ -9,7 +9,8 @@ two storks to Friday's five.
     stet prove
 
 Click or type the letters of a word, and press Chop or Enter. Backspace puts back a letter, and Esc
-puts back all. Before you chop, the storks' bubble shows what they'd eat. The browser keeps your week.
+puts back all. A typed letter picks its nearest link, and → and ← move it to another. Before you
+chop, the storks' bubble shows what they'd eat. The browser keeps your week.
 
 It's written in Stet, whose pages are experimental. It has only been tried in Chromium.
 

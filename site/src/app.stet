@@ -26,6 +26,10 @@ fn press(event: KeyEvent) {
   match event.key {
     "Backspace" => play.unpick_last()
     "Escape" => play.put_back()
+    "ArrowLeft" | "ArrowRight" => {
+      if play.preview.chosen.is_empty() { return }
+      play.slide_last(event.key == "ArrowRight")
+    }
     else => {
       [letter] = event.key.upper_ascii().bytes else return
       if letter is not 'A'..='Z' or event.repeat { return }

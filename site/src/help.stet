@@ -33,7 +33,11 @@ pub view Help(on.close) {
       <kbd>"Backspace"</kbd>
       " puts back a letter, and "
       <kbd>"Esc"</kbd>
-      " puts back all."
+      " puts back all. "
+      <kbd>"←"</kbd>
+      " and "
+      <kbd>"→"</kbd>
+      " move your last letter to another link that has it."
     </p>
     <Menu/>
     <button class="primary" on.click={on.close()}>"Back to the counter"</button>

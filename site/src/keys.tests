@@ -1,4 +1,5 @@
 // Someone with only a keyboard can make every cut that someone with a mouse can.
+import random
 import test_tabs { BrowserTab }
 import ./helpers { chop, open_shop, outlook_of, spell, verdict_of }
 import ./rules/days { Day, sausage_for }
@@ -24,21 +25,40 @@ fn scraps_falling(tab: BrowserTab) -> Int? {
 }
 
 // The number of scraps that would fall tells which link was picked last.
-test "the keys can pick any links" (day: Day, drawn: [u8; 3]) {
+test "the keys can pick any links" {
   set_time_limit(120s)
+  day = Day.all[each(0..5)]
   letters = sausage_for(day, 1).letters
-  positions = List
-    .filled_by(day.links, at => at)
-    .filter(at => drawn.any(number => Int(number) % day.links == at))
   tab = open_shop(saved: "\{\"today\":\"{day.name}\"}")
-  var start = 0
-  for picked, position in positions {
-    tab.press("{Char(letters[position])}".lower_ascii())
-    for skipped in letters[start..position] {
-      if skipped == letters[position] { tab.press("right") }
+  var rng = random.new(Int(day))
+  for _ in 0..3 {
+    var skipped = List<u8>(), scraps = 0
+    for letter in letters {
+      if rng.below(10) > 0 {
+        skipped.push(letter)
+        continue
+      }
+
+      tab.press("{Char(letter)}".lower_ascii())
+      for _ in 0..skipped.count(other => other == letter) { tab.press("right") }
+      scraps += skipped.size
+      skipped.clear()
+      expect scraps_falling(tab) == scraps
     }
 
-    expect scraps_falling(tab) == position - picked
-    start = position + 1
+    tab.press("escape")
   }
+}
+
+test "a letter slides no further than its last link, or back past the letter before" {
+  tab = open_shop()
+
+  // The V is link 8, and the A's are links 0, 3, 9, 16, 21 and 29.
+  spell(tab, "va")
+  falling = ["left", "right", "right", "right", "right", "left"].map(key => {
+    tab.press(key)
+    scraps_falling(tab) else panic("no scraps are counted")
+  })
+
+  expect falling == [8, 15, 20, 28, 28, 20] and verdict_of(tab).starts_with("VA…")
 }

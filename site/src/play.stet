@@ -74,6 +74,23 @@ pub fn pick_letter(letter: u8) {
   }
 }
 
+// Swaps the last pick for the next link with the same letter, further along or further back. It
+// stays after the other picks, so the word doesn't change.
+pub fn slide_last(is_forward: Bool) {
+  last = @preview.chosen.last() else return
+  others = @picks.filter(pick => pick != last.position)
+  twins = @game.counter
+    .filter(link => link.letter == last.letter and others.all(pick => pick < link.position))
+    .map(link => link.position)
+  twin = if is_forward {
+    twins.first_where(position => position > last.position)
+  } else {
+    twins.last_where(position => position < last.position)
+  }
+
+  if twin is some(position) { set_picks(others + [position]) }
+}
+
 pub fn unpick_last() {
   set_picks(@picks.first_items(max(@picks.size - 1, 0)).list())
 }
