@@ -41,3 +41,20 @@ test "a hint that finds nothing isn't spent" {
   expect verdict_of(tab) == "No hint comes to mind, though there's still a word to be found."
   expect tab.is_enabled("Hint (3)")
 }
+
+test "a different cut that ends at the same link doesn't earn a fourth hint" {
+  set_time_limit(120s)
+  tab = open_shop()
+
+  // These are ORANGE, BRAVE and MEAL.
+  for label in ["Hint (3)", "Hint (2)", "Hint (1)"] {
+    tab.click(label)
+    tab.press("enter")
+  }
+
+  for _ in 0..3 { tab.click("Undo") }
+
+  // The hint here would be VAN.
+  chop(tab, "range")
+  expect tab.is_disabled("Hint (0)")
+}
