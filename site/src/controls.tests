@@ -1,5 +1,9 @@
+import json
 import test_tabs
-import ./helpers { chop, letter_counts, open_shop, verdict_of }
+import ./helpers { chop, letter_counts, open_shop, saved_week, verdict_of }
+import ./rules/days { replay, sausage_for }
+import ./rules/week { Week }
+import ./rules/words { everyday }
 
 with test_tabs
 
@@ -57,4 +61,26 @@ test "a different cut that ends at the same link doesn't earn a fourth hint" {
   // The hint here would be VAN.
   chop(tab, "range")
   expect tab.is_disabled("Hint (0)")
+}
+
+test "once the hints are spent, no other first or second cut brings a new one" {
+  set_time_limit(180s)
+  tab = open_shop()
+  shown = ["Hint (3)", "Hint (2)", "Hint (1)"].map(label => {
+    tab.click(label)
+    verdict = verdict_of(tab)
+    tab.press("enter")
+    verdict
+  })
+
+  var week = json.decode<Week>(saved_week(tab))
+  kept = week.round().moves[..each(0, 1)].list()
+  game = replay(:monday, sausage_for(:monday, 1).letters, kept)
+  for cut in everyday.filter(word => game.can_sell(word)).filter_map(word => game.find(word)) {
+    week.round().moves = kept + [:cut(cut)]
+    tab.store(:local, "week", json.encode(week))
+    if tab.is_disabled("Hint (0)") { continue }
+    tab.click("Hint (0)")
+    expect shown.has(verdict_of(tab))
+  }
 }

@@ -12,6 +12,10 @@ pub fn open_shop(saved: Str? = none) -> BrowserTab {
   tab
 }
 
+pub fn saved_week(tab: BrowserTab) -> Text {
+  tab.stored(:local, "week") else panic("nothing was saved")
+}
+
 pub fn spell(tab: BrowserTab, word: Str) {
   for letter in word.chars { tab.press("{letter}") }
 }

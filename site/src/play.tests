@@ -1,12 +1,8 @@
 // A tab that's frozen, or in the browser's history, can miss what another one saves.
 import test_tabs { BrowserTab, css }
-import ./helpers { chop, letter_counts, open_shop, spell, verdict_of }
+import ./helpers { chop, letter_counts, open_shop, saved_week, spell, verdict_of }
 
 with test_tabs
-
-fn saved_week(tab: BrowserTab) -> Text {
-  tab.stored(:local, "week") else panic("nothing was saved")
-}
 
 // WATCH has been cut on Friday, and ORANGE on Monday, which is showing.
 fn open_two_days() -> BrowserTab {
