@@ -28,7 +28,8 @@ It's written in Stet, whose pages are experimental. It has only been tried in Ch
 - The day ends when the counter is bare. Closing early sweeps what's left to the storks.
 - Every sausage can be won with everyday words. A win earns one star, half of the old butcher's
   margin earns two, and all of it earns three. Each day keeps its best.
-- Undo is free. Each try at a sausage has three hints, which look only one cut ahead.
+- Undo is free. Each try at a sausage has three hints, which look only one cut ahead. Seeing the same
+  one again is free.
 - Tabs share the week. If one has missed another's change to the day, its next move, undo or hint
   isn't made, and it shows the newer game.
 - The controls never cover the scene. In a window under 600 pixels high and wider than it's high,

@@ -27,7 +27,12 @@ pub live stars = stars_for(@game.lead(), @sausage.par)
 pub live can_pick = @game.has_a_cut()
 pub live can_undo = @game.moves_made > 0
 pub live hints_left = @week.value.round().hints_left()
-pub live can_hint = @can_pick and @week.value.round().allows_hint(@game.counter.size)
+pub live can_hint = if @hints_left > 0 {
+  @can_pick
+} else {
+  hint_for(@game) is some(positions) and @week.value.round().has_shown(positions)
+}
+
 pub live move: Move = if @is_closing or not @can_pick { :sweep } else { :cut(@picks) }
 pub live preview = @game.preview(@move)
 pub live sale: Sale? = some(@game.sale_of(@preview.chosen)) catch _ { none }
@@ -138,7 +143,7 @@ pub fn hint() {
     return
   }
 
-  if apply(:hint) { set_picks(positions) }
+  if apply(:hint(positions)) { set_picks(positions) }
 }
 
 pub fn best_on(other: Day) -> Int { @week.value.rounds[Int(other)].best }

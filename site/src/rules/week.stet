@@ -14,12 +14,12 @@ pub type Stars = Int where 0 <= it <= 3
 pub data Round {
   seed: Int = first_seed,
   moves: List<Move> = [],
-  // How many links were on the counter at each hint. Asking again at the same point is free.
-  hinted_at: List<Int> = [],
+  // The `hint_number` of each hint that's been spent. Seeing the same one again is free.
+  hints: List<Int> = [],
   best: Stars = 0,
 }
 
-Round is Json
+Round is Json { hints as "hinted_at" }
 
 // Each day has its own round, so looking at another day loses nothing.
 pub data Week { today: Day = :monday, rounds: [Round; 5] = [Round {}; 5] }
@@ -28,7 +28,7 @@ Week is Json
 pub fn Week.round(self) -> edit Round { @rounds[Int(@today)] }
 
 // All that a player can do to today's round.
-pub type Change = make(Move) | undo | hint | earn(Stars) | restart(seed: Int)
+pub type Change = make(Move) | undo | hint(positions: List<Int>) | earn(Stars) | restart(seed: Int)
 
 // `seen` is the week that the player was looking at, and `game` is what its round replays to. If
 // another tab has changed the day or that round since, this does nothing and returns false.
@@ -60,14 +60,14 @@ pub fn Week.apply(edit self, change: Change, seen: Week, game: Game) -> Bool {
     @round().seed == old @round().seed and @round().hints_left() <= old @round().hints_left()
   }
 
-  claim if change is :hint | :earn(_) { @round().moves == old @round().moves }
+  claim if change is :hint(_) | :earn(_) { @round().moves == old @round().moves }
 
   if @today != seen.today or @round() != seen.round() { return false }
   edit round = @round()
   match change {
     :make(move) => round.record(move, game)
     :undo => round.undo(game)
-    :hint => round.spend_hint(game.counter.size)
+    :hint(positions) => round.spend_hint(positions)
     :earn(stars) => round.best = max(round.best, stars)
     :restart(seed) => round.restart(seed)
   }
@@ -170,14 +170,22 @@ proof fn steps_back(start: Game, moves: [Move]) {
   }
 }
 
-pub fn Round.hints_left(self) -> Int { max(hints_per_round - @hinted_at.size, 0) }
+pub fn Round.hints_left(self) -> Int { max(hints_per_round - @hints.size, 0) }
 
-pub fn Round.allows_hint(self, links_left: Int) -> Bool {
-  @hints_left() > 0 or @hinted_at.has(links_left)
+pub fn Round.has_shown(self, hint: [Int]) -> Bool { @hints.has(hint_number(hint)) }
+
+fn Round.spend_hint(edit self, hint: [Int]) {
+  if not @has_shown(hint) { @hints.push(hint_number(hint)) }
 }
 
-fn Round.spend_hint(edit self, links_left: Int) {
-  if not @hinted_at.has(links_left) { @hinted_at.push(links_left) }
+// A 1, and then two digits for each position, so links 8, 9 and 11 give 1_08_09_11. An older save
+// has numbers under 100, which count as spent and match no hint.
+fn hint_number(positions: [Int]) -> Int {
+  var number = 1
+  for position in positions { number = number * 100 + position }
+  number
 }
+
+claim every day: Day { day.links <= 100 }
 
 fn Round.restart(edit self, seed: Int) { self = Round { seed, best: @best } }
