@@ -27,6 +27,7 @@ pub live stars = stars_for(@game.lead(), @sausage.par)
 pub live can_pick = @game.has_a_cut()
 pub live can_undo = @game.moves_made > 0
 pub live hints_left = @week.value.round().hints_left()
+
 pub live can_hint = if @hints_left > 0 {
   @can_pick
 } else {

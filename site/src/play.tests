@@ -43,3 +43,11 @@ test "agreeing to replace one day's sausage doesn't replace another's" {
   tab.click("Start over")
   expect saved_week(tab) == elsewhere
 }
+
+test "a cut that's refused because the day has ended elsewhere isn't blamed for the loss" {
+  tab = open_shop()
+  spell(tab, "orange")
+  tab.store(:local, "week", `{"rounds":[{"moves":["sweep"]},{},{},{},{}]}`, is_heard: false)
+  tab.press("enter")
+  expect verdict_of(tab) == "The game had moved on in another tab. You lost to the storks, 0 to 62."
+}
