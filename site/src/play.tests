@@ -1,6 +1,9 @@
 // A tab that's frozen, or in the browser's history, can miss what another one saves.
+import json
 import test_tabs { BrowserTab, css }
 import ./helpers { chop, letter_counts, open_shop, saved_week, spell, verdict_of }
+import ./rules/days { sausage_for }
+import ./rules/week { Week }
 
 with test_tabs
 
@@ -50,4 +53,18 @@ test "a cut that's refused because the day has ended elsewhere isn't blamed for 
   tab.store(:local, "week", `{"rounds":[{"moves":["sweep"]},{},{},{},{}]}`, is_heard: false)
   tab.press("enter")
   expect verdict_of(tab) == "The game had moved on in another tab. You lost to the storks, 0 to 62."
+}
+
+test "a refusal is explained at every stage that the other tab may have reached" {
+  set_time_limit(120s)
+  tab = open_two_days()
+  solution = sausage_for(:monday, 1).solution
+  for made in reverse 0..=solution.size {
+    var elsewhere = Week {}
+    elsewhere.round().moves = solution[..made]
+    tab.store(:local, "week", json.encode(elsewhere), is_heard: false)
+    tab.click("Undo")
+    expect verdict_of(tab).starts_with("The game had moved on in another tab.")
+    expect saved_week(tab) == json.encode(elsewhere)
+  }
 }
