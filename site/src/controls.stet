@@ -19,17 +19,17 @@ pub view Controls() {
 }
 
 fn verdict() -> Text {
+  if play.move is :cut(_) { return play.notice else cut_text(play.game, play.preview.chosen) }
+  if play.notice is some(notice) { "{notice} {closing_text()}" } else { closing_text() }
+}
+
+fn closing_text() -> Text {
   if play.game.is_over() { return result_text(play.game) }
   if not play.can_pick {
     return "No order can be cut from what's left, so it's time to sweep up."
   }
 
-  if play.is_closing {
-    return "Closing sweeps the rest of the sausage onto the pavement."
-  }
-
-  if play.notice is some(notice) { return notice }
-  cut_text(play.game, play.preview.chosen)
+  "Closing sweeps the rest of the sausage onto the pavement."
 }
 
 fn outlook() -> Text {
