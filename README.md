@@ -57,12 +57,14 @@ one. They cover the calls that return, and don't rule out a panic or an endless 
   eaten. Every sale earns something, and a move that drops nothing gives the storks nothing.
 - **The line** has each of the five customers once. The buyer goes to the back, the next takes that
   spot, and the others at the counter stay put.
-- **Stars** follow from the lead and the old butcher's margin as above. A change to a round never
-  lowers its best or touches another day, and is refused if the round isn't the one that was seen.
+- **Stars** follow from the lead and the old butcher's margin as above. They're saved with the move
+  that ends the day, and nothing else changes a day's best.
+- **A change to a round** never touches another day, and is refused if the round isn't the one that
+  was seen. Starting over clears the moves, and gives back three hints.
 
 The proofs stop at `Week.apply`, and the compiler checks that the page saves only through
 `play.apply`, which calls it, or to change the day or to mute. That the page hands it the move and
-the game that it's showing is only tested: after each event of a page test, a move that's being
+the week that it's showing is only tested: after each event of a page test, a move that's being
 acted out is compared with its preview.
 
 That a sausage can be won is checked each time one is stuffed.
@@ -70,7 +72,7 @@ That a sausage can be won is checked each time one is stuffed.
 The rest is only tested:
 
 - Whole days are compared with a plain model, and runs of moves and undos with a stack of games.
-- Hints, feathers, starting over, when the shop has to close, and writing and reading a save.
+- Hints, feathers, when the shop has to close, and writing and reading a save.
 - What a save depends on is pinned: 25 sausages, the three word lists and a saved week.
 - The letters on the counter, on the pavement and in the bubble are read off the canvas's pixels,
   with shapes learned from another day's sausage. That leaves out J, Q, X and Z.

@@ -19,7 +19,10 @@ pub view Controls() {
 }
 
 fn verdict() -> Text {
-  if play.move is :cut(_) { return play.notice else cut_text(play.game, play.preview.chosen) }
+  if play.move is :cut(_) {
+    return play.notice else cut_text(play.game, play.preview.chosen)
+  }
+
   if play.notice is some(notice) { "{notice} {closing_text()}" } else { closing_text() }
 }
 

@@ -1,7 +1,7 @@
 // The day that's being played, and the move that the player is lining up.
 import storage
 import ./rules/advice { Craving, cravings_for, hint_for }
-import ./rules/days { Day, replay, sausage_for, stars_for }
+import ./rules/days { Day, sausage_for, stars_for }
 import ./rules/game { Move, Sale }
 import ./rules/week { Change, Week }
 import ./scene/playback { Playback }
@@ -22,7 +22,7 @@ pub var playback: Playback? = none
 pub live day = @week.value.today
 pub live seed = @week.value.round().seed
 pub live sausage = sausage_for(@day, @seed)
-pub live game = replay(@day, @sausage.letters, @week.value.round().moves)
+pub live game = @week.value.game()
 pub live stars = stars_for(@game.lead(), @sausage.par)
 pub live can_pick = @game.has_a_cut()
 pub live can_undo = @game.moves_made > 0
@@ -119,8 +119,8 @@ pub fn offer_to_close() {
 // Saves a change to the round that's showing, and puts back any picks. It returns false, and shows
 // the newer round, if this tab had missed another's save.
 pub fn apply(change: Change) -> Bool {
-  (seen, so_far) = (copy @week.value, copy @game)
-  is_made = @week.change(it => it.apply(change, seen, so_far))
+  seen = copy @week.value
+  is_made = @week.change(it => it.apply(change, seen))
   put_back()
   if not is_made { @notice = "The game had moved on in another tab." }
   is_made
@@ -130,7 +130,6 @@ pub fn make_move() {
   if not @is_ready { return }
   acting = Playback { before: @game, preview: @preview, buyer: @sale?.spot }
   if not apply(:make(@move)) { return }
-  if @game.is_over() { _ = apply(:earn(@stars)) }
   if wants_stillness() { sound.make(:chop) } else { @playback = acting }
 }
 

@@ -1,7 +1,7 @@
 // What's kept between visits. It has only seeds and moves, and the rules work out the rest, so
 // nothing in storage can put a letter in two places.
 import json { Json }
-import ./days { Day, replayed }
+import ./days { Day, Sausage, replay, replayed, sausage_for, stars_for }
 import ./game { Game, Move }
 
 // Everyone starts with the same five sausages, so friends can compare scores.
@@ -27,48 +27,73 @@ Week is Json
 
 pub fn Week.round(self) -> edit Round { @rounds[Int(@today)] }
 
-// All that a player can do to today's round.
-pub type Change = make(Move) | undo | hint(positions: List<Int>) | earn(Stars) | restart(seed: Int)
+fn Week.sausage(self) -> Sausage { sausage_for(@today, @round().seed) }
 
-// `seen` is the week that the player was looking at, and `game` is what its round replays to. If
-// another tab has changed the day or that round since, this does nothing and returns false.
-pub fn Week.apply(edit self, change: Change, seen: Week, game: Game) -> Bool {
+// Today's game, before any move.
+spec fn Week.start(self) -> Game { Game(@sausage().letters, @today.storks) }
+
+// Today's game so far, which is the one that the page shows.
+pub fn Week.game(self) -> Game {
+  claim @round().leads_to(result, @start())
+
+  replay(@today, @sausage().letters, @round().moves)
+}
+
+// All that a player can do to today's round.
+pub type Change = make(Move) | undo | hint(positions: List<Int>) | restart(seed: Int)
+
+// `seen` is the week that the player was looking at. If another tab has changed the day or that
+// round since, this does nothing and returns false.
+pub fn Week.apply(edit self, change: Change, seen: Week) -> Bool {
   claim result == (old @today == seen.today and old @round() == seen.round())
   claim result or identical(self, old self)
 
   // A move leads to the game that was previewed, and Undo to the one before the latest move.
-  claim every start: Game {
-    if result and seen.round().leads_to(game, start) and change is :make(move) {
-      @round().leads_to(game.after(move) else game, start)
-    }
+  claim if result and change is :make(move) {
+    @round().leads_to(seen.game().after(move) else seen.game(), @start())
   }
 
-  claim every start: Game {
-    if result and seen.round().leads_to(game, start) and change is :undo and game.moves_made > 0 {
-      @round().is_one_move_short_of(seen.round(), game, start)
-    }
+  claim if result and change is :undo and seen.game().moves_made > 0 {
+    @round().is_one_move_short_of(seen.round(), seen.game(), @start())
   }
 
-  // No other day is touched, and no star is ever lost.
+  // No other day is touched.
   claim @today == old @today
   claim every i, round in old @rounds { i == Int(@today) or @rounds[i] == round }
-  claim @round().best
-    == max(old @round().best, if result and change is :earn(stars) { stars } else { 0 })
+
+  // No star is ever lost, and they're earned just by the move that bares the counter.
+  claim if result
+      and change is :make(move)
+      and seen.game().after(move) is some(next)
+      and next.counter.is_empty() {
+    @round().best == max(old @round().best, stars_for(next.lead(), seen.sausage().par))
+  } else {
+    @round().best == old @round().best
+  }
 
   // Only starting over changes the sausage, or gives back a hint.
   claim if change is not :restart(_) {
     @round().seed == old @round().seed and @round().hints_left() <= old @round().hints_left()
   }
 
-  claim if change is :hint(_) | :earn(_) { @round().moves == old @round().moves }
+  claim if result and change is :restart(seed) {
+    @round().seed == seed and @round().moves.is_empty() and @round().hints_left() == 3
+  }
+
+  claim if change is :hint(_) { @round().moves == old @round().moves }
 
   if @today != seen.today or @round() != seen.round() { return false }
+  game = seen.game()
   edit round = @round()
   match change {
-    :make(move) => round.record(move, game)
+    :make(move) => {
+      round.record(move, game)
+      if game.after(move) is some(next) and next.is_over() {
+        round.best = max(round.best, stars_for(next.lead(), seen.sausage().par))
+      }
+    }
     :undo => round.undo(game)
     :hint(positions) => round.spend_hint(positions)
-    :earn(stars) => round.best = max(round.best, stars)
     :restart(seed) => round.restart(seed)
   }
 
