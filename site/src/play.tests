@@ -68,3 +68,12 @@ test "a refusal is explained at every stage that the other tab may have reached"
     expect saved_week(tab) == json.encode(elsewhere)
   }
 }
+
+test "agreeing to lose one cut doesn't lose those that another tab has made since" {
+  set_time_limit(120s)
+  tab = open_two_days()
+  tab.click("New sausage")
+  chop(open_shop(), "van brave")
+  tab.click("Start over")
+  expect tab.texts(css("#parcels li")) == ["ORANGE 21", "VAN 6", "BRAVE 15"]
+}
