@@ -77,3 +77,22 @@ test "agreeing to lose one cut doesn't lose those that another tab has made sinc
   tab.click("Start over")
   expect tab.texts(css("#parcels li")) == ["ORANGE 21", "VAN 6", "BRAVE 15"]
 }
+
+test "whatever another tab does while the question is up, starting over is refused and says so" {
+  set_time_limit(120s)
+  tab = open_two_days()
+  tab.click("New sausage")
+  seen = json.decode<Week>(saved_week(tab))
+  var elsewhere = copy seen
+  changes: List<Change> = [:make(:cut([8, 9, 11])), :make(:sweep), :undo, :restart(1), :restart(2)]
+  if changes.get(each(0..6)) is some(change) {
+    expect elsewhere.apply(change, seen)
+  } else {
+    elsewhere.today = :friday
+  }
+
+  tab.store(:local, "week", json.encode(elsewhere))
+  tab.click("Start over")
+  expect saved_week(tab) == json.encode(elsewhere)
+  expect verdict_of(tab).starts_with("The game had moved on in another tab.")
+}
