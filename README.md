@@ -31,7 +31,8 @@ It's written in Stet, whose pages are experimental. It has only been tried in Ch
 - Undo is free. Each try at a sausage has three hints, which look only one cut ahead. Seeing the same
   one again is free.
 - Tabs share the week. If one has missed another's change to the day, its next move, undo or hint
-  isn't made, and it shows the newer game.
+  isn't made, and it shows the newer game. Nor does it start over if the day has changed since it
+  asked.
 - The controls never cover the scene. In a window under 600 pixels high and wider than it's high,
   they stand beside it.
 

@@ -75,7 +75,7 @@ view EndButtons() {
   if play.stars > 0 and play.day.next() is some(next) {
     <Button class="primary" on.press={play.go_to(next)}>"On to {next.title}"</Button>
   } else {
-    <Button class="primary" on.press={play.stuff_another()}>"Stuff another"</Button>
+    <Button class="primary" on.press={play.stuff_another(play.showing)}>"Stuff another"</Button>
   }
 }
 

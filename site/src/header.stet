@@ -41,17 +41,17 @@ view DayButton(day: Day) {
 }
 
 fn replace_sausage() {
+  // Another tab may play on while the question is up.
+  asked_about = copy play.showing
   if not play.game.parcels.is_empty() and not play.game.is_over() {
-    asked_about = (play.day, play.seed)
     is_sure = await dialog.confirm(
       "Start on a new sausage?",
       detail: "You'll lose the cuts that you've made today.",
       accept: "Start over",
     )
 
-    // Another tab may have changed the day while the question was up.
-    if not is_sure or (play.day, play.seed) != asked_about { return }
+    if not is_sure { return }
   }
 
-  play.stuff_another()
+  play.stuff_another(asked_about)
 }

@@ -19,19 +19,20 @@ pub var notice: Text? = none
 // The latest move, for as long as it's being acted out.
 pub var playback: Playback? = none
 
-pub live day = @week.value.today
-pub live seed = @week.value.round().seed
+pub live showing = @week.value
+pub live day = @showing.today
+pub live seed = @showing.round().seed
 pub live sausage = sausage_for(@day, @seed)
-pub live game = @week.value.game()
+pub live game = @showing.game()
 pub live stars = stars_for(@game.lead(), @sausage.par)
 pub live can_pick = @game.has_a_cut()
 pub live can_undo = @game.moves_made > 0
-pub live hints_left = @week.value.round().hints_left()
+pub live hints_left = @showing.round().hints_left()
 
 pub live can_hint = if @hints_left > 0 {
   @can_pick
 } else {
-  hint_for(@game) is some(positions) and @week.value.round().has_shown(positions)
+  hint_for(@game) is some(positions) and @showing.round().has_shown(positions)
 }
 
 pub live move: Move = if @is_closing or not @can_pick { :sweep } else { :cut(@picks) }
@@ -116,10 +117,9 @@ pub fn offer_to_close() {
   @is_closing = true
 }
 
-// Saves a change to the round that's showing, and puts back any picks. It returns false, and shows
-// the newer round, if this tab had missed another's save.
-pub fn apply(change: Change) -> Bool {
-  seen = copy @week.value
+// Saves a change, and puts back any picks. `seen` is what was showing when the player asked for it.
+// If another tab has changed the round since, this returns false and shows the newer one.
+pub fn apply(change: Change, take seen: Week) -> Bool {
   is_made = @week.change(it => it.apply(change, seen))
   put_back()
   if not is_made { @notice = "The game had moved on in another tab." }
@@ -129,11 +129,11 @@ pub fn apply(change: Change) -> Bool {
 pub fn make_move() {
   if not @is_ready { return }
   acting = Playback { before: @game, preview: @preview, buyer: @sale?.spot }
-  if not apply(:make(@move)) { return }
+  if not apply(:make(@move), @showing) { return }
   if wants_stillness() { sound.make(:chop) } else { @playback = acting }
 }
 
-pub fn undo() { _ = apply(:undo) }
+pub fn undo() { _ = apply(:undo, @showing) }
 
 pub fn hint() {
   if not @can_hint { return }
@@ -143,19 +143,19 @@ pub fn hint() {
     return
   }
 
-  if apply(:hint(positions)) { set_picks(positions) }
+  if apply(:hint(positions), @showing) { set_picks(positions) }
 }
 
-pub fn best_on(other: Day) -> Int { @week.value.rounds[Int(other)].best }
+pub fn best_on(other: Day) -> Int { @showing.rounds[Int(other)].best }
 
 pub fn go_to(other: Day) {
   @week.change(it => it.today = other)
   put_back()
 }
 
-pub fn try_again() { _ = apply(:restart(@seed)) }
+pub fn try_again() { _ = apply(:restart(@seed), @showing) }
 
-pub fn stuff_another() { _ = apply(:restart(Random.below(1_000_000_000))) }
+pub fn stuff_another(seen: Week) { _ = apply(:restart(Random.below(1_000_000_000)), seen) }
 
 pub fn wants_stillness() -> Bool { Window.matches_media("(prefers-reduced-motion: reduce)") }
 
