@@ -174,3 +174,9 @@ test "random clicks and keys don't break the page" {
   chop(tab, "orange")
   tab.run_random_steps(40)
 }
+
+test "a save that can't be read doesn't take the player's stars without a word" {
+  tab = open_shop(saved: `{"rounds":[{"best":4},{"best":3},{},{},{}]}`)
+  expect tab.is_visible("Tuesday, 0 stars")
+  expect verdict_of(tab) == "Your saved week couldn't be read, so this is a new one."
+}
