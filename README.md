@@ -33,6 +33,7 @@ It's written in Stet, whose pages are experimental. It has only been tried in Ch
 - Tabs share the week. If one has missed another's change to the day, its next move, undo or hint
   isn't made, and it shows the newer game. Nor does it start over if the day has changed since it
   asked.
+- If the saved week can't be read, the page says so and starts a new one.
 - The controls never cover the scene. In a window under 600 pixels high and wider than it's high,
   they stand beside it.
 

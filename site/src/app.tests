@@ -179,4 +179,9 @@ test "a save that can't be read doesn't take the player's stars without a word" 
   tab = open_shop(saved: `{"rounds":[{"best":4},{"best":3},{},{},{}]}`)
   expect tab.is_visible("Tuesday, 0 stars")
   expect verdict_of(tab) == "Your saved week couldn't be read, so this is a new one."
+  spell(tab, "orange")
+  expect verdict_of(tab) == "Chef Amara will pay 21 for ORANGE."
+  tab.press("enter")
+  tab.store(:local, "week", "[]")
+  expect verdict_of(tab).starts_with("Your saved week couldn't be read")
 }

@@ -59,6 +59,12 @@ tested claim if @playback is some(playback) {
     and @game.eaten == playback.before.eaten + playback.preview.meal.words
 }
 
+task report_lost_week {
+  run while @week.is_unreadable
+
+  @notice = "Your saved week couldn't be read, so this is a new one."
+}
+
 pub fn is_pickable(position: Int) -> Bool {
   @can_pick and @game.counter.any(link => link.position == position)
 }
