@@ -88,3 +88,10 @@ test "muting is remembered" {
   tab.reload()
   expect tab.is_visible("Unmute")
 }
+
+test "the help opens at its top on a phone that's on its side" {
+  tab = open_shop()
+  tab.resize(640, 360)
+  tab.click("How to play")
+  expect tab.bounding_box(css("dialog h2")).y >= tab.bounding_box(css("dialog")).y
+}
