@@ -95,3 +95,18 @@ test "the help opens at its top on a phone that's on its side" {
   tab.click("How to play")
   expect tab.bounding_box(css("dialog h2")).y >= tab.bounding_box(css("dialog")).y
 }
+
+test "each dialog opens with its title in sight, however small the window" {
+  set_time_limit(120s)
+  tab = open_shop()
+  chop(tab, "orange")
+  for (width, height) in [(320, 480), (375, 553), (568, 320), (740, 280), (1280, 600)] {
+    tab.resize(width, height)
+    for label in ["How to play", "New sausage"] {
+      tab.click(label)
+      (title, box) = (tab.bounding_box(css("dialog h2")), tab.bounding_box(css("dialog")))
+      expect 0.0 <= box.y <= title.y and title.y + title.height <= F64(height)
+      tab.press("escape")
+    }
+  }
+}
