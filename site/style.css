@@ -100,6 +100,7 @@ canvas.pointing { cursor: pointer }
 
 dialog { background: var(--cream) }
 .help { width: min(40rem, 100% - 1rem); max-width: none }
+.help h2:focus-visible { outline: none }
 .help ol li { margin-block: 0.35rem }
 .help details p { margin-block: 0.5rem; font-size: 0.85rem }
 .legend { display: flex; flex-wrap: wrap; gap: 0.5rem 1.25rem; padding: 0; list-style: none }

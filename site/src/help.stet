@@ -4,7 +4,8 @@ import ./rules/words { menu }
 
 pub view Help(on.close) {
   <dialog.Dialog class="help" aria-label="How to play" on.close={on.close()}>
-    <h2>"How to play"</h2>
+    // The first control is near the end, and focusing that would scroll past the rules.
+    <h2 tabindex="-1" autofocus>"How to play"</h2>
     <p>"Marabou storks have joined the line outside your shop. Earn more than they score."</p>
     <ol>
       <li>
