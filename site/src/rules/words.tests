@@ -4,6 +4,10 @@ test "customers take real words, including plurals and both spellings" {
   expect ["AAH", "HAM", "STORKS", "COLOR", "COLOUR", "ZYGOTES"].all(word => is_word(word))
 }
 
+test "customers who take COLOUR take KERB and TYRE too" {
+  expect is_word("KERB") and is_word("TYRE")
+}
+
 test "customers refuse fragments, abbreviations and numerals" {
   expect not ["", "STOR", "TORKS", "HAM HAP", "MPH", "ETC", "XIV"].any(word => is_word(word))
 }
