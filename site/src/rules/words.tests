@@ -8,6 +8,15 @@ test "customers who take COLOUR take KERB and TYRE too" {
   expect is_word("KERB") and is_word("TYRE")
 }
 
+test "customers take both sides of each way that the two spellings differ" {
+  pairs = """
+    ARMOR ARMOUR  CENTER CENTRE  DEFENSE DEFENCE  DIALED DIALLED  MOLD MOULD  GRAY GREY
+    REALIZE REALISE  ANALYZE ANALYSE  ANEMIA ANAEMIA  FETUS FOETUS  LEARNED LEARNT  SPELLED SPELT
+    FULFILL FULFIL  PLOW PLOUGH  DRAFT DRAUGHT  AGING AGEING  COZY COSY  SKEPTIC SCEPTIC
+    """
+  expect list_words(pairs).filter(word => not is_word(word)) == []
+}
+
 test "customers refuse fragments, abbreviations and numerals" {
   expect not ["", "STOR", "TORKS", "HAM HAP", "MPH", "ETC", "XIV"].any(word => is_word(word))
 }
