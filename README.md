@@ -97,8 +97,8 @@ key is input and not a command, and extra/data_table, since the ledger is four s
 nothing to sort.
 
 In site/src/words, menu.txt and everyday.txt were written for this game. dictionary.txt has the
-words of three to seven letters from the English spelling list that comes with Vim 9, less the
-abbreviations and slurs that I found. Check that list's license before you publish the page. A save
-holds only seeds and moves, so changing the first two lists or how a sausage is stuffed, or taking a
-word out of the dictionary, changes the days that people have under way. rules/saves.tests or
-rules/words.tests then fails.
+American words of three to seven letters from the English spelling list that comes with Vim 9, and
+its usual British spellings, less many abbreviations and slurs. Check that list's license before you
+publish the page. A save holds only seeds and moves, so changing the first two lists or how a
+sausage is stuffed, or taking a word out of the dictionary, changes the days that people have under
+way. rules/saves.tests or rules/words.tests then fails.

@@ -33,5 +33,5 @@ test "the menu has each word once, in capitals" {
 
 // Adding a word is harmless. But a saved day stops short at a word that's been taken out.
 test "the dictionary is as it was" {
-  expect fingerprint(list_words(dictionary_text).sorted()) == "15aaef3b18fcc266"
+  expect fingerprint(list_words(dictionary_text).sorted()) == "a2bcaf61ee14a4b5"
 }

@@ -2029,3 +2029,12 @@ YESHIVA YESSING YIELDED YIPPING YODELED YODELER YOGURTS YOUNGER YOWLING YTTRIUM 
 YUMMIER YUPPIES YUPPIFY ZANIEST ZAPPERS ZAPPING ZEALOTS ZEALOUS ZENITHS ZEPHYRS ZEROING ZESTFUL
 ZESTIER ZIGZAGS ZILLION ZINCKED ZINGERS ZINGIER ZINGING ZINNIAS ZIPPERS ZIPPIER ZIPPING ZIRCONS
 ZITHERS ZLOTIES ZODIACS ZOMBIES ZONALLY ZOOLOGY ZOOMING ZYGOTES ZYGOTIC ZYMURGY
+
+AEON AEONS AGEING AGONISE ANAEMIA ANAEMIC ANALYSE ANNEXE ANODISE APPAL APPALS ATOMISE BAPTISE CAECA
+CAECAL CAECUM CAESIUM CHEQUER CHILLI COSIER COSIEST COSILY COSY DIALLED DISTIL DISTILS DRAUGHT DRILY
+ENTHRAL FAECAL FAECES FOETID FOETUS FOGEY FULFIL FULFILS FURORE FURORES GAOL GAOLED GAOLER GAOLERS
+GAOLING GAOLS GRAMME GRAMMES GYBE HAEM HALOES HYAENA HYAENAS IDOLISE INSTIL INSTILS IODISE IODISED
+IODISES IONISE IONISED IONISER IONISES ITEMISE KERB KERBS LEANT LEAPT LEARNT LIONISE OEDEMA OEDEMAS
+OESTRUS OXIDISE PEDLAR PEDLARS PLOUGH PLOUGHS PRISE PRISED PRISES PRISING REALISE SCEPTIC SKILFUL
+SLYER SLYEST SPELT SPILT SPOILT STYLISE TITBIT TITBITS TSAR TSARIST TSARS TYRE TYRES URAEMIA URAEMIC
+UTILISE YOGHURT
