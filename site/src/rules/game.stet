@@ -206,7 +206,8 @@ pub fn Game.play(edit self, move: Move) {
 // The game that a move leads to, or none if it's refused or the day is over.
 pub fn Game.after(self, move: Move) -> Game? {
   spec shown = @preview(move)
-  claim (result is none) == (@is_over() or (move is :cut(_) and not @is_wanted(shown.chosen)))
+  claim (result is none)
+    == (@counter.is_empty() or (move is :cut(_) and not @is_wanted(shown.chosen)))
   claim if result is some(next) {
     next.moves_made == @moves_made + 1
       and next.counter == shown.uncut
@@ -214,6 +215,21 @@ pub fn Game.after(self, move: Move) -> Game? {
       and next.eaten == @eaten + shown.meal.words
       and next.parcels.flat_map(parcel => parcel.links)
         == @parcels.flat_map(parcel => parcel.links) + shown.chosen
+  }
+
+  // The page makes every move through here, so the scores and the line are claimed here too.
+  claim if result is some(next) {
+    identical(next.sausage, @sausage)
+      and next.storks == @storks
+      and next.earned()
+        == @earned() + if move is :sweep { 0 } else { listed_price(shown.chosen.size) }
+  }
+
+  claim if result is some(next) and move is :sweep { next.line == @line }
+  claim if result is some(next) and move is :cut(_) {
+    every buyer in @line.at_counter() {
+      if buyer.length == shown.chosen.size { next.line.follows_serving(@line, buyer) }
+    }
   }
 
   if @is_over() { return none }
