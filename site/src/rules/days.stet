@@ -29,11 +29,14 @@ const gristle_letters = "AAAABBCCDDEEEEEEFGGHHIIIKLLLMMNNNOOOPPRRRRSSSTTTUUUVWY"
 // Stuffs sausages until the old butcher can win with one, so no day is hopeless.
 pub fn sausage_for(day: Day, seed: Int) -> Sausage {
   claim result.par > 0 and result.par == replay(day, result.letters, result.solution).lead()
+  claim replay(day, result.letters, result.solution).counter.is_empty()
 
   var rng = random.stream(seed, Int(day))
   loop {
     var sausage = stuff(day, edit rng)
-    sausage.par = replay(day, sausage.letters, sausage.solution).lead()
+    game = replay(day, sausage.letters, sausage.solution)
+    if not game.is_over() { panic("the old butcher left links on the counter") }
+    sausage.par = game.lead()
     if sausage.par >= least_par { return sausage }
   }
 }
