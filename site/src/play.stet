@@ -57,6 +57,8 @@ tested claim if @playback is some(playback) {
   @game.counter == playback.preview.uncut
     and @game.pavement == playback.preview.meal.leftovers
     and @game.eaten == playback.before.eaten + playback.preview.meal.words
+    and @game.parcels.flat_map(parcel => parcel.links)
+      == playback.before.parcels.flat_map(parcel => parcel.links) + playback.preview.chosen
 }
 
 task report_lost_week {

@@ -100,7 +100,12 @@ pub fn draw_order(pen: Pen, bubble: Area, customer: Customer, is_filled: Bool) {
   pen.box(bubble.grown(2.0), ink, radius: size * 0.6 + 2.0)
   pen.box(bubble, paper, radius: size * 0.6)
   pen.shape(tail, paper)
-  pen.write(customer.title, bubble.at(0.5, 0.19), max(size * 0.55, 9.5), "#6b5a55")
-  pen.write("{customer.length} letters", bubble.at(0.5, 0.49), max(size, 14.0), ink)
-  pen.write("pays {customer.price}", bubble.at(0.5, 0.78), max(size * 0.7, 11.5), red)
+  (name, length, price) = order_lines(customer)
+  pen.write(name, bubble.at(0.5, 0.19), max(size * 0.55, 9.5), "#6b5a55")
+  pen.write(length, bubble.at(0.5, 0.49), max(size, 14.0), ink)
+  pen.write(price, bubble.at(0.5, 0.78), max(size * 0.7, 11.5), red)
+}
+
+fn order_lines(customer: Customer) -> (Text, Text, Text) {
+  (customer.title, "{customer.length} letters", "pays {customer.price}")
 }
