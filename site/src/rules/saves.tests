@@ -4,6 +4,7 @@
 import codec
 import json
 import sha256
+import ./advice { hint_for }
 import ./days { Day, replay, sausage_for }
 import ./links { Word }
 import ./week { Week }
@@ -64,4 +65,18 @@ test "a week that was saved earlier replays to the same games" {
   ]
   expect week.today == :thursday and week.round().hints_left() == 1
   expect week.rounds.map(round => round.best) == [3, 1, 3, 0, 2]
+}
+
+// The proofs don't rule out a panic.
+test "any week that can be read can be played on, and saved again" (saved: Week) {
+  var week = json.decode<Week>(json.encode(saved))
+  expect week == saved and week.apply(:undo, copy week)
+  if hint_for(week.game()) is some(positions) {
+    expect week.apply(:hint(positions), copy week) and week.round().has_shown(positions)
+    expect week.apply(:make(:cut(positions)), copy week)
+    expect week.game().parcels.last()?.links.map(link => link.position) == positions
+  }
+
+  expect week.apply(:make(:sweep), copy week) and week.game().is_over()
+  expect json.decode<Week>(json.encode(week)) == week
 }
