@@ -14,6 +14,24 @@ chop, the storks' bubble shows what they'd eat. The browser keeps your week.
 
 It's written in Stet, whose pages are experimental. It has only been tried in Chromium.
 
+## Questions for the owner
+
+- **May the dictionary be published?** It comes from Vim 9's English spelling list, whose license
+  hasn't been confirmed.
+- **Should it be weeded?** Customers still buy some slurs, such as WHITEY and KRAUT, and dozens of
+  abbreviations, such as QTY and MDSE. Taking one out cuts short any saved day that used it. They
+  refuse about 4,000 mostly rare words that the list has for Britain and not the US, such as BIOME.
+- **Should New sausage always ask?** It doesn't before the first cut or after closing, and there's no
+  way back to a sausage, even to the five that everyone starts with.
+- **Should a typed letter that isn't there stop the word?** It's passed over, with a notice that the
+  next letter clears. So on the first Monday, typing CHAIR and Enter chops HAIR.
+- **Should a second Enter wait?** With reduced motion, pressing it twice on the last possible cut
+  sweeps up too, before its preview can be read. No other move was left, and Undo takes it back.
+- **Should the links shrink to save a scroll?** In an upright window under about 610 pixels high,
+  they don't, and the buttons need one. At 400 by 300, the page scrolls sideways.
+- **Is this what SPEC.md means?** "Whatever lies between" includes letters inside a word, and a meal
+  may be several words.
+
 ## The rules
 
 - Every letter is in exactly one place: the counter, a parcel, the pavement or a stork.
@@ -31,14 +49,11 @@ It's written in Stet, whose pages are experimental. It has only been tried in Ch
 - Undo is free. Each try at a sausage has three hints, which look only one cut ahead. Seeing the same
   one again is free.
 - Tabs share the week. If one has missed another's change to the day, its next move, undo or hint
-  isn't made, and it shows the newer game. Nor does it start over if the day has changed since it
-  asked.
+  isn't made, and it shows the newer game. The same goes for Start over, if another tab has changed
+  the game while the question was up.
 - If the saved week can't be read, the page says so and starts a new one.
 - The controls never cover the scene. In a window under 600 pixels high and wider than it's high,
   they stand beside it.
-
-SPEC.md leaves two things open. I took "whatever lies between" to include letters inside a word, and
-let a meal be several words.
 
 ## What's proved, and what's tested
 
@@ -65,22 +80,23 @@ one. They cover the calls that return, and don't rule out a panic or an endless 
   was seen. Starting over clears the moves, and gives back three hints.
 
 The proofs stop at `Week.apply`, and the compiler checks that the page saves only through
-`play.apply`, which calls it, or to change the day or to mute. That the page hands it the move and
-the week that it's showing is only tested: after each event of a page test, a move that's being
-acted out is compared with its preview.
+`play.apply`, which calls it, or to change the day or to mute. What those three save is only tested.
+So is that the page hands over the move and the week that it's showing: after each event of a page
+test, a move that's being acted out is compared with its preview.
 
 That a sausage can be won is checked each time one is stuffed.
 
 The rest is only tested:
 
 - Whole days are compared with a plain model, and runs of moves and undos with a stack of games.
-- Hints, feathers, when the shop has to close, and writing and reading a save.
+- Hints and their limit, feathers, when the shop has to close, and writing and reading a save.
+- The keys can pick the same links as the mouse.
 - What a save depends on is pinned: 25 sausages, the three word lists and a saved week.
 - The letters on the counter, on the pavement and in the bubble are read off the canvas's pixels,
   with shapes learned from another day's sausage. That leaves out J, Q, X and Z.
-- The scores and the bubble's sentences are checked just before they're painted. On the canvas, tests
-  see only that the sentences take up room, and that each score is on its own side. The lettering
-  on orders, parcels and signs isn't read.
+- The scores, the orders and the bubble's sentences are checked just before they're painted. On the
+  canvas, tests see only that the sentences take up room, and that each score is on its own side.
+  The lettering on orders, parcels and signs isn't read.
 - In a playback, each letter is followed from frame to frame until it reaches its buyer or its stork.
 - With long captions, the scene and the buttons are all in sight in six windows, from 360 by 640 and
   640 by 360 up. In six tighter ones the scene is, though the buttons may need a scroll.
@@ -98,7 +114,6 @@ nothing to sort.
 
 In site/src/words, menu.txt and everyday.txt were written for this game. dictionary.txt has the
 American words of three to seven letters from the English spelling list that comes with Vim 9, and
-its usual British spellings, less many abbreviations and slurs. Check that list's license before you
-publish the page. A save holds only seeds and moves, so changing the first two lists or how a
-sausage is stuffed, or taking a word out of the dictionary, changes the days that people have under
-way. rules/saves.tests or rules/words.tests then fails.
+its usual British spellings, less many abbreviations and slurs. A save holds only seeds and moves, so
+changing the first two lists or how a sausage is stuffed, or taking a word out of the dictionary,
+changes the days that people have under way. rules/saves.tests or rules/words.tests then fails.

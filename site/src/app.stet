@@ -6,7 +6,7 @@ import ./play
 import ./sound
 import ./stage { Stage }
 
-// Every change to a saved round goes through `Week.apply`, whose claims then cover the whole page.
+// Only these three save anything. The first changes a round, by `Week.apply`.
 claim never uses Storage.set except [play.apply, play.go_to, sound.toggle]
 
 view Page() {
