@@ -1,6 +1,10 @@
 // Enter chops the word that was typed, or nothing.
+import random
 import test_tabs { css }
 import ./helpers { chop, letter_counts, open_shop, verdict_of }
+import ./rules/days { Day, sausage_for }
+import ./rules/game { Game }
+import ./rules/words { everyday, is_word }
 
 with test_tabs
 
@@ -18,4 +22,27 @@ test "a letter that isn't there stops the word, until it's taken back" {
   tab.press("enter")
   expect tab.texts(css("#parcels li")) == ["ORANGE 21"]
   expect tab.texts(css("#pavement p")) == ["A H"]
+}
+
+// Each word would sell, but for a stray letter that's typed before it, inside it or after it.
+test "whatever is typed, Enter sells all of it or does nothing" {
+  set_time_limit(180s)
+  day = Day.all[each(0..5)]
+  game = Game(sausage_for(day, 1).letters, day.storks)
+  tab = open_shop(saved: "\{\"today\":\"{day.name}\"}")
+  var rng = random.new(Int(day))
+  word = rng.choice(everyday.filter(word => game.can_sell(word))) else panic("nothing can be sold")
+  for at in 0..=word.size {
+    stray = ["C", "E", "Q", "S", "É"][(at + Int(day)) % 5]
+    typed = "{word[..at]}{stray}{word[at..]}"
+    if rng.below(3) == 0 { tab.click("Close shop") }
+    chop(tab, typed.lower_ascii())
+    if is_word(typed) and game.can_sell(typed) {
+      expect tab.texts(css("#parcels li")).map(parcel => parcel.cut(' ').0) == [typed]
+      tab.click("Undo")
+    }
+
+    expect letter_counts(tab) == [day.links, 0, 0, 0]
+    tab.press("escape")
+  }
 }
