@@ -23,8 +23,6 @@ It's written in Stet, whose pages are experimental. It has only been tried in Ch
   refuse about 4,000 mostly rare words that the list has for Britain and not the US, such as BIOME.
 - **Should New sausage always ask?** It doesn't before the first cut or after closing, and there's no
   way back to a sausage, even to the five that everyone starts with.
-- **Should a typed letter that isn't there stop the word?** It's passed over, with a notice that the
-  next letter clears. So on the first Monday, typing CHAIR and Enter chops HAIR.
 - **Should a second Enter wait?** With reduced motion, pressing it twice on the last possible cut
   sweeps up too, before its preview can be read. No other move was left, and Undo takes it back.
 - **Should the links shrink to save a scroll?** In an upright window under about 610 pixels high,
@@ -37,6 +35,10 @@ It's written in Stet, whose pages are experimental. It has only been tried in Ch
 - Every letter is in exactly one place: the counter, a parcel, the pavement or a stork.
 - A word reads along the sausage, and may skip letters. All that it skips, before it or inside it,
   falls to the pavement.
+- Typing a word and pressing Enter never sells it with a letter left out. A letter that isn't further
+  along, even one such as É, stops the word: its notice stays, later letters pick nothing, and nothing
+  can be chopped. Backspace takes back just that letter, and anything else that changes or puts back
+  the picks ends the stop too. Like any letter, it calls off Close shop.
 - Three of five customers are at the counter. They order 3, 4, 5, 6 and 7 letters, and pay 6, 10,
   15, 21 and 28. Whoever is served goes to the back of the line.
 - After each move the storks take the longest of their words that the scraps can spell, breaking
@@ -90,7 +92,7 @@ The rest is only tested:
 
 - Whole days are compared with a plain model, and runs of moves and undos with a stack of games.
 - Hints and their limit, feathers, when the shop has to close, and writing and reading a save.
-- The keys can pick the same links as the mouse.
+- The keys can pick the same links as the mouse, and a word with a stray letter in it isn't sold.
 - What a save depends on is pinned: 25 sausages, the three word lists and a saved week.
 - The letters on the counter, on the pavement and in the bubble are read off the canvas's pixels,
   with shapes learned from another day's sausage. That leaves out J, Q, X and Z.

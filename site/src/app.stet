@@ -1,3 +1,4 @@
+import unicode
 import widgets/dialog
 import ./controls { Controls }
 import ./header { Header }
@@ -31,9 +32,10 @@ fn press(event: KeyEvent) {
       play.slide_last(event.key == "ArrowRight")
     }
     else => {
-      [letter] = event.key.upper_ascii().bytes else return
-      if letter is not 'A'..='Z' or event.repeat { return }
-      play.pick_letter(letter)
+      // No link has a letter such as É, but it mustn't be passed over.
+      [letter] = event.key.chars.list() else return
+      if not unicode.is_letter(letter) or event.repeat { return }
+      play.pick_letter(unicode.upper_char(letter))
     }
   }
 

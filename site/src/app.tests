@@ -124,7 +124,7 @@ test "a mistake is explained, and can't be chopped" {
   spell(tab, "z")
   expect verdict_of(tab) == "There's no Z further along the sausage."
   expect letter_counts(tab) == [40, 0, 0, 0]
-  for key in ["backspace", "ctrl+a", "7", "shift+g"] { tab.press(key) }
+  for key in ["backspace", "backspace", "ctrl+a", "7", "shift+g"] { tab.press(key) }
   expect verdict_of(tab) == "Aunt Rose will pay 10 for RANG."
 }
 

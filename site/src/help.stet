@@ -38,7 +38,7 @@ pub view Help(on.close) {
       <kbd>"←"</kbd>
       " and "
       <kbd>"→"</kbd>
-      " move your last letter to another link that has it."
+      " move your last letter to another link that has it. A letter that isn't there stops the word, until you put it back."
     </p>
     <Menu/>
     <button class="primary" on.click={on.close()}>"Back to the counter"</button>

@@ -13,6 +13,10 @@ live week = storage.slot("week", Week {}, on.outside_change: put_back())
 var picks: List<Int> = []
 pub var is_closing = false
 
+// Whether a letter was typed after the picks, and isn't further along. The word then can't grow or
+// be sold, or it would have that letter left out.
+var is_stopped = false
+
 // Why the last thing that the player tried did nothing.
 pub var notice: Text? = none
 
@@ -37,7 +41,11 @@ pub live can_hint = if @hints_left > 0 {
 
 pub live move: Move = if @is_closing or not @can_pick { :sweep } else { :cut(@picks) }
 pub live preview = @game.preview(@move)
-pub live sale: Sale? = some(@game.sale_of(@preview.chosen)) catch _ { none }
+pub live sale: Sale? = if @is_stopped {
+  none
+} else {
+  some(@game.sale_of(@preview.chosen)) catch _ { none }
+}
 
 // A playback hides the preview, so no move can be made until it ends.
 pub live is_ready =
@@ -77,15 +85,17 @@ pub fn toggle(position: Int) {
   set_picks(if @picks.has(position) { others } else { others + [position] })
 }
 
-// Picks the next link that has this letter.
-pub fn pick_letter(letter: u8) {
-  if not @can_pick { return }
+// Picks the next link that has this letter, or else stops the word. Either calls off closing.
+pub fn pick_letter(letter: Char) {
+  if not @can_pick or @is_stopped { return }
   last = @picks.last() else -1
-  if @game.counter.first_where(link => link.position > last and link.letter == letter)
+  if @game.counter.first_where(link => link.position > last and Char(link.letter) == letter)
       is some(link) {
     toggle(link.position)
   } else {
-    @notice = "There's no {Char(letter)} further along the sausage."
+    set_picks(@picks)
+    @is_stopped = true
+    @notice = "There's no {letter} further along the sausage."
   }
 }
 
@@ -106,8 +116,10 @@ pub fn slide_last(is_forward: Bool) {
   if twin is some(position) { set_picks(others + [position]) }
 }
 
+// If a letter has stopped the word, that's the one that's taken back.
 pub fn unpick_last() {
-  set_picks(@picks.first_items(max(@picks.size - 1, 0)).list())
+  kept = if @is_stopped { @picks.size } else { max(@picks.size - 1, 0) }
+  set_picks(@picks.first_items(kept).list())
 }
 
 pub fn put_back() { set_picks([]) }
@@ -115,6 +127,7 @@ pub fn put_back() { set_picks([]) }
 fn set_picks(take positions: List<Int>) {
   @picks = positions.sorted()
   @is_closing = false
+  @is_stopped = false
   @notice = none
   @playback = none
 }

@@ -1,7 +1,7 @@
 // Enter chops the word that was typed, or nothing.
 import random
 import test_tabs { css }
-import ./helpers { chop, letter_counts, open_shop, verdict_of }
+import ./helpers { chop, click_scene, letter_counts, open_shop, spell, verdict_of }
 import ./rules/days { Day, sausage_for }
 import ./rules/game { Game }
 import ./rules/words { everyday, is_word }
@@ -45,4 +45,46 @@ test "whatever is typed, Enter sells all of it or does nothing" {
     expect letter_counts(tab) == [day.links, 0, 0, 0]
     tab.press("escape")
   }
+}
+
+test "Backspace takes back just the missing letter, however many were typed after it" {
+  tab = open_shop()
+  spell(tab, "oraxnzge")
+  expect verdict_of(tab) == "There's no X further along the sausage."
+  tab.press("backspace")
+  expect verdict_of(tab).starts_with("ORA…")
+  tab.press("backspace")
+  expect verdict_of(tab).starts_with("OR…")
+}
+
+test "whatever changes the picks or puts them back ends the stop" {
+  set_time_limit(120s)
+  tab = open_shop()
+  for (way, picked) in [
+    ("click", "ORAN"),
+    ("right", "ORA"),
+    ("Put back", ""),
+    ("Hint (3)", "ORANGE"),
+    ("Tuesday, 0 stars", ""),
+  ] {
+    spell(tab, "oraz")
+    match way {
+      "click" => click_scene(tab, (68.0 + 56.0 * 4.0) / 1200.0, 0.4)
+      "right" => tab.press(way)
+      else => tab.click(way)
+    }
+
+    spell(tab, "b")
+    expect verdict_of(tab).starts_with("{picked}B")
+    tab.press("escape")
+  }
+}
+
+test "an arrow that moves nothing leaves the word stopped" {
+  tab = open_shop()
+  spell(tab, "oranges")
+  tab.press("left")
+  tab.press("enter")
+  expect verdict_of(tab) == "There's no S further along the sausage."
+  expect letter_counts(tab) == [40, 0, 0, 0]
 }
