@@ -21,6 +21,19 @@ test "customers refuse fragments, abbreviations and numerals" {
   expect not ["", "STOR", "TORKS", "HAM HAP", "MPH", "ETC", "XIV"].any(word => is_word(word))
 }
 
+test "customers refuse slurs, their plurals, and more abbreviations" {
+  refused = """
+    PAPIST PAPISTS  WHITEY WHITEYS  KRAUT KRAUTS  GRINGO GRINGOS  LIMEY LIMEYS  MICK MICKS
+    MDSE QTY HGWY PKWY PHYS TTYS YRS ELEV
+    """
+  expect list_words(refused).filter(word => is_word(word)) == []
+}
+
+test "customers take a word that has a harmless sense, and the five that the owner asked for" {
+  taken = "PADDY CHINK QUEER SPOOK LAB GYM  OFFCUT OFFCUTS CHORIZO BANGERS BIOME"
+  expect list_words(taken).filter(word => not is_word(word)) == []
+}
+
 test "customers take every everyday word" {
   known = Set.of(list_words(dictionary_text))
   expect everyday.filter(word => not known.has(word)) == []
