@@ -3,6 +3,7 @@
 import json { Json }
 import ./days { Day, Sausage, replay, replayed, sausage_for, stars_for }
 import ./game { Game, Move }
+import ./words { weeded }
 
 // Everyone starts with the same five sausages, so friends can compare scores.
 pub const first_seed = 1
@@ -55,6 +56,13 @@ pub fn Week.apply(edit self, change: Change, seen: Week) -> Bool {
 
   claim if result and change is :undo and seen.game().moves_made > 0 {
     @round().is_one_move_short_of(seen.round(), seen.game(), @start())
+  }
+
+  // No new cut sells a weeded word, though a day may have been saved with one.
+  claim if result and change is :make(_) {
+    every i, parcel in @game().parcels {
+      i < seen.game().parcels.size or not weeded.has(parcel.text)
+    }
   }
 
   // No other day is touched.

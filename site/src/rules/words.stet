@@ -3,12 +3,16 @@
 const menu_text: Str = embed "../words/menu.txt"
 const everyday_text: Str = embed "../words/everyday.txt"
 const dictionary_text: Str = embed "../words/dictionary.txt"
+const weeded_text: Str = embed "../words/weeded.txt"
 
 // The only words that the storks know.
 pub const menu: List<Text> = list_words(menu_text)
 
 // Words that anyone would know. Sausages are stuffed with these, and hints come from them.
 pub const everyday: List<Text> = list_words(everyday_text)
+
+// The dictionary's slurs and abbreviations, as far as they've been found by hand.
+pub const weeded: List<Text> = list_words(weeded_text)
 
 fn list_words(text: Str) -> List<Text> {
   var found = List<Text>()

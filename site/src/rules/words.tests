@@ -29,6 +29,19 @@ test "customers refuse slurs, their plurals, and more abbreviations" {
   expect list_words(refused).filter(word => is_word(word)) == []
 }
 
+test "customers refuse each weeded word" { expect weeded.filter(word => is_word(word)) == [] }
+
+test "each weeded word is spelled as in the dictionary, and its plural is weeded too" {
+  known = Set.of(list_words(dictionary_text))
+  expect weeded.filter(word => not known.has(word)) == []
+  expect weeded.map(word => "{word}S").filter(word => known.has(word) and not weeded.has(word))
+    == ["PRESS"]
+}
+
+test "no weeded word is hidden in a sausage, hinted at or eaten" {
+  expect (everyday + menu).filter(word => weeded.has(word)) == []
+}
+
 test "customers take a word that has a harmless sense, and the five that the owner asked for" {
   taken = "PADDY CHINK QUEER SPOOK LAB GYM  OFFCUT OFFCUTS CHORIZO BANGERS BIOME"
   expect list_words(taken).filter(word => not is_word(word)) == []
