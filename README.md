@@ -18,9 +18,6 @@ It's written in Stet, whose pages are experimental. It has only been tried in Ch
 
 - **May the dictionary be published?** It comes from Vim 9's English spelling list, whose license
   hasn't been confirmed.
-- **Should it be weeded?** Customers still buy some slurs, such as WHITEY and KRAUT, and dozens of
-  abbreviations, such as QTY and MDSE. Taking one out cuts short any saved day that used it. They
-  refuse about 4,000 mostly rare words that the list has for Britain and not the US, such as BIOME.
 - **Should New sausage always ask?** It doesn't before the first cut or after closing, and there's no
   way back to a sausage, even to the five that everyone starts with.
 - **Should a second Enter wait?** With reduced motion, pressing it twice on the last possible cut
@@ -41,6 +38,10 @@ It's written in Stet, whose pages are experimental. It has only been tried in Ch
   the picks ends the stop too. Like any letter, it calls off Close shop.
 - Three of five customers are at the counter. They order 3, 4, 5, 6 and 7 letters, and pay 6, 10,
   15, 21 and 28. Whoever is served goes to the back of the line.
+- Customers refuse slurs and abbreviations like any unknown word, and these don't keep the shop open.
+  A word with an ordinary harmless sense stays, such as PADDY, and so does a short form that people
+  say, such as LAB. The weeding is by hand, and may miss some. A day that was saved with a weeded word
+  loses no move, but once that cut is undone, it can't be made again.
 - After each move the storks take the longest of their words that the scraps can spell, breaking
   ties alphabetically, and repeat until there's none. A letter scores a point for each stork.
 - Their meal is previewed before the move. While none is coming, a feather marks each letter that
@@ -67,8 +68,10 @@ one. They cover the calls that return, and don't rule out a panic or an endless 
 - **Storks.** Each word that they eat is the longest then available, with ties going by the
   alphabet, and they never leave one on the pavement.
 - **Cuts.** A cut drops all that it skips, and never a picked letter or one past the last that's
-  picked. It's accepted exactly when it has an ordered length and is in the dictionary, and one
-  that's refused changes nothing.
+  picked. It's accepted exactly when it has an ordered length, is in the dictionary and isn't
+  weeded, and one that's refused changes nothing.
+- **Weeded words.** No new cut sells a word that's in weeded.txt, and that list never stops a saved
+  cut from replaying.
 - **The preview.** A move parcels, drops and feeds just what its preview gave. Once it's recorded,
   the round replays to that very game.
 - **Undo** gives back the game that the latest move was made in.
@@ -93,7 +96,8 @@ The rest is only tested:
 - Whole days are compared with a plain model, and runs of moves and undos with a stack of games.
 - Hints and their limit, feathers, when the shop has to close, and writing and reading a save.
 - The keys can pick the same links as the mouse, and a word with a stray letter in it isn't sold.
-- What a save depends on is pinned: 25 sausages, the three word lists and a saved week.
+- What a save depends on is pinned: 25 sausages, the menu, the everyday words, the dictionary
+  and two saved weeks, one of which sold a weeded word.
 - The letters on the counter, on the pavement and in the bubble are read off the canvas's pixels,
   with shapes learned from another day's sausage. That leaves out J, Q, X and Z.
 - The scores, the orders and the bubble's sentences are checked just before they're painted. On the
@@ -115,7 +119,9 @@ key is input and not a command, and extra/data_table, since the ledger is four s
 nothing to sort.
 
 In site/src/words, menu.txt and everyday.txt were written for this game. dictionary.txt has the
-American words of three to seven letters from the English spelling list that comes with Vim 9, and
-its usual British spellings, less many abbreviations and slurs. A save holds only seeds and moves, so
-changing the first two lists or how a sausage is stuffed, or taking a word out of the dictionary,
-changes the days that people have under way. rules/saves.tests or rules/words.tests then fails.
+American words of three to seven letters from the English spelling list that comes with Vim 9, less
+some abbreviations and slurs, with its usual British spellings and a few additions. weeded.txt has
+those of its words that customers refuse. A save holds only seeds and moves, so changing the first two
+lists or how a sausage is stuffed, or taking a word out of the dictionary, changes the days that
+people have under way. rules/saves.tests or rules/words.tests then fails. To weed a word, add it to
+weeded.txt and leave it in the dictionary.

@@ -41,6 +41,7 @@ pub live can_hint = if @hints_left > 0 {
 
 pub live move: Move = if @is_closing or not @can_pick { :sweep } else { :cut(@picks) }
 pub live preview = @game.preview(@move)
+
 pub live sale: Sale? = if @is_stopped {
   none
 } else {

@@ -21,3 +21,32 @@ test "a slur or an abbreviation is refused like any unknown word, and BIOME sell
     == ["CARTILAGE 27", "ENTRAILS 24", "SKELETON 24", "MARROW 18", "PEEL 12"]
   expect tab.texts(css(".total")) == ["Your takings: 15", "Their score: 105"]
 }
+
+// The page wrote this before the dictionary was weeded.
+const week_with_papist = """
+  \{"today":"wednesday","rounds":[
+    \{"seed":1,"moves":[],"hinted_at":[],"best":0},
+    \{"seed":1,"moves":[],"hinted_at":[],"best":0},
+    \{"seed":1,"moves":[\{"cut":[9,14,31,32,36,37]}],"hinted_at":[],"best":0},
+    \{"seed":1,"moves":[],"hinted_at":[],"best":0},
+    \{"seed":1,"moves":[],"hinted_at":[],"best":0}
+  ]}
+  """
+
+test "a day that was saved with PAPIST keeps it and can be played on, but can't sell it again" {
+  set_time_limit(120s)
+  tab = open_shop(saved: week_with_papist)
+  expect tab.texts(css(".total")) == ["Your takings: 21", "Their score: 69"]
+  expect tab.texts(css("#storks li")) == ["CARTILAGE 27", "MORSEL 18", "BREW 12", "PEEL 12"]
+  expect tab.texts(css("#pavement p")) == ["B B B D E E H K N"]
+  expect letter_counts(tab) == [22, 6, 9, 23]
+  chop(tab, "mode")
+  tab.reload()
+  expect tab.texts(css("#parcels li")) == ["PAPIST 21", "MODE 10"]
+  expect tab.texts(css("#parcels .total")) == ["Your takings: 31"]
+  tab.click("Undo")
+  tab.click("Undo")
+  chop(tab, "papist")
+  expect verdict_of(tab) == "PAPIST isn't a word that the customers know."
+  expect letter_counts(tab) == [60, 0, 0, 0]
+}

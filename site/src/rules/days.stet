@@ -84,7 +84,7 @@ pub spec fn replayed(game: Game, moves: [Move]) -> Game {
   claim 0 <= result.moves_made - game.moves_made <= moves.size
 
   first = moves.first() else return game
-  next = game.after(first) else return game
+  next = game.after(first, is_replay: true) else return game
   replayed(next, moves[1..])
 }
 
@@ -97,7 +97,7 @@ pub fn replay(day: Day, letters: [u8], moves: [Move]) -> Game {
   for at, move in moves {
     invariant identical(replayed(game, moves[at..]), replayed(start, moves))
 
-    game = game.after(move) else break
+    game = game.after(move, is_replay: true) else break
   }
 
   game

@@ -3,7 +3,7 @@ import json { Json }
 import ./customers { Line, listed_price, price_of }
 import ./links { Link, Word, copies_in, letters_in, links_of }
 import ./storks { Meal, is_available, is_greedy, meal_from }
-import ./words { any_word, is_word, menu }
+import ./words { any_word, is_listed, is_word, menu, weeded }
 
 // A cut names the positions of the links that go in the parcel. A sweep closes the shop, and sends
 // all that's left on the counter to the pavement.
@@ -115,9 +115,14 @@ fn Game.reach(self, move: Move) -> Int {
   last + 1
 }
 
-pub fn Game.sale_of(self, chosen: [Link]) -> Sale {
+// A cut that's replayed from a save stands, even if its word has been weeded since.
+fn is_accepted(text: Str, is_replay: Bool) -> Bool {
+  if is_replay { is_listed(text) } else { is_word(text) }
+}
+
+pub fn Game.sale_of(self, chosen: [Link], is_replay: Bool = false) -> Sale {
   // The page offers Chop, and names the buyer, by this.
-  claim succeeds == @is_wanted(chosen)
+  claim succeeds == @is_wanted(chosen, is_replay)
   claim if succeeds {
     result.word.links == chosen and @line.at_counter()[result.spot].length == chosen.size
   }
@@ -125,17 +130,18 @@ pub fn Game.sale_of(self, chosen: [Link]) -> Sale {
   spot = @line.spot_for(chosen.size) else fail Refusal.no_order
   letters = chosen.map(link => link.letter)
   text = letters.utf8() else fail Refusal.not_a_word
-  if not is_word(text) { fail Refusal.not_a_word }
+  if not is_accepted(text, is_replay) { fail Refusal.not_a_word }
   Sale { word: Word(text, chosen), spot }
 }
 
-spec fn Game.is_wanted(self, chosen: [Link]) -> Bool {
+spec fn Game.is_wanted(self, chosen: [Link], is_replay: Bool) -> Bool {
   @line.at_counter().any(customer => customer.length == chosen.size)
     and chosen.map(link => link.letter).utf8() is some(text)
-    and is_word(text)
+    and is_listed(text)
+    and (is_replay or not weeded.has(text))
 }
 
-pub fn Game.play(edit self, move: Move) {
+pub fn Game.play(edit self, move: Move, is_replay: Bool = false) {
   spec shown = (old self).preview(move)
   claim if fails { identical(self, old self) }
   claim identical(@sausage, old @sausage) and @storks == old @storks
@@ -155,7 +161,7 @@ pub fn Game.play(edit self, move: Move) {
     succeeds and @counter.is_empty() and @parcels == old @parcels
   }
 
-  claim if move is :cut(_) { succeeds == (old self).is_wanted(shown.chosen) }
+  claim if move is :cut(_) { succeeds == (old self).is_wanted(shown.chosen, is_replay) }
   claim if move is :cut(_) and succeeds {
     @counter == shown.uncut
       and @parcels.map(parcel => parcel.links)
@@ -164,7 +170,8 @@ pub fn Game.play(edit self, move: Move) {
 
   // A customer is never handed nonsense, or a length that nobody ordered.
   claim every parcel in @parcels[old @parcels.size..] {
-    is_word(parcel.text)
+    is_listed(parcel.text)
+      and (is_replay or not weeded.has(parcel.text))
       and any customer in (old @line).at_counter() { customer.length == parcel.links.size }
   }
 
@@ -192,7 +199,7 @@ pub fn Game.play(edit self, move: Move) {
 
   preview = @preview(move)
   if move is :cut(_) {
-    sale = @sale_of(preview.chosen)
+    sale = @sale_of(preview.chosen, is_replay: is_replay)
     @line.serve(sale.spot)
     @parcels.push(sale.word)
   }
@@ -204,10 +211,10 @@ pub fn Game.play(edit self, move: Move) {
 }
 
 // The game that a move leads to, or none if it's refused or the day is over.
-pub fn Game.after(self, move: Move) -> Game? {
+pub fn Game.after(self, move: Move, is_replay: Bool = false) -> Game? {
   spec shown = @preview(move)
   claim (result is none)
-    == (@counter.is_empty() or (move is :cut(_) and not @is_wanted(shown.chosen)))
+    == (@counter.is_empty() or (move is :cut(_) and not @is_wanted(shown.chosen, is_replay)))
   claim if result is some(next) {
     next.moves_made == @moves_made + 1
       and next.counter == shown.uncut
@@ -234,7 +241,7 @@ pub fn Game.after(self, move: Move) -> Game? {
 
   if @is_over() { return none }
   var next = copy self
-  next.play(move) catch _ { return none }
+  next.play(move, is_replay: is_replay) catch _ { return none }
   next
 }
 

@@ -104,3 +104,20 @@ test "the shop only has to close when no choice of links would sell" (picks: [u8
   choices = List.filled_by(64, bits => [0, 1, 2, 3, 4, 5].filter(at => ((bits >> at) & 1) == 1))
   expect game.has_a_cut() == choices.any(positions => game.after(:cut(positions)) is not none)
 }
+
+test "a weeded word doesn't keep the shop open" {
+  expect not Game("MDSE", 2).has_a_cut() and Game("MDOSE", 2).has_a_cut()
+}
+
+test "each weeded word is refused in a new cut, and stands in a replay" {
+  for word in weeded {
+    // Someone at the counter wants three letters once STEAK is sold, and seven once LAMB is.
+    opening = if word.size == 3 { "STEAK" } else if word.size == 7 { "STEAK LAMB" } else { "" }
+    var game = Game(opening + word, 2)
+    for sold in opening.words() { game.play(cut_for(game, sold)) }
+    cut = cut_for(game, word)
+    expect game.play(cut) fails Refusal.not_a_word
+    game.play(cut, is_replay: true)
+    expect game.parcels.last()?.text == word
+  }
+}

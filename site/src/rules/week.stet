@@ -59,10 +59,8 @@ pub fn Week.apply(edit self, change: Change, seen: Week) -> Bool {
   }
 
   // No new cut sells a weeded word, though a day may have been saved with one.
-  claim if result and change is :make(_) {
-    every i, parcel in @game().parcels {
-      i < seen.game().parcels.size or not weeded.has(parcel.text)
-    }
+  claim if result and change is :make(_) and @game() returns now {
+    every i, parcel in now.parcels { i < seen.game().parcels.size or not weeded.has(parcel.text) }
   }
 
   // No other day is touched.
@@ -95,8 +93,11 @@ pub fn Week.apply(edit self, change: Change, seen: Week) -> Bool {
   edit round = @round()
   match change {
     :make(move) => {
+      // A replay would accept a weeded word, so a move that's refused mustn't be recorded.
+      next = game.after(move) else return true
+      proof replays_alike(game, move)
       round.record(move, game)
-      if game.after(move) is some(next) and next.is_over() {
+      if next.is_over() {
         round.best = max(round.best, stars_for(next.lead(), seen.sausage().par))
       }
     }
@@ -117,7 +118,7 @@ spec fn Round.leads_to(self, game: Game, start: Game) -> Bool {
 spec fn Round.is_one_move_short_of(self, later: Round, game: Game, start: Game) -> Bool {
   last = later.moves.get(@moves.size) else return false
   @moves == later.moves[..@moves.size]
-    and identical(replayed(start, @moves).after(last), some(game))
+    and identical(replayed(start, @moves).after(last, is_replay: true), some(game))
 }
 
 // `game` is this round so far. Any saved moves that it refused are dropped, or they'd block this
@@ -125,7 +126,9 @@ spec fn Round.is_one_move_short_of(self, later: Round, game: Game, start: Game) 
 fn Round.record(edit self, move: Move, game: Game) {
   // Whatever was saved, it now replays to the game that was previewed.
   claim every start: Game {
-    if (old self).leads_to(game, start) { @leads_to(game.after(move) else game, start) }
+    if (old self).leads_to(game, start) {
+      @leads_to(game.after(move, is_replay: true) else game, start)
+    }
   }
 
   // The moves that led here are kept, for Undo to go back through.
@@ -174,9 +177,17 @@ pub fn undo_reverses_a_move(
 
   proof resumes(start, round.moves, [])
   next = game.after(move) else return proof_only(true)
+  proof replays_alike(game, move)
   round.record(move, game)
   round.undo(next)
   proof_only(round.leads_to(game, start))
+}
+
+// A move that's accepted when it's made leads to the same game when it's replayed.
+proof fn replays_alike(game: Game, move: Move) {
+  claim if game.after(move) is some(next) {
+    identical(game.after(move, is_replay: true), some(next))
+  }
 }
 
 // If the moves that were refused are replaced, a replay goes on from where it stopped.
@@ -185,7 +196,7 @@ proof fn resumes(start: Game, moves: [Move], rest: [Move]) {
   spec made = game.moves_made - start.moves_made
   claim identical(replayed(start, moves[..made] + rest), replayed(game, rest))
 
-  if moves.first() is some(first) and start.after(first) is some(next) {
+  if moves.first() is some(first) and start.after(first, is_replay: true) is some(next) {
     resumes(next, moves[1..], rest)
   }
 }
@@ -195,10 +206,10 @@ proof fn steps_back(start: Game, moves: [Move]) {
   spec game = replayed(start, moves)
   spec last = game.moves_made - start.moves_made - 1
   claim if last >= 0 {
-    identical(replayed(start, moves[..last]).after(moves[last]), some(game))
+    identical(replayed(start, moves[..last]).after(moves[last], is_replay: true), some(game))
   }
 
-  if moves.first() is some(first) and start.after(first) is some(next) {
+  if moves.first() is some(first) and start.after(first, is_replay: true) is some(next) {
     steps_back(next, moves[1..])
   }
 }

@@ -51,3 +51,9 @@ test "undo takes back the cut that bared the counter, even if a sweep was saved 
   round.undo(game_of(round))
   expect game_of(round).parcels.map(word => word.text) == ["LAMB", "STEAK"]
 }
+
+test "a cut of a weeded word isn't saved, where a replay would sell it" {
+  var week = Week { today: :wednesday }
+  _ = week.apply(:make(:cut([9, 14, 31, 32, 36, 37])), copy week)
+  expect week == Week { today: :wednesday }
+}

@@ -21,14 +21,21 @@ fn list_words(text: Str) -> List<Text> {
 }
 
 // Whether a customer would accept this as a word.
-pub fn is_word(text: Str) -> Bool {
+pub fn is_word(text: Str) -> Bool { is_listed(text) and not weeded.has(text) }
+
+// Weeded words stay in the dictionary, since a saved day may have sold one.
+pub fn is_listed(text: Str) -> Bool {
   claim result == any word in dictionary_text.words() { word == text }
 
-  any_word(word => word == text)
+  any_listed(word => word == text)
+}
+
+pub fn any_word(fits: fn(Str) -> Bool) -> Bool {
+  any_listed(word => fits(word) and not weeded.has(word))
 }
 
 // The dictionary stays one text, since a list of its words would make the page much larger.
-pub fn any_word(fits: fn(Str) -> Bool) -> Bool {
+fn any_listed(fits: fn(Str) -> Bool) -> Bool {
   for word in dictionary_text.words() {
     if fits(word) { return true }
   }

@@ -57,7 +57,8 @@ test "the menu has each word once, in capitals" {
   expect menu.all(word => word.size >= 3 and word.bytes.all(letter => letter is 'A'..='Z'))
 }
 
-// Adding a word is harmless. But a saved day stops short at a word that's been taken out.
+// Adding a word is harmless. But a saved day stops short at a word that's been taken out, so put
+// it in weeded.txt instead.
 test "the dictionary is as it was" {
-  expect fingerprint(list_words(dictionary_text).sorted()) == "a2bcaf61ee14a4b5"
+  expect fingerprint(list_words(dictionary_text).sorted()) == "b94c881b9104a476"
 }

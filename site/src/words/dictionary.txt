@@ -2038,3 +2038,5 @@ IODISES IONISE IONISED IONISER IONISES ITEMISE KERB KERBS LEANT LEAPT LEARNT LIO
 OESTRUS OXIDISE PEDLAR PEDLARS PLOUGH PLOUGHS PRISE PRISED PRISES PRISING REALISE SCEPTIC SKILFUL
 SLYER SLYEST SPELT SPILT SPOILT STYLISE TITBIT TITBITS TSAR TSARIST TSARS TYRE TYRES URAEMIA URAEMIC
 UTILISE YOGHURT
+
+BANGERS BIOME CHORIZO OFFCUT OFFCUTS
