@@ -1,6 +1,6 @@
 import json
-import test_tabs
-import ./helpers { chop, letter_counts, open_shop, saved_week, verdict_of }
+import test_tabs { css, wait }
+import ./helpers { chop, letter_counts, open_shop, outlook_of, saved_week, verdict_of }
 import ./rules/days { replay, sausage_for }
 import ./rules/week { Week }
 import ./rules/words { everyday }
@@ -83,4 +83,19 @@ test "once the hints are spent, no other first or second cut brings a new one" {
     tab.click("Hint (0)")
     expect shown.has(verdict_of(tab))
   }
+}
+
+test "with reduced motion, a double Enter on the last cut leaves the sweep to be read" {
+  set_time_limit(120s)
+  tab = open_shop()
+  tab.set_reduced_motion(true)
+  chop(tab, "orange van brave hammer hair bed")
+  wait(100ms)
+  tab.press("enter")
+  expect tab.texts(css("#parcels li")).last() == "BED 6"
+  expect tab.texts(css("#counter p")) == ["I L L"]
+  expect outlook_of(tab) == "3 scraps fall, but the storks can't spell anything yet."
+  wait(1s)
+  tab.press("enter")
+  expect verdict_of(tab) == "You beat the storks, 79 to 10!" and tab.is_visible("Monday, 3 stars")
 }
