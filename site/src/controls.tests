@@ -1,6 +1,6 @@
 import json
-import test_tabs { css, wait }
-import ./helpers { chop, letter_counts, open_shop, outlook_of, saved_week, verdict_of }
+import test_tabs { BrowserTab, css, wait }
+import ./helpers { chop, letter_counts, open_shop, outlook_of, saved_week, spell, verdict_of }
 import ./rules/days { replay, sausage_for }
 import ./rules/week { Week }
 import ./rules/words { everyday }
@@ -98,4 +98,32 @@ test "with reduced motion, a double Enter on the last cut leaves the sweep to be
   wait(1s)
   tab.press("enter")
   expect verdict_of(tab) == "You beat the storks, 79 to 10!" and tab.is_visible("Monday, 3 stars")
+}
+
+// BED is the last word that Monday's customers will buy.
+fn open_at_last_cut(is_still: Bool) -> BrowserTab {
+  var week = Week {}
+  week.round().moves = sausage_for(:monday, 1).solution[..5]
+  tab = open_shop(saved: json.encode(week))
+  tab.set_reduced_motion(is_still)
+  spell(tab, "bed")
+  tab
+}
+
+test "however the last cut is made and shown, Enter waits for half a second" {
+  set_time_limit(120s)
+  tab = open_at_last_cut(each(true, false))
+  if each(true, false) { tab.press("enter") } else { tab.click("Chop") }
+
+  // This cuts short any playback.
+  tab.press("escape")
+  for target in [css("#stage"), "Sweep up", css("#stage")] {
+    wait(140ms)
+    tab.press_in(target, "enter")
+    expect letter_counts(tab) == [3, 27, 5, 5]
+  }
+
+  wait(100ms)
+  tab.press("enter")
+  expect letter_counts(tab) == [0, 27, 8, 5]
 }
