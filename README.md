@@ -20,8 +20,6 @@ It's written in Stet, whose pages are experimental. It has only been tried in Ch
   hasn't been confirmed.
 - **Should New sausage always ask?** It doesn't before the first cut or after closing, and there's no
   way back to a sausage, even to the five that everyone starts with.
-- **Should a second Enter wait?** With reduced motion, pressing it twice on the last possible cut
-  sweeps up too, before its preview can be read. No other move was left, and Undo takes it back.
 - **Should the links shrink to save a scroll?** In an upright window under about 610 pixels high,
   they don't, and the buttons need one. At 400 by 300, the page scrolls sideways.
 - **Is this what SPEC.md means?** "Whatever lies between" includes letters inside a word, and a meal
@@ -46,7 +44,8 @@ It's written in Stet, whose pages are experimental. It has only been tried in Ch
   ties alphabetically, and repeat until there's none. A letter scores a point for each stork.
 - Their meal is previewed before the move. While none is coming, a feather marks each letter that
   would finish a word.
-- The day ends when the counter is bare. Closing early sweeps what's left to the storks.
+- The day ends when the counter is bare. Closing early sweeps what's left to the storks. For
+  half a second after a cut that leaves only the sweep, Enter does nothing.
 - Every sausage can be won with everyday words. A win earns one star, half of the old butcher's
   margin earns two, and all of it earns three. Each day keeps its best.
 - Undo is free. Each try at a sausage has three hints, which look only one cut ahead. Seeing the same
@@ -94,7 +93,8 @@ That a sausage can be won is checked each time one is stuffed.
 The rest is only tested:
 
 - Whole days are compared with a plain model, and runs of moves and undos with a stack of games.
-- Hints and their limit, feathers, when the shop has to close, and writing and reading a save.
+- Hints and their limit, feathers, when the shop has to close, Enter's wait before the sweep, and
+  writing and reading a save.
 - The keys can pick the same links as the mouse, and a word with a stray letter in it isn't sold.
 - What a save depends on is pinned: 25 sausages, the menu, the everyday words, the dictionary
   and two saved weeks, one of which sold a weeded word.

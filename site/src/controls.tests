@@ -127,3 +127,14 @@ test "however the last cut is made and shown, Enter waits for half a second" {
   tab.press("enter")
   expect letter_counts(tab) == [0, 27, 8, 5]
 }
+
+test "the wait doesn't hold up a click on Sweep up, or Enter once the cut is undone" {
+  set_time_limit(120s)
+  tab = open_at_last_cut(true)
+  tab.press("enter")
+  tab.click("Undo")
+  chop(tab, "bed")
+  expect letter_counts(tab) == [3, 27, 5, 5]
+  tab.click("Sweep up")
+  expect letter_counts(tab) == [0, 27, 8, 5]
+}

@@ -52,6 +52,9 @@ pub live sale: Sale? = if @is_stopped {
 pub live is_ready =
   @playback is none and not @game.is_over() and (@move is :sweep or @sale is not none)
 
+// Otherwise a double press on the last possible cut would sweep up before the meal could be read.
+pub live ignores_enter = settle_after_cut.running and not @can_pick and not @game.is_over()
+
 // Once a meal is coming, another letter could change all of it, so the preview takes over from
 // these.
 pub live cravings: List<Craving> = if @preview.meal.words.is_empty() {
@@ -152,7 +155,14 @@ pub fn make_move() {
   if not @is_ready { return }
   acting = Playback { before: @game, preview: @preview, buyer: @sale?.spot }
   if not apply(:make(@move), @showing) { return }
+  if acting.buyer is not none { settle_after_cut() }
   if wants_stillness() { sound.make(:chop) } else { @playback = acting }
+}
+
+action settle_after_cut() {
+  restart if running
+
+  await sleep(500ms)
 }
 
 pub fn undo() { _ = apply(:undo, @showing) }

@@ -16,7 +16,7 @@ pub view Stage() {
     tabindex="0"
     role="application"
     aria-label="The butcher's counter. Type a word, and press Enter to chop it."
-    on.keydown.enter={if not event.repeat { play.make_move() }}
+    on.keydown.enter={if not event.repeat and not play.ignores_enter { play.make_move() }}
   >
     <canvas
       role="presentation"
