@@ -1,5 +1,5 @@
 import test_tabs { css, wait }
-import ./helpers { chop, letter_counts, open_shop, outlook_of, verdict_of }
+import ./helpers { chop, letter_counts, open_shop, outlook_of, saved_week, verdict_of }
 
 with test_tabs
 
@@ -59,6 +59,28 @@ test "a half-cut sausage is only replaced after asking" {
   tab.click("New sausage")
   tab.click("Start over")
   expect letter_counts(tab) == [40, 0, 0, 0] and tab.texts(css("#counter p")) != first
+}
+
+test "New sausage asks after closing and before a cut, and offers the way back to the first" {
+  set_time_limit(120s)
+  tab = open_shop()
+  tab.set_reduced_motion(true)
+  chop(tab, "orange van brave hammer hair bed")
+  tab.click("Sweep up")
+  won = saved_week(tab)
+  tab.click("New sausage")
+  expect tab.texts(css("dialog button")) == ["Cancel", "Start over"]
+  tab.click("Cancel")
+  expect saved_week(tab) == won and verdict_of(tab) == "You beat the storks, 79 to 10!"
+  tab.click("New sausage")
+  tab.click("Start over")
+  expect not tab.has_text(css("#counter p"), "A O R A N H G E")
+  tab.click("Hint (3)")
+  tab.click("New sausage")
+  tab.click("Back to the first sausage")
+  expect letter_counts(tab) == [40, 0, 0, 0]
+  expect tab.texts(css("#counter p"))[0].starts_with("A O R A N H G E")
+  expect tab.is_enabled("Hint (3)") and tab.is_visible("Monday, 3 stars")
 }
 
 test "a saved move that the rules refuse doesn't block the next" {
