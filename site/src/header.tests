@@ -1,5 +1,8 @@
+import json
 import test_tabs { css, wait }
 import ./helpers { chop, letter_counts, open_shop, outlook_of, saved_week, verdict_of }
+import ./rules/days { Day, sausage_for }
+import ./rules/week { Round, Week }
 
 with test_tabs
 
@@ -81,6 +84,29 @@ test "New sausage asks after closing and before a cut, and offers the way back t
   expect letter_counts(tab) == [40, 0, 0, 0]
   expect tab.texts(css("#counter p"))[0].starts_with("A O R A N H G E")
   expect tab.is_enabled("Hint (3)") and tab.is_visible("Monday, 3 stars")
+}
+
+test "at any stage of any sausage, a slip on New sausage loses nothing, and the first isn't lost" {
+  set_time_limit(180s)
+  (day, seed) = each((Day.monday, 1), (Day.monday, 2), (Day.friday, 1), (Day.friday, 0))
+  solution = sausage_for(day, seed).solution
+  tab = open_shop()
+  for made in [0, 1, solution.size - 1, solution.size] {
+    var week = Week { today: day, rounds: [Round { seed: 7, best: 1 }; 5] }
+    week.round() = Round { seed, moves: solution[..made], hints: [60], best: 2 }
+    tab.store(:local, "week", json.encode(week))
+
+    // The second Enter lands on the question.
+    tab.press_in("New sausage", "enter")
+    expect tab.is_visible("Back to the first sausage") == (seed != 1)
+    tab.press("enter")
+    expect saved_week(tab) == json.encode(week)
+    if seed == 1 { continue }
+    tab.click("New sausage")
+    tab.click("Back to the first sausage")
+    week.round() = Round { seed: 1, best: 2 }
+    expect saved_week(tab) == json.encode(week)
+  }
 }
 
 test "a saved move that the rules refuse doesn't block the next" {
