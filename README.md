@@ -18,8 +18,6 @@ It's written in Stet, whose pages are experimental. It has only been tried in Ch
 
 - **May the dictionary be published?** It comes from Vim 9's English spelling list, whose license
   hasn't been confirmed.
-- **Should New sausage always ask?** It doesn't before the first cut or after closing, and there's no
-  way back to a sausage, even to the five that everyone starts with.
 - **Should the links shrink to save a scroll?** In an upright window under about 610 pixels high,
   they don't, and the buttons need one. At 400 by 300, the page scrolls sideways.
 - **Is this what SPEC.md means?** "Whatever lies between" includes letters inside a word, and a meal
@@ -50,9 +48,12 @@ It's written in Stet, whose pages are experimental. It has only been tried in Ch
   margin earns two, and all of it earns three. Each day keeps its best.
 - Undo is free. Each try at a sausage has three hints, which look only one cut ahead. Seeing the same
   one again is free.
+- Everyone starts with the same five sausages. New sausage always asks, and if the day isn't on its
+  first sausage, it also offers to go back to that one, uncut and with three hints. Stars are kept.
+  Stuff another, at the end of a day, doesn't ask.
 - Tabs share the week. If one has missed another's change to the day, its next move, undo or hint
-  isn't made, and it shows the newer game. The same goes for Start over, if another tab has changed
-  the game while the question was up.
+  isn't made, and it shows the newer game. The same goes for either way of replacing the sausage, if
+  another tab has changed the game while the question was up.
 - If the saved week can't be read, the page says so and starts a new one.
 - The controls never cover the scene. In a window under 600 pixels high and wider than it's high,
   they stand beside it.
@@ -95,6 +96,7 @@ The rest is only tested:
 - Whole days are compared with a plain model, and runs of moves and undos with a stack of games.
 - Hints and their limit, feathers, when the shop has to close, Enter's wait before the sweep, and
   writing and reading a save.
+- That New sausage asks, and what it offers.
 - The keys can pick the same links as the mouse, and a word with a stray letter in it isn't sold.
 - What a save depends on is pinned: 25 sausages, the menu, the everyday words, the dictionary
   and two saved weeks, one of which sold a weeded word.

@@ -1,5 +1,4 @@
 import unicode
-import widgets/dialog
 import ./controls { Controls }
 import ./header { Header }
 import ./ledger { Ledger }
@@ -18,7 +17,6 @@ view Page() {
       <Controls/>
     </div>
     <Ledger/>
-    <dialog.ConfirmDialog/>
   </main>
 }
 

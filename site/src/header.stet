@@ -4,17 +4,22 @@ import widgets/dialog
 import ./help { Help }
 import ./play
 import ./rules/days { Day }
+import ./rules/week { Week, first_seed }
 import ./sound
 
 pub view Header() {
   var shows_help = false
+
+  // What was showing when New sausage was pressed. Another tab may play on while the question is
+  // up.
+  var asked_about: Week? = none
 
   <header>
     <h1>"Scraps for the Storks"</h1>
     <nav aria-label="Days">
       for day in Day.all { <DayButton day={day}/> }
     </nav>
-    <button aria-label="New sausage" on.click={await replace_sausage()}>
+    <button aria-label="New sausage" on.click={@asked_about = play.showing}>
       <Icon name={icons.refresh_cw}/><span>"New sausage"</span>
     </button>
     <button aria-label="How to play" on.click={@shows_help = true}>
@@ -25,6 +30,9 @@ pub view Header() {
     </button>
   </header>
   if @shows_help { <Help on.close={@shows_help = false}/> }
+  if @asked_about is some(seen) {
+    <SausageQuestion seen={seen} on.close={@asked_about = none}/>
+  }
 }
 
 view DayButton(day: Day) {
@@ -40,18 +48,37 @@ view DayButton(day: Day) {
   </button>
 }
 
-fn replace_sausage() {
-  // Another tab may play on while the question is up.
-  asked_about = copy play.showing
-  if not play.game.parcels.is_empty() and not play.game.is_over() {
-    is_sure = await dialog.confirm(
-      "Start on a new sausage?",
-      detail: "You'll lose the cuts that you've made today.",
-      accept: "Start over",
-    )
+view SausageQuestion(seen: Week, on.close) {
+  <dialog.AlertDialog
+    aria-label="Start on a new sausage?"
+    aria-describedby="stakes"
+    on.close={on.close()}
+  >
+    <h2>"Start on a new sausage?"</h2>
+    <p id="stakes">"You'll lose any cuts that you've made today, and keep your stars."</p>
+    <footer>
+      // This comes first and gets the focus, so a double Enter changes nothing.
+      <button on.click={on.close()}>"Cancel"</button>
+      if seen.round().seed != first_seed {
+        <button
+          on.click={
+            play.go_back_to_first(seen)
+            on.close()
+          }
+        >
+          "Back to the first sausage"
+        </button>
+      }
 
-    if not is_sure { return }
-  }
-
-  play.stuff_another(asked_about)
+      <button
+        class="primary"
+        on.click={
+          play.stuff_another(seen)
+          on.close()
+        }
+      >
+        "Start over"
+      </button>
+    </footer>
+  </dialog.AlertDialog>
 }

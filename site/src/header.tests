@@ -109,6 +109,13 @@ test "at any stage of any sausage, a slip on New sausage loses nothing, and the 
   }
 }
 
+test "Stuff another doesn't ask" {
+  tab = open_shop(saved: `{"rounds":[{"moves":["sweep"]},{},{},{},{}]}`)
+  tab.click("Stuff another")
+  expect tab.count(css("dialog")) == 0 and letter_counts(tab) == [40, 0, 0, 0]
+  expect not tab.has_text(css("#counter p"), "A O R A N H G E")
+}
+
 test "a saved move that the rules refuse doesn't block the next" {
   tab = open_shop()
   chop(tab, "orange van")

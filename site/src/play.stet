@@ -3,7 +3,7 @@ import storage
 import ./rules/advice { Craving, cravings_for, hint_for }
 import ./rules/days { Day, sausage_for, stars_for }
 import ./rules/game { Move, Sale }
-import ./rules/week { Change, Week }
+import ./rules/week { Change, Week, first_seed }
 import ./scene/playback { Playback }
 import ./sound
 
@@ -188,6 +188,8 @@ pub fn go_to(other: Day) {
 pub fn try_again() { _ = apply(:restart(@seed), @showing) }
 
 pub fn stuff_another(seen: Week) { _ = apply(:restart(Random.below(1_000_000_000)), seen) }
+
+pub fn go_back_to_first(seen: Week) { _ = apply(:restart(first_seed), seen) }
 
 pub fn wants_stillness() -> Bool { Window.matches_media("(prefers-reduced-motion: reduce)") }
 

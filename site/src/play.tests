@@ -96,3 +96,15 @@ test "whatever another tab does while the question is up, starting over is refus
   expect saved_week(tab) == json.encode(elsewhere)
   expect verdict_of(tab).starts_with("The game had moved on in another tab.")
 }
+
+test "going back to the first sausage doesn't lose a cut that another tab has made since" {
+  tab = open_shop(saved: `{"rounds":[{"seed":2},{},{},{},{}]}`)
+  tab.click("New sausage")
+  var elsewhere = Week {}
+  expect elsewhere.apply(:restart(2), copy elsewhere)
+  expect elsewhere.apply(:make(sausage_for(:monday, 2).solution[0]), copy elsewhere)
+  tab.store(:local, "week", json.encode(elsewhere))
+  tab.click("Back to the first sausage")
+  expect saved_week(tab) == json.encode(elsewhere)
+  expect verdict_of(tab) == "The game had moved on in another tab."
+}
