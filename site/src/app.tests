@@ -1,5 +1,6 @@
 import test_tabs { BrowserTab, css }
 import ./helpers { chop, click_scene, letter_counts, open_shop, outlook_of, spell, verdict_of }
+import ./scene/layout { layout_for }
 
 with test_tabs
 
@@ -29,6 +30,24 @@ fn expect_all_in_sight(tab: BrowserTab, width: Int, height: Int) {
 
   expect not scene.overlaps(tab.bounding_box(css(".controls")))
   expect not tab.overflows_horizontally(css("html, .buttons button"))
+}
+
+// How far it is from the middle of one link to the next, in pixels.
+fn link_spacing(tab: BrowserTab) -> F64 {
+  scene = tab.bounding_box(css("canvas"))
+  layout = layout_for(scene.width, scene.height)
+  (layout.link_at(1, 60).x - layout.link_at(0, 60).x) * scene.width / layout.width
+}
+
+test "on a small phone, Chop is in sight with no scroll" {
+  (width, height) = each((375, 553), (360, 550))
+  tab = open_shop()
+  tab.resize(width, height)
+  tab.click("Wednesday, 0 stars")
+  spell(tab, "biome")
+  expect tab.texts(css(".buttons button")) == ["Undo", "Hint (3)", "Put back", "Chop"]
+  expect_all_in_sight(tab, width, height)
+  expect link_spacing(tab) >= 20.0
 }
 
 test "the longest captions hide nothing, and don't move the links" {
