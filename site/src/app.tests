@@ -1,5 +1,8 @@
+import json
 import test_tabs { BrowserTab, css }
 import ./helpers { chop, click_scene, letter_counts, open_shop, outlook_of, spell, verdict_of }
+import ./rules/days { sausage_for }
+import ./rules/week { Week }
 import ./scene/layout { layout_for }
 
 with test_tabs
@@ -73,6 +76,41 @@ test "the longest captions hide nothing, and don't move the links" {
   tab.press("enter")
   expect tab.is_visible("Stuff another")
   expect_all_in_sight(tab, width, height)
+}
+
+// Of 3,000 Fridays, this one has the longest meal to list.
+const longest_friday = `{"today":"friday","rounds":[{},{},{},{},{"seed":782}]}`
+
+// The sizes lie on both sides of each change of layout in style.css.
+fn expect_upright_windows_fit(tab: BrowserTab) {
+  for width in [360, 375, 550, 640, 641, 880] {
+    for height in [550, 599, 600, 629, 630, 641, 740, 881, 1200].filter(height => height >= width) {
+      tab.resize(width, height)
+      expect tab.bounding_box(css("main > header")).y == 0.0
+      expect_all_in_sight(tab, width, height)
+      expect not tab.overflows_horizontally(css("main > header, nav button"))
+      expect link_spacing(tab) >= 20.0
+    }
+  }
+}
+
+test "every upright window from 360 by 550 up shows it all, with the longest meal" {
+  set_time_limit(180s)
+  tab = open_shop(saved: longest_friday)
+  tab.click("Close shop")
+  expect outlook_of(tab).ends_with("REFUSE, HAM, HAM, HAM and JAW for 290.")
+  expect_upright_windows_fit(tab)
+}
+
+test "every upright window from 360 by 550 up shows it all, with a notice and the widest buttons" {
+  set_time_limit(180s)
+  tab = open_shop(saved: `{"today":"tuesday"}`)
+  var elsewhere = Week { today: :tuesday }
+  elsewhere.round().moves = sausage_for(:tuesday, 1).solution
+  tab.store(:local, "week", json.encode(elsewhere), is_heard: false)
+  tab.click("Hint (3)")
+  expect verdict_of(tab).starts_with("The game had moved on") and tab.is_visible("On to Wednesday")
+  expect_upright_windows_fit(tab)
 }
 
 test "where the bar doesn't fit, it runs off the window and leaves the scene in sight" {
