@@ -18,8 +18,6 @@ It's written in Stet, whose pages are experimental. It has only been tried in Ch
 
 - **May the dictionary be published?** It comes from Vim 9's English spelling list, whose license
   hasn't been confirmed.
-- **Should the links shrink to save a scroll?** In an upright window under about 610 pixels high,
-  they don't, and the buttons need one. At 400 by 300, the page scrolls sideways.
 - **Is this what SPEC.md means?** "Whatever lies between" includes letters inside a word, and a meal
   may be several words.
 
@@ -57,6 +55,9 @@ It's written in Stet, whose pages are experimental. It has only been tried in Ch
 - If the saved week can't be read, the page says so and starts a new one.
 - The controls never cover the scene. In a window under 600 pixels high and wider than it's high,
   they stand beside it.
+- In an upright window from 360 by 550 up, the scene and the buttons are all in sight. Under 630
+  pixels high a phone drops the title, and links are never under 20 pixels from middle to middle. A
+  smaller window may need a scroll to reach the buttons, and at 400 by 300 the page scrolls sideways.
 
 ## What's proved, and what's tested
 
@@ -106,8 +107,9 @@ The rest is only tested:
   canvas, tests see only that the sentences take up room, and that each score is on its own side.
   The lettering on orders, parcels and signs isn't read.
 - In a playback, each letter is followed from frame to frame until it reaches its buyer or its stork.
-- With long captions, the scene and the buttons are all in sight in six windows, from 360 by 640 and
-  640 by 360 up. In six tighter ones the scene is, though the buttons may need a scroll.
+- With long captions, the scene and the buttons are all in sight in 36 upright windows from 360 by
+  550 up, with a mouse and with a touch screen, and in four wide ones from 640 by 360 up. In six
+  tighter ones the scene is, though the buttons may need a scroll.
 
 No test listens to the sound.
 

@@ -110,14 +110,15 @@ dialog { background: var(--cream) }
 .legend .scrap { background: #ecd6cc; rotate: -10deg }
 .legend .doomed { background: #434a66; color: white; rotate: 10deg }
 
-/* An upright phone has the tall scene, with room under it for five lines of captions. */
+/* An upright phone has the tall scene, with room under it for six lines of captions. */
 @media (max-width: 640px) and (orientation: portrait), (max-width: 640px) and (height >= 600px) {
   main > header { padding: 0.25rem 0.6rem }
   main > header nav button { flex: 1; gap: 0.15rem; min-height: 2rem; padding-inline: 0; font-size: 0.8rem }
-  main { width: 100% }
+  main { width: 100%; --bars: 15.3rem }
   h1 { flex: 1; font-size: min(1.1rem, 4.7vw) }
   canvas {
-    width: min(100%, max(16rem, (100dvh - 14.1rem) * 400 / 600));
+    /* At the least width, links are 20 pixels from middle to middle. */
+    width: min(100%, max(211px, (100dvh - var(--bars)) * 400 / 600));
     margin-inline: auto;
     aspect-ratio: 400 / 600;
     border-radius: 0;
@@ -126,6 +127,23 @@ dialog { background: var(--cream) }
   .captions { min-height: 5.15rem; font-size: 0.8rem; line-height: 1.25 }
   .verdict { font-size: 0.85rem; line-height: 1.25 }
   .buttons button:nth-child(n) { flex: auto; min-width: 0; padding-inline: 0.5rem }
+
+  /* On a small one the title goes, so that the header takes one row and leaves more to the scene. */
+  @media (height < 630px) {
+    main { --bars: 13.25rem }
+    main > header { flex-wrap: nowrap }
+    main > header nav { order: 0 }
+    main > header nav button { flex-direction: column; gap: 0; padding-block: 0; line-height: 1.15 }
+    main > header nav small { font-size: 0.6rem }
+    h1 { display: none }
+  }
+}
+
+/* In a small square window, captions beside the buttons would run off the bottom. */
+@media (width > 640px) and (height < 800px) and (orientation: portrait) {
+  .controls { flex-direction: column; align-items: stretch }
+  .captions { min-height: 6rem }
+  .buttons { justify-content: end }
 }
 
 /* In a low window, such as a phone on its side, the bar stands beside the scene. */

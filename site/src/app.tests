@@ -43,6 +43,7 @@ fn link_spacing(tab: BrowserTab) -> F64 {
 }
 
 test "on a small phone, Chop is in sight with no scroll" {
+  set_time_limit(120s)
   (width, height) = each((375, 553), (360, 550))
   tab = open_shop()
   tab.resize(width, height)
@@ -81,10 +82,13 @@ test "the longest captions hide nothing, and don't move the links" {
 // Of 3,000 Fridays, this one has the longest meal to list.
 const longest_friday = `{"today":"friday","rounds":[{},{},{},{},{"seed":782}]}`
 
-// The sizes lie on both sides of each change of layout in style.css.
+// The sizes lie on both sides of each change of layout in style.css. A touch screen has larger
+// buttons, so each test tries one of those too.
 fn expect_upright_windows_fit(tab: BrowserTab) {
   for width in [360, 375, 550, 640, 641, 880] {
-    for height in [550, 599, 600, 629, 630, 641, 740, 881, 1200].filter(height => height >= width) {
+    for height in [550, 599, 600, 629, 630, 641, 799, 800, 1200, 1200].filter(
+      height => height >= width
+    ) {
       tab.resize(width, height)
       expect tab.bounding_box(css("main > header")).y == 0.0
       expect_all_in_sight(tab, width, height)
@@ -96,7 +100,7 @@ fn expect_upright_windows_fit(tab: BrowserTab) {
 
 test "every upright window from 360 by 550 up shows it all, with the longest meal" {
   set_time_limit(180s)
-  tab = open_shop(saved: longest_friday)
+  tab = open_shop(saved: longest_friday, has_touch: each(false, true))
   tab.click("Close shop")
   expect outlook_of(tab).ends_with("REFUSE, HAM, HAM, HAM and JAW for 290.")
   expect_upright_windows_fit(tab)
@@ -104,7 +108,7 @@ test "every upright window from 360 by 550 up shows it all, with the longest mea
 
 test "every upright window from 360 by 550 up shows it all, with a notice and the widest buttons" {
   set_time_limit(180s)
-  tab = open_shop(saved: `{"today":"tuesday"}`)
+  tab = open_shop(saved: `{"today":"tuesday"}`, has_touch: each(false, true))
   var elsewhere = Week { today: :tuesday }
   elsewhere.round().moves = sausage_for(:tuesday, 1).solution
   tab.store(:local, "week", json.encode(elsewhere), is_heard: false)

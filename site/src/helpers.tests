@@ -4,8 +4,9 @@
 //     H A M M E Y R E H A T I R L B E D I L L
 import test_tabs { BrowserTab, css, open_blank_tab }
 
-pub fn open_shop(saved: Str? = none) -> BrowserTab {
+pub fn open_shop(saved: Str? = none, has_touch: Bool = false) -> BrowserTab {
   tab = open_blank_tab()
+  if has_touch { tab.add_touch_screen() }
   tab.set_frame_rate(5)
   if saved is not none { tab.store(:local, "week", saved) }
   tab.visit("/")
