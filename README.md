@@ -110,8 +110,8 @@ The rest is only tested:
 - With long captions, the scene and the buttons are all in sight in 36 upright windows from 360 by
   550 up, with a mouse and with a touch screen, and in four wide ones from 640 by 360 up. In six
   tighter ones the scene is, though the buttons may need a scroll.
-
-No test listens to the sound.
+- A chop starts a noise, and none is started while the shop is muted. The test stands in for the
+  speaker, so that the browser really plays them isn't tested.
 
 ## The code
 

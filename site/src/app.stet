@@ -6,6 +6,8 @@ import ./play
 import ./sound
 import ./stage { Stage }
 
+with sound.Speaker = sound.BrowserSpeaker {}
+
 // Only these three save anything. The first changes a round, by `Week.apply`.
 claim never uses Storage.set except [play.apply, play.go_to, sound.toggle]
 

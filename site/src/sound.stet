@@ -3,7 +3,7 @@ import browser
 import storage
 import ./scene/playback { Cue }
 
-data Tone { wave: OscillatorType, from_hertz: F64, to_hertz: F64, seconds: F64, volume: F64 }
+pub data Tone { wave: OscillatorType, from_hertz: F64, to_hertz: F64, seconds: F64, volume: F64 }
 
 table tone_for(cue: Cue) -> Tone {
   :chop => Tone { wave: :triangle, from_hertz: 340.0, to_hertz: 50.0, seconds: 0.1, volume: 0.4 }
@@ -14,16 +14,30 @@ table tone_for(cue: Cue) -> Tone {
 live muting = storage.slot("muted", false)
 pub live is_muted = @muting.value
 
-// A browser only allows sound after a click or a key press, so this is made for the first noise.
-var audio: AudioContext? = none
-
 pub fn toggle() { @muting.set(not @is_muted) }
 
 pub fn make(cue: Cue) {
   if @is_muted { return }
+  Speaker.start(tone_for(cue))
+}
+
+// A test can't hear the browser, so it listens here.
+pub port Speaker {
+  start(tone: Tone)
+}
+
+pub data BrowserSpeaker {}
+
+pub BrowserSpeaker is Speaker {
+  fn start(self, tone: Tone) { start_tone(tone) }
+}
+
+// A browser only allows sound after a click or a key press, so this is made for the first noise.
+var audio: AudioContext? = none
+
+fn start_tone(tone: Tone) {
   if @audio is none and window.supports("AudioContext") { @audio = AudioContext() }
   context = @audio else return
-  tone = tone_for(cue)
   start = context.current_time
   end = start + tone.seconds
   source = OscillatorNode(context, type: tone.wave)
