@@ -90,6 +90,9 @@ The proofs stop at `Week.apply`, and the compiler checks that the page saves onl
 So is that the page hands over the move and the week that it's showing: after each event of a page
 test, a move that's being acted out is compared with its preview.
 
+In site/src/scene, it's proved that drawing an order writes nothing but the name, length and price of
+the customer that it's given.
+
 That a sausage can be won is checked each time one is stuffed.
 
 The rest is only tested:
@@ -105,7 +108,8 @@ The rest is only tested:
   with shapes learned from another day's sausage. That leaves out J, Q, X and Z.
 - The scores, the orders and the bubble's sentences are checked just before they're painted. On the
   canvas, tests see only that the sentences take up room, and that each score is on its own side.
-  The lettering on orders, parcels and signs isn't read.
+  Each order's initial, its length and the last figure of its price are read off the canvas too. The
+  lettering on parcels and signs isn't read.
 - In a playback, each letter is followed from frame to frame until it reaches its buyer or its stork.
 - With long captions, the scene and the buttons are all in sight in 36 upright windows from 360 by
   550 up, with a mouse and with a touch screen, and in four wide ones from 640 by 360 up. In six

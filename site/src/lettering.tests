@@ -62,7 +62,11 @@ fn point_on(piece: Piece, x: F64, y: F64) -> Point {
 // The piece only says where to look. The result is none if nothing is written there.
 fn Reader.shape_on(self, piece: Piece) -> Shape? {
   skin = @brightness(point_on(piece, 19.0, 0.0))
-  contrasts = samples.map(at => (@brightness(point_on(piece, at.x, at.y)) - skin).abs())
+  @shape_from(samples.map(at => point_on(piece, at.x, at.y)), skin)
+}
+
+fn Reader.shape_from(self, points: [Point], background: F64) -> Shape? {
+  contrasts = points.map(point => (@brightness(point) - background).abs())
   strongest = contrasts.max() else 0.0
   if strongest < least_contrast { return none }
   Shape { inks: contrasts.map(contrast => contrast / strongest) }
@@ -213,4 +217,115 @@ test "each side's score is chalked under its own name" {
   chop(reader.tab, "orange brave ham")
   wait(400ms)
   expect reader.score_at(theirs).is_like(ten) and not reader.score_at(ours).is_like(ten)
+}
+
+// A line of writing, which stays within `reach` of its middle. `size` is its font's.
+data Writing { middle: Point, reach: F64, size: F64 }
+
+table End | outward: F64 {
+  left    | -1.0
+  right   | 1.0
+}
+
+// How far from the middle the ink reaches at one end. It closes in by finer and finer steps.
+fn Reader.extent(self, writing: Writing, end: End, paper: F64) -> F64 {
+  var distance = writing.reach
+  for step in [0.1, 0.02, 0.004].map(part => part * writing.size) {
+    while not @has_ink_at(writing, (distance - step) * end.outward, paper) {
+      distance -= step
+      if distance < 0.0 { panic("nothing is written there") }
+    }
+  }
+
+  distance
+}
+
+fn Reader.has_ink_at(self, writing: Writing, x: F64, paper: F64) -> Bool {
+  List
+    .filled_by(8, row => writing.middle.moved(x, (F64(row) - 3.5) * 0.095 * writing.size))
+    .any(point => (@brightness(point) - paper).abs() >= least_contrast)
+}
+
+// The character at one end of some writing, whatever its size.
+fn Reader.shape_at(self, writing: Writing, end: End) -> Shape {
+  paper = @brightness(writing.middle.moved(writing.reach, 0.0))
+  inset = 0.28 * writing.size
+  at = writing.middle.moved((@extent(writing, end, paper) - inset) * end.outward, 0.0)
+  scale = writing.size / 27.0
+  @shape_from(samples.map(sample => at.moved(sample.x * scale * 0.8, sample.y * scale)), paper)
+    else panic("nothing is written there")
+}
+
+// Characters as they look at one end of some writing.
+data Known { character: u8, end: End, shape: Shape }
+
+// Learns capitals from Thursday's links, and figures from the takings on Monday's chalkboard.
+fn Reader.learn_order_characters(self) -> List<Known> {
+  @tab.click("Thursday, 0 stars")
+  wait(400ms)
+  var known = "ACPT".bytes.map(character => {
+    position = thursday.bytes.find(character) else panic("Thursday has these")
+    writing = Writing {
+      middle: wide.link_at(position, 60).moved(0.0, -0.5),
+      reach: 17.0,
+      size: 27.0,
+    }
+
+    Known { character, end: :left, shape: @shape_at(writing, :left) }
+  })
+
+  @tab.click("Monday, 0 stars")
+  chalked = Writing { middle: wide.chalkboard.at(0.26, 0.47), reach: 40.0, size: 42.0 }
+  for (words, takings) in [
+    ("rage", "10"),
+    ("range", "15"),
+    ("orange", "21"),
+    ("orange brave", "36"),
+    ("orange van brave", "42"),
+    ("orange van brave hair", "52"),
+    ("orange van brave hammer", "63"),
+  ] {
+    chop(@tab, words)
+    wait(400ms)
+    known.push(Known { character: takings[0], end: :left, shape: @shape_at(chalked, :left) })
+    known.push(Known { character: takings[1], end: :right, shape: @shape_at(chalked, :right) })
+    @tab.store(:local, "week", none)
+  }
+
+  known
+}
+
+fn Reader.read_end(self, writing: Writing, end: End, known: [Known]) -> u8 {
+  shape = @shape_at(writing, end)
+  nearest = known.filter(it => it.end == end).min_by(it => shape.distance_to(it.shape))
+    else panic("no characters were learned")
+  if shape.is_like(nearest.shape) { nearest.character } else { '?' }
+}
+
+// Gives each order's initial, its length and the last figure of its price, from the left.
+fn Reader.read_orders(self, known: [Known]) -> List<Text> {
+  lines = [(0.19, 13.0, End.left), (0.49, 23.6, :left), (0.78, 16.5, :right)]
+  List.filled_by(3, spot => {
+    characters = lines.map(((down, size, end)) => {
+      middle = wide.order_at(spot).at(0.5, down)
+      @read_end(Writing { middle, reach: 68.0, size }, end, known)
+    })
+
+    characters.utf8_lossy()
+  })
+}
+
+test "each order is painted with its own customer's name, length and price" {
+  set_time_limit(360s)
+  reader = open_reader(wide)
+  known = reader.learn_order_characters()
+  wait(400ms)
+
+  // Aunt Rose pays 10 for 4 letters, PC Okello 15 for 5, and Chef Amara 21 for 6.
+  expect reader.read_orders(known) == ["A40", "P55", "C61"]
+
+  // Pip pays 6 for 3.
+  chop(reader.tab, "orange")
+  wait(3s)
+  expect reader.read_orders(known) == ["A40", "P55", "P36"]
 }

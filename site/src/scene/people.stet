@@ -92,6 +92,11 @@ fn draw_costume(pen: Pen, customer: Customer) {
 
 // An order turns gold when the picked word would fill it.
 pub fn draw_order(pen: Pen, bubble: Area, customer: Customer, is_filled: Bool) {
+  // It says nothing but this customer's name, length and price.
+  claim before Pen.write(text: line) {
+    line == customer.title or line == "{customer.length} letters" or line == "pays {customer.price}"
+  }
+
   paper = if is_filled { gold } else { "#fff" }
   size = bubble.width / 6.6
   tip = bubble.at(0.0, 0.6)
