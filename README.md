@@ -14,12 +14,8 @@ chop, the storks' bubble shows what they'd eat. The browser keeps your week.
 
 It's written in Stet, whose pages are experimental. It has only been tried in Chromium.
 
-## Questions for the owner
-
-- **May the dictionary be published?** It comes from Vim 9's English spelling list, whose license
-  hasn't been confirmed.
-- **Is this what SPEC.md means?** "Whatever lies between" includes letters inside a word, and a meal
-  may be several words.
+**The dictionary's license is unconfirmed, and has to be settled before publishing.** It comes from
+Vim 9's English spelling list.
 
 ## The rules
 
@@ -107,15 +103,15 @@ The rest is only tested:
 - The letters on the counter, on the pavement and in the bubble are read off the canvas's pixels,
   with shapes learned from another day's sausage. That leaves out J, Q, X and Z.
 - The scores, the orders and the bubble's sentences are checked just before they're painted. On the
-  canvas, tests see only that the sentences take up room, and that each score is on its own side.
-  Each order's initial, its length and the last figure of its price are read off the canvas too. The
-  lettering on parcels and signs isn't read.
+  canvas, tests read each order's initial, its length and the last figure of its price. They see only
+  that the sentences take up room, and that each score is on its own side. The lettering on parcels
+  and signs isn't read.
 - In a playback, each letter is followed from frame to frame until it reaches its buyer or its stork.
 - With long captions, the scene and the buttons are all in sight in 36 upright windows from 360 by
   550 up, with a mouse and with a touch screen, and in four wide ones from 640 by 360 up. In six
   tighter ones the scene is, though the buttons may need a scroll.
 - A chop starts a noise, and none is started while the shop is muted. The test stands in for the
-  speaker, so that the browser really plays them isn't tested.
+  speaker, so nothing tests that the browser really plays the noise.
 
 ## The code
 
