@@ -95,6 +95,7 @@ pub fn replay(day: Day, letters: [u8], moves: [Move]) -> Game {
   var game = Game(letters, day.storks)
   spec start = game
   for at, move in moves {
+    // Replaying the rest from here ends where replaying them all would.
     invariant identical(replayed(game, moves[at..]), replayed(start, moves))
 
     game = game.after(move, is_replay: true) else break

@@ -177,7 +177,6 @@ pub fn undo_reverses_a_move(
 
   proof resumes(start, round.moves, [])
   next = game.after(move) else return proof_only(true)
-  proof replays_alike(game, move)
   round.record(move, game)
   round.undo(next)
   proof_only(round.leads_to(game, start))
