@@ -40,8 +40,8 @@ Vim 9's English spelling list.
   half a second after a cut that leaves only the sweep, Enter does nothing.
 - Every sausage can be won with everyday words. A win earns one star, half of the old butcher's
   margin earns two, and all of it earns three. Each day keeps its best.
-- Undo is free. Each try at a sausage has three hints, which look only one cut ahead. Seeing the same
-  one again is free.
+- Undo is free. Each try at a sausage has three hints, which look only one cut ahead and never use a
+  rescue. Seeing the same one again is free.
 - Everyone starts with the same five sausages. New sausage always asks, and if the day isn't on its
   first sausage, it also offers to go back to that one, uncut and with three hints. Stars are kept.
   Stuff another, at the end of a day, doesn't ask.
@@ -49,11 +49,41 @@ Vim 9's English spelling list.
   isn't made, and it shows the newer game. The same goes for either way of replacing the sausage, if
   another tab has changed the game while the question was up.
 - If the saved week can't be read, the page says so and starts a new one.
+- The chalkboard says "Sold out" only if a cut bared the counter. The storks don't ask the butcher to
+  drop something while scraps are about to fall.
 - The controls never cover the scene. In a window under 600 pixels high and wider than it's high,
   they stand beside it.
 - In an upright window from 360 by 550 up, the scene and the buttons are all in sight. Under 630
   pixels high a phone drops the title, and links are never under 20 pixels from middle to middle. A
   smaller window may need a scroll to reach the buttons, and at 400 by 300 the page scrolls sideways.
+
+### Rescues
+
+- A word may include one scrap that lay on the pavement before the cut, at any place in the word. It
+  counts toward the length and the price, and goes in the parcel, so no stork eats it. The word's
+  links still read along the sausage, and all that they skip falls.
+- Each try at a sausage has three rescues. Chopping spends one, and undoing that cut gives it back.
+- A click adds a scrap after the links picked so far, and a second click puts it back. A link that's
+  clicked later follows the scrap if it's further along than those were, and otherwise goes before
+  it. A typed letter always goes last.
+- ↓ swaps the word's last letter for a scrap, or rescues the letter that has stopped the word. → and
+  ← don't move a scrap. Backspace puts back the last letter, whether it's a link or a scrap.
+- A second scrap, a fourth rescue, or a letter that isn't on the pavement is refused with a notice.
+  The word stays as it was, and so does a stop.
+- The shop stays open while any order can be cut, with a rescue if one is left.
+- At 360 by 550, up to twelve scraps are at least 20 pixels from middle to middle.
+
+### The champion
+
+- Each sausage has a champion's margin, which is what a well-planned day wins by, with everyday
+  words and up to three rescues. It's always the same for that sausage, and never below the old
+  butcher's. It may not be the best possible.
+- A move that ends the day with at least that lead earns a rosette, which is kept as stars are. A day
+  that ended before there were rosettes has none until its last move is made again.
+- After a day ends with three stars, you can ask for the champion's words. They stay up while you try
+  that sausage again, until you close them or reload.
+- Cutting them as shown wins by exactly the champion's margin. Each letter is its nearest link, as
+  typing picks it, unless it's marked as rescued or a note says that it's further along.
 
 ## What's proved, and what's tested
 
