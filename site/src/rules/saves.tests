@@ -3,10 +3,12 @@
 // what's pinned, decide what becomes of their saves.
 import codec
 import json
+import random
 import sha256
 import ./advice { hint_for }
 import ./days { Day, replay, sausage_for }
-import ./links { Word }
+import ./game { Game, Move }
+import ./links { Word, text_of }
 import ./week { Week }
 import ./words { everyday, menu }
 
@@ -65,6 +67,25 @@ test "a week that was saved earlier replays to the same games" {
   ]
   expect week.today == :thursday and week.round().hints_left() == 1
   expect week.rounds.map(round => round.best) == [3, 1, 3, 0, 2]
+}
+
+// Each cut is saved with a stray position, which may be a scrap's. That has never been a rescue.
+fn careless_day(day: Day, seed: Int) -> Text {
+  letters = sausage_for(day, seed).letters
+  var game = Game(letters, day.storks), rng = random.new(seed), saved = List<Text>()
+  while hint_for(game) is some(positions) {
+    saved.push("\{\"cut\":{json.encode(positions + [rng.below(positions[0] + 1)])}}")
+    game.play(:cut(positions))
+  }
+
+  if seed % 2 == 0 { saved.push(`"sweep"`) }
+  opened = replay(day, letters, json.decode<List<Move>>("[{saved.join(",")}]"))
+  "{spelled(opened.parcels)}, {text_of(opened.pavement)}, {spelled(opened.eaten)}, {opened.lead()}"
+}
+
+test "days that were saved before there were rescues open as they did" {
+  expect fingerprint(Day.all.flat_map(day => [1, 2, 3, 4].map(seed => careless_day(day, seed))))
+    == "40ca5097f3e2dd8e"
 }
 
 // The proofs don't rule out a panic.
