@@ -263,6 +263,9 @@ pub fn Game.has_a_cut(self) -> Bool { any_word(word => @can_sell(word)) }
 
 pub fn Game.is_over(self) -> Bool { @counter.is_empty() }
 
+// A sweep is the only move that makes no parcel.
+pub fn Game.was_swept(self) -> Bool { @moves_made > @parcels.size }
+
 // The two scores, as the rules give them. Each parcel earns its listed price, and each letter
 // that's eaten scores a point for every stork in the line.
 pub spec fn Game.earned(self) -> Int { @parcels.sum(parcel => listed_price(parcel.links.size)) }

@@ -19,7 +19,7 @@ fn labels_for(layout: Layout, game: Game) -> List<Label> {
   board = layout.chalkboard
   (ours, theirs) = (game.takings(), game.stork_score())
   next: Text = if game.is_over() {
-    "Sold out"
+    if game.was_swept() { "Swept up" } else { "Sold out" }
   } else {
     "Next up: {game.line.next_up().length} letters"
   }

@@ -10,5 +10,11 @@ test "the board has both scores, and the next order while there's sausage to fil
   game.play(:cut([3, 4, 5, 6]))
   expect read_board(layout, game) == "YOU 10 STORKS 6 Next up: 7 letters"
   game.play(:sweep)
-  expect read_board(layout, game) == "YOU 10 STORKS 6 Sold out"
+  expect read_board(layout, game) == "YOU 10 STORKS 6 Swept up"
+}
+
+test "the board says Sold out when a cut has bared the counter" {
+  var game = Game("WAXLAMB", 2)
+  game.play(:cut([3, 4, 5, 6]))
+  expect read_board(each(wide, tall), game) == "YOU 10 STORKS 6 Sold out"
 }

@@ -23,8 +23,9 @@ pub fn thought_in(frame: Frame) -> Thought {
   meal = frame.preview.meal
   if frame.game.is_over() { return Thought { remark: last_word(frame.game) } }
   if not meal.words.is_empty() { return of_meal(frame.layout, frame.game, meal.words) }
-  if frame.cravings.is_empty() { return Thought { remark: "Drop something, butcher." } }
-  of_cravings(frame.layout, frame.cravings)
+  if not frame.cravings.is_empty() { return of_cravings(frame.layout, frame.cravings) }
+  if frame.preview.trimmings.is_empty() { return Thought { remark: "Drop something, butcher." } }
+  Thought { remark: "We'll need more than that." }
 }
 
 // The playback itself brings the word's pieces into the bubble.

@@ -23,5 +23,12 @@ test "the bubble spells out the next meal, and gives its whole score" {
 
 test "with no meal coming, it shows what one more letter would spell" {
   expect read_bubble("LWJZ") == ["WE ONLY NEED ONE O FOR", "JOWL", "The letter A would feed us too"]
-  expect read_bubble("QZ") == ["", "Drop something, butcher.", ""]
+}
+
+test "the storks only ask for something to be dropped while nothing is about to fall" {
+  expect read_bubble("Z") == ["", "Drop something, butcher.", ""]
+  expect read_bubble("QZ") == ["", "We'll need more than that.", ""]
+
+  // These are the scraps of WATCH, on the first Friday.
+  expect read_bubble("STTH") == ["", "We'll need more than that.", ""]
 }
