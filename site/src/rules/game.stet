@@ -5,15 +5,34 @@ import ./links { Link, Word, copies_in, letters_in, links_of }
 import ./storks { Meal, is_available, is_greedy, meal_from }
 import ./words { any_word, is_listed, is_word, menu, weeded }
 
-// A cut names the positions of the links that go in the parcel. A sweep closes the shop, and sends
-// all that's left on the counter to the pavement.
-pub type Move = cut(List<Int>) | sweep
+pub const rescues_per_round = 3
+
+// A cut names the positions of the links that go in the parcel, and a rescue is a cut whose word
+// has a scrap in it too. A sweep closes the shop, and sends all that's left on the counter to the
+// pavement.
+pub type Move = cut(List<Int>) | rescue(List<Int>, Rescue) | sweep
 Move is Json
+
+// Both are positions. The scrap follows the picked links up to `after`, and the others follow it.
+pub data Rescue { scrap: Int, after: Int }
+Rescue is Json
 
 pub type Refusal = no_order | not_a_word
 
-// What a move would do. The first three lists divide up the counter.
-pub data Preview { chosen: List<Link>, trimmings: List<Link>, uncut: List<Link>, meal: Meal }
+// The scrap isn't on the pavement, or the rescues have all been spent.
+pub data NoRescue {}
+
+// What a move would do. The first three lists divide up the counter, and any rescued scrap.
+pub data Preview {
+  // The word, in the order that it's read.
+  chosen: List<Link>,
+  trimmings: List<Link>,
+  uncut: List<Link>,
+  rescued: Link?,
+  // All that the storks have to eat from.
+  scraps: List<Link>,
+  meal: Meal,
+}
 
 // A word, and the spot of the customer who takes it.
 pub data Sale { word: Word, spot: Int }
@@ -24,6 +43,8 @@ pub type Game {
   pub readonly parcels: List<Word> = [],
   pub readonly pavement: List<Link> = [],
   pub readonly eaten: List<Word> = [],
+  // The links that came to their parcels from the pavement.
+  pub readonly rescued: List<Link> = [],
   pub readonly line: Line = Line(),
   pub readonly storks: Int,
   pub readonly moves_made: Int = 0,
@@ -42,6 +63,10 @@ pub type Game {
   }
   // The storks never leave one of their words lying on the pavement.
   claim every word in menu { not is_available(word, @pavement, []) }
+  // No try has more than three rescues.
+  claim @rescued.size <= 3
+  // A rescued scrap stays in a parcel.
+  claim every scrap in @rescued { copies_in(@parcels, scrap) >= 1 }
 
 // No letter is ever lost or used twice.
 pub proof fn is_in_one_place(game: Game, position: Int) {
@@ -55,10 +80,17 @@ pub proof fn is_in_one_place(game: Game, position: Int) {
     == 1
 }
 
+// A rescued scrap is in just one parcel. It never goes back to the pavement, or into a stork.
+pub proof fn is_safe_once_rescued(game: Game, scrap: Link) {
+  require game.rescued.has(scrap)
+  claim copies_in(game.parcels, scrap) == 1
+  claim not game.pavement.has(scrap) and copies_in(game.eaten, scrap) == 0
+}
+
 pub fn Game.new(letters: [u8], storks: Int) -> Game {
   claim result.sausage.map(link => link.letter) == letters and result.storks == storks
   claim result.counter == result.sausage and result.earned() == 0 and result.scored() == 0
-  claim result.moves_made == 0
+  claim result.moves_made == 0 and result.rescued.is_empty()
 
   sausage = links_of(letters)
   Game { sausage, counter: sausage, storks }
@@ -68,7 +100,7 @@ pub fn Game.new(letters: [u8], storks: Int) -> Game {
 pub fn Game.preview(self, move: Move) -> Preview {
   claim every link: Link {
     result.chosen.count_of(link) + result.trimmings.count_of(link) + result.uncut.count_of(link)
-      == @counter.count_of(link)
+      == @counter.count_of(link) + Int(result.rescued == link)
   }
 
   // The cleaver never drops a link that was picked, or goes past the last one.
@@ -77,7 +109,21 @@ pub fn Game.preview(self, move: Move) -> Preview {
     result.chosen == @counter.filter(link => positions.has(link.position))
   }
 
-  claim if move is :cut(_) {
+  // A rescue takes the scrap that it names, if that's on the pavement already, and puts it among
+  // links that still read along the sausage.
+  claim if move is :rescue(_, rescue) {
+    result.rescued == @pavement.first_where(link => link.position == rescue.scrap)
+  } else {
+    result.rescued is none
+  }
+
+  claim if move is :rescue(positions, rescue) and result.rescued is some(scrap) {
+    spec picked = @counter.filter(link => positions.has(link.position))
+    spec place = picked.count(link => link.position <= rescue.after)
+    result.chosen == picked[..place] + [scrap] + picked[place..]
+  }
+
+  claim if move is not :sweep {
     every link in result.trimmings {
       any kept in result.chosen { link.position < kept.position }
     }
@@ -89,24 +135,45 @@ pub fn Game.preview(self, move: Move) -> Preview {
   }
 
   claim if move is :sweep { result.trimmings == @counter }
-  claim identical(result.meal, meal_from(@pavement + result.trimmings, menu))
+
+  // The storks eat from the new trimmings, and every scrap but the rescued one.
+  claim result.scraps == @pavement.filter(link => result.rescued != link) + result.trimmings
+  claim identical(result.meal, meal_from(result.scraps, menu))
 
   reach = @reach(move)
   prove @counter == @counter[..reach] + @counter[reach..]
   prove @counter[reach..].filter(link => move.picks(link)) == []
   prove @counter.filter(link => move.picks(link))
     == @counter[..reach].filter(link => move.picks(link))
-  chosen = @counter[..reach].filter(link => move.picks(link))
+  var chosen = @counter[..reach].filter(link => move.picks(link))
+  rescued = @scrap_for(move)
+  if move is :rescue(_, rescue) and rescued is some(scrap) {
+    chosen.insert(chosen.count(link => link.position <= rescue.after), scrap)
+  }
+
   trimmings = @counter[..reach].filter(link => not move.picks(link))
+  scraps = @pavement.filter(link => rescued != link) + trimmings
   Preview {
     chosen,
     trimmings,
     uncut: @counter[reach..],
-    meal: meal_from(@pavement + trimmings, menu),
+    rescued,
+    scraps,
+    meal: meal_from(scraps, menu),
   }
 }
 
-fn Move.picks(self, link: Link) -> Bool { self is :cut(positions) and positions.has(link.position) }
+fn Move.picks(self, link: Link) -> Bool {
+  match self {
+    :cut(positions) | :rescue(positions, _) => positions.has(link.position)
+    :sweep => false
+  }
+}
+
+fn Game.scrap_for(self, move: Move) -> Link? {
+  :rescue(_, rescue) = move else return none
+  @pavement.first_where(link => link.position == rescue.scrap)
+}
 
 // How many links a move takes off the counter.
 fn Game.reach(self, move: Move) -> Int {
@@ -141,6 +208,15 @@ spec fn Game.is_wanted(self, chosen: [Link], is_replay: Bool) -> Bool {
     and (is_replay or not weeded.has(text))
 }
 
+// A rescue needs a scrap that's on the pavement, and fewer than three rescues before it.
+spec fn Game.allows_scrap(self, move: Move) -> Bool {
+  if move is :rescue(_, rescue) {
+    @rescued.size < 3 and any scrap in @pavement { scrap.position == rescue.scrap }
+  } else {
+    true
+  }
+}
+
 pub fn Game.play(edit self, move: Move, is_replay: Bool = false) {
   spec shown = (old self).preview(move)
   claim if fails { identical(self, old self) }
@@ -152,20 +228,26 @@ pub fn Game.play(edit self, move: Move, is_replay: Bool = false) {
     @eaten == old @eaten + shown.meal.words and @pavement == shown.meal.leftovers
   }
 
-  claim if succeeds {
-    is_greedy(shown.meal.words, old @pavement + shown.trimmings, menu)
-  }
+  claim if succeeds { is_greedy(shown.meal.words, shown.scraps, menu) }
 
   // A sweep is always allowed, and so is any word of a length that's been ordered.
   claim if move is :sweep {
     succeeds and @counter.is_empty() and @parcels == old @parcels
   }
 
-  claim if move is :cut(_) { succeeds == (old self).is_wanted(shown.chosen, is_replay) }
-  claim if move is :cut(_) and succeeds {
+  claim if move is not :sweep {
+    succeeds == ((old self).is_wanted(shown.chosen, is_replay) and (old self).allows_scrap(move))
+  }
+
+  claim if move is not :sweep and succeeds {
     @counter == shown.uncut
       and @parcels.map(parcel => parcel.links)
         == (old @parcels).map(parcel => parcel.links) + [shown.chosen]
+  }
+
+  // Only a rescue spends one.
+  claim if succeeds {
+    @rescued == if shown.rescued is some(scrap) { old @rescued + [scrap] } else { old @rescued }
   }
 
   // A customer is never handed nonsense, or a length that nobody ordered.
@@ -186,24 +268,29 @@ pub fn Game.play(edit self, move: Move, is_replay: Bool = false) {
   }
 
   // No word is given away, and the storks never score from a move that drops nothing.
-  claim if move is :cut(_) and succeeds { @earned() > (old self).earned() }
+  claim if move is not :sweep and succeeds { @earned() > (old self).earned() }
   claim if shown.trimmings.is_empty() { @scored() == (old self).scored() }
 
   // The line only moves for a sale, and it's the buyer who goes to the back.
   claim if move is :sweep { @line == old @line }
-  claim if move is :cut(_) and succeeds {
+  claim if move is not :sweep and succeeds {
     every buyer in (old @line).at_counter() {
       if buyer.length == shown.chosen.size { @line.follows_serving(old @line, buyer) }
     }
   }
 
   preview = @preview(move)
-  if move is :cut(_) {
+  if move is :rescue(_, _) and (preview.rescued is none or @rescues_left() == 0) {
+    fail NoRescue {}
+  }
+
+  if move is not :sweep {
     sale = @sale_of(preview.chosen, is_replay: is_replay)
     @line.serve(sale.spot)
     @parcels.push(sale.word)
   }
 
+  if preview.rescued is some(scrap) { @rescued.push(scrap) }
   @counter = preview.uncut
   @pavement = preview.meal.leftovers
   @eaten += preview.meal.words
@@ -213,8 +300,8 @@ pub fn Game.play(edit self, move: Move, is_replay: Bool = false) {
 // The game that a move leads to, or none if it's refused or the day is over.
 pub fn Game.after(self, move: Move, is_replay: Bool = false) -> Game? {
   spec shown = @preview(move)
-  claim (result is none)
-    == (@counter.is_empty() or (move is :cut(_) and not @is_wanted(shown.chosen, is_replay)))
+  spec is_allowed = move is :sweep or (@is_wanted(shown.chosen, is_replay) and @allows_scrap(move))
+  claim (result is none) == (@counter.is_empty() or not is_allowed)
   claim if result is some(next) {
     next.moves_made == @moves_made + 1
       and next.counter == shown.uncut
@@ -232,8 +319,12 @@ pub fn Game.after(self, move: Move, is_replay: Bool = false) -> Game? {
         == @earned() + if move is :sweep { 0 } else { listed_price(shown.chosen.size) }
   }
 
+  claim if result is some(next) {
+    next.rescued == if shown.rescued is some(scrap) { @rescued + [scrap] } else { @rescued }
+  }
+
   claim if result is some(next) and move is :sweep { next.line == @line }
-  claim if result is some(next) and move is :cut(_) {
+  claim if result is some(next) and move is not :sweep {
     every buyer in @line.at_counter() {
       if buyer.length == shown.chosen.size { next.line.follows_serving(@line, buyer) }
     }
@@ -253,6 +344,20 @@ pub fn Game.find(self, text: Str) -> List<Int>? {
   }
 
   if positions.size == text.size { positions } else { none }
+}
+
+// The same, with a scrap for the letter at `index`.
+pub fn Game.find_rescue(self, text: Str, index: Int) -> Move? {
+  scrap = try @pavement.first_where(link => link.letter == text[index])
+  positions = try @find(text[..index] + text[index + 1..])
+  after = positions[..index].last() else -1
+  :rescue(positions, Rescue { scrap: scrap.position, after })
+}
+
+pub fn Game.rescues_left(self) -> Int {
+  claim result == 3 - @rescued.size
+
+  rescues_per_round - @rescued.size
 }
 
 pub fn Game.can_sell(self, text: Str) -> Bool {

@@ -73,15 +73,44 @@ fn without(take scraps: List<u8>, word: Str) -> List<u8>? {
   scraps
 }
 
-test "a day of careless cuts matches a plain model" (day: Day, seed: u8, choices: [u16; 4]) {
+// Each everyday word that's been ordered and can be rescued, with the index of its scrap.
+fn rescuable(game: Game) -> List<(Text, Int?)> {
+  var found = List<(Text, Int?)>()
+  for word in everyday.filter(word => orders(game).has(word.size)) {
+    for index in 0..word.size {
+      if game.find_rescue(word, index) is not none { found.push((word, index)) }
+    }
+  }
+
+  found
+}
+
+test "a day of careless cuts and rescues matches a plain model" (
+  day: Day,
+  seed: u8,
+  choices: [(u16, Bool); 4],
+) {
   var counter = sausage_for(day, seed).letters, scraps = List<u8>(), eaten = List<Text>()
-  var game = Game(counter, day.storks), takings = 0
-  for choice in choices {
-    options = everyday.filter(word => game.can_sell(word))
+  var game = Game(counter, day.storks), takings = 0, rescues = 3
+  for (choice, is_rescue) in choices {
+    options: List<(Text, Int?)> = if is_rescue and not scraps.is_empty() {
+      rescuable(game)
+    } else {
+      everyday.filter(word => game.can_sell(word)).map(word => (word, none))
+    }
+
     if options.is_empty() { break }
-    word = options[Int(choice) % options.size]
-    game.play(cut_for(game, word))
-    for letter in word.bytes {
+    (word, rescued) = options[Int(choice) % options.size]
+    game.play(
+      if rescued is some(index) { rescue_for(game, word, index) } else { cut_for(game, word) }
+    )
+    if rescued is some(index) {
+      scraps = without(scraps, word[index..=index]) else panic("that scrap isn't there")
+      rescues -= 1
+    }
+
+    for index, letter in word.bytes {
+      if rescued == index { continue }
       while counter[0] != letter { scraps.push(counter.remove(0)) }
       _ = counter.remove(0)
     }
@@ -89,6 +118,7 @@ test "a day of careless cuts matches a plain model" (day: Day, seed: u8, choices
     takings += word.size * (word.size + 1) / 2
     eaten += model_meal(edit scraps)
     expect texts(game.eaten) == eaten and text_of(game.counter).bytes == counter
+    expect texts(game.parcels).last() == word and game.rescues_left() == rescues
   }
 
   game.play(:sweep)
@@ -96,6 +126,49 @@ test "a day of careless cuts matches a plain model" (day: Day, seed: u8, choices
   eaten += model_meal(edit scraps)
   expect texts(game.eaten) == eaten and text_of(game.pavement).bytes == scraps
   expect game.lead() == takings - eaten.join("").size * day.storks
+}
+
+fn rescue_for(game: Game, text: Str, index: Int) -> Move {
+  game.find_rescue(text, index) else panic("{text} isn't there")
+}
+
+// LAMB has been sold, which leaves these scraps, and orders for 3, 5 and 6 letters.
+fn with_scraps(scraps: Str, counter: Str) -> Game {
+  var game = Game("{scraps}LAMB{counter}", 2)
+  game.play(:cut(List.filled_by(4, i => scraps.size + i)))
+  game
+}
+
+test "a scrap can go at any place in a word, and earns the full price" {
+  index = each(0..5)
+  var game = with_scraps("CHAIR"[index..=index], "Q{"CHAIR"[..index]}Z{"CHAIR"[index + 1..]}X")
+  game.play(rescue_for(game, "CHAIR", index))
+  expect texts(game.parcels) == ["LAMB", "CHAIR"] and game.takings() == 25
+  expect game.rescued == [game.sausage[0]] and game.parcels[1].links[index] == game.sausage[0]
+  expect text_of(game.pavement + game.counter) == "QZX" and game.rescues_left() == 2
+}
+
+test "the storks go without a rescued scrap, but may eat its twin" {
+  game = with_scraps("WA", "XCAT")
+  expect texts(game.preview(rescue_for(game, "CAT", 1)).meal.words) == ["WAX"]
+  lone = with_scraps("WA", "XCT")
+  expect lone.preview(rescue_for(lone, "CAT", 1)).meal.words.is_empty()
+}
+
+test "only a link that's already on the pavement can be rescued" {
+  // The A's are in a stork, in a parcel, about to fall, picked, and further along.
+  var game = with_scraps("WAX", "ACATA")
+  scrap = each(1, 4, 7, 9, 11, -1, 99)
+  expect game.play(:rescue([8, 10], Rescue { scrap, after: 8 })) fails NoRescue {}
+  expect game.play(:rescue([8, 9, 10], Rescue { scrap, after: 10 })) fails NoRescue {}
+}
+
+test "a fourth rescue is refused, even in a replay" {
+  var game = with_scraps("SSSS", "TEAKEAHOPUNSET")
+  for word in ["STEAK", "SEA", "SHOP"] { game.play(rescue_for(game, word, 0)) }
+  fourth = rescue_for(game, "SUNSET", 0)
+  expect game.sale_of(game.preview(fourth).chosen).word.text == "SUNSET"
+  expect game.play(fourth, is_replay: each(false, true)) fails NoRescue {}
 }
 
 // If `has_a_cut` overlooked a word, the page would make the player sweep it away.

@@ -1,4 +1,5 @@
 import ./days { replay }
+import ./game { Rescue }
 
 const letters = "WAXLAMBJSTUEAKNHAMKBRISKET"
 
@@ -10,6 +11,7 @@ table Step | move: Move? {
   steak    | :cut([8, 9, 11, 12, 13])
   ham      | :cut([15, 16, 17])
   brisket  | :cut([19, 20, 21, 22, 23, 24, 25])
+  jam      | :rescue([16, 17], Rescue { scrap: 7, after: -1 })
   sweep    | :sweep
   undo     | none
 }
