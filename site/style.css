@@ -94,7 +94,7 @@ canvas.pointing { cursor: pointer }
 .ledger p { margin: 0; word-spacing: 0.15em }
 .ledger ul { margin: 0; padding: 0; list-style: none }
 .ledger li { display: flex; justify-content: space-between; margin: 0 }
-.ledger .total { color: var(--cream); font-weight: 700; text-align: right; word-spacing: normal }
+.ledger .total, .ledger .rescues { color: var(--cream); font-weight: 700; text-align: right; word-spacing: normal }
 
 .answer { padding-inline: 1.1rem; border: 0; color: #dccbbb }
 

@@ -36,6 +36,10 @@ fn press(event: KeyEvent) {
       if play.preview.chosen.is_empty() { return }
       play.slide_last(event.key == "ArrowRight")
     }
+    "ArrowDown" => {
+      if not play.has_letters { return }
+      if not event.repeat { play.rescue_last() }
+    }
     else => {
       // No link has a letter such as É, but it mustn't be passed over.
       [letter] = event.key.chars.list() else return

@@ -17,6 +17,10 @@ pub fn orders_text(game: Game) -> Text {
   "{in_a_list(lengths.map(length => "{length}"), "or")} letters"
 }
 
+pub fn rescues_text(game: Game) -> Text {
+  "{game.rescues_left().with_noun("rescue", "rescues")} left"
+}
+
 pub fn cut_text(game: Game, chosen: [Link]) -> Text {
   if chosen.is_empty() {
     return "Spell a word of {orders_text(game)}, from left to right."

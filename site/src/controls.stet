@@ -19,7 +19,7 @@ pub view Controls() {
 }
 
 fn verdict() -> Text {
-  if play.move is :cut(_) {
+  if play.move is not :sweep {
     return play.notice else cut_text(play.game, play.preview.chosen)
   }
 

@@ -17,8 +17,9 @@ pub fn saved_week(tab: BrowserTab) -> Text {
   tab.stored(:local, "week") else panic("nothing was saved")
 }
 
+// A ↓ in the word presses that arrow.
 pub fn spell(tab: BrowserTab, word: Str) {
-  for letter in word.chars { tab.press("{letter}") }
+  for letter in word.chars { tab.press(if letter == '↓' { "down" } else { "{letter}" }) }
 }
 
 pub fn chop(tab: BrowserTab, words: Str) {
@@ -31,6 +32,8 @@ pub fn chop(tab: BrowserTab, words: Str) {
 pub fn verdict_of(tab: BrowserTab) -> Text { tab.texts(css(".verdict")).join("") }
 
 pub fn outlook_of(tab: BrowserTab) -> Text { tab.texts(css(".outlook")).join("") }
+
+pub fn rescues_of(tab: BrowserTab) -> Text { tab.texts(css(".rescues")).join("") }
 
 // How many letters are on the counter, in parcels, on the pavement and inside storks.
 pub fn letter_counts(tab: BrowserTab) -> List<Int> {

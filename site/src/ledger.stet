@@ -1,5 +1,5 @@
 // Accounts for every letter of the sausage, in words.
-import ./captions { in_a_list, spelled_out }
+import ./captions { in_a_list, rescues_text, spelled_out }
 import ./play
 import ./rules/customers { price_of }
 import ./rules/days { replay }
@@ -21,6 +21,7 @@ pub view Ledger() {
     </Place>
     <Place id="pavement" title="On the pavement" letters={game.pavement.size}>
       <p>{spelled_out(game.pavement.sorted_by(scrap => scrap.letter))}</p>
+      <div class="rescues">{rescues_text(game)}</div>
     </Place>
     <Place id="storks" title="Inside storks" letters={game.eaten.sum(word => word.links.size)}>
       <ul>

@@ -2,7 +2,8 @@
 import storage
 import ./rules/advice { Craving, cravings_for, hint_for }
 import ./rules/days { Day, sausage_for, stars_for }
-import ./rules/game { Move, Sale }
+import ./rules/game { Move, Rescue, Sale }
+import ./rules/links { Link, text_of }
 import ./rules/week { Change, Week, first_seed }
 import ./scene/playback { Playback }
 import ./sound
@@ -11,11 +12,15 @@ live week = storage.slot("week", Week {}, on.outside_change: put_back())
 
 // The positions of the picked links, in order.
 var picks: List<Int> = []
+
+// The scrap that's in the word, if one is.
+var rescue: Rescue? = none
 pub var is_closing = false
 
-// Whether a letter was typed after the picks, and isn't further along. The word then can't grow or
-// be sold, or it would have that letter left out.
-var is_stopped = false
+// A letter that was typed after the picks, and isn't further along. It stops the word, which then
+// can't grow or be sold, or it would have that letter left out.
+var missing: Char? = none
+live is_stopped = @missing is not none
 
 // Why the last thing that the player tried did nothing.
 pub var notice: Text? = none
@@ -39,8 +44,17 @@ pub live can_hint = if @hints_left > 0 {
   hint_for(@game) is some(positions) and @showing.round().has_shown(positions)
 }
 
-pub live move: Move = if @is_closing or not @can_pick { :sweep } else { :cut(@picks) }
+pub live move: Move = if @is_closing or not @can_pick {
+  :sweep
+} else if @rescue is some(rescue) {
+  :rescue(@picks, rescue)
+} else {
+  :cut(@picks)
+}
+
 pub live preview = @game.preview(@move)
+
+live ends_in_scrap = @rescue is some(rescue) and @picks.all(pick => pick <= rescue.after)
 
 pub live sale: Sale? = if @is_stopped {
   none
@@ -95,17 +109,67 @@ pub fn pick_letter(letter: Char) {
   last = @picks.last() else -1
   if @game.counter.first_where(link => link.position > last and Char(link.letter) == letter)
       is some(link) {
-    toggle(link.position)
+    end_word(@picks, link.position)
   } else {
     set_picks(@picks)
-    @is_stopped = true
-    @notice = "There's no {letter} further along the sausage."
+    @missing = letter
+    @notice = if why_not_rescue(letter) is none {
+      "{stop_text(letter)} Press ↓ to rescue it from the pavement."
+    } else {
+      stop_text(letter)
+    }
   }
+}
+
+fn stop_text(letter: Char) -> Text { "There's no {letter} further along the sausage." }
+
+// Makes a link the word's last letter, which puts it after any scrap too.
+fn end_word(others: [Int], position: Int) {
+  if edit @rescue is some(rescue) { rescue.after = min(rescue.after, position - 1) }
+  set_picks(others + [position])
+}
+
+// Whether any letter has been picked or typed, even one that's missing.
+pub live has_letters = @is_stopped or not @preview.chosen.is_empty()
+
+// Takes the word's last letter from the pavement instead, or the one that has stopped the word.
+pub fn rescue_last() {
+  letter = @missing else Char((@preview.chosen.last() else return).letter)
+  if refuses_rescue(letter) { return }
+  scrap = scrap_with(letter) else panic("a letter that isn't on the pavement is refused")
+  unpick_last()
+  add_scrap(scrap)
+}
+
+fn scrap_with(letter: Char) -> Link? {
+  @game.pavement.first_where(scrap => Char(scrap.letter) == letter)
+}
+
+fn add_scrap(scrap: Link) {
+  @rescue = Rescue { scrap: scrap.position, after: @picks.last() else -1 }
+  set_picks(@picks)
+}
+
+fn why_not_rescue(letter: Char) -> Text? {
+  if @rescue is not none {
+    return "A word takes one scrap, and {text_of(@preview.chosen)} already has one."
+  }
+
+  if @game.rescues_left() == 0 { return "You have no rescues left." }
+  if scrap_with(letter) is none { "There's no {letter} on the pavement." } else { none }
+}
+
+// If it does, this says why. A stopped word stays stopped, so it keeps its own notice too.
+fn refuses_rescue(letter: Char) -> Bool {
+  reason = why_not_rescue(letter) else return false
+  @notice = if @missing is some(missing) { "{stop_text(missing)} {reason}" } else { reason }
+  true
 }
 
 // Swaps the last pick for the next link with the same letter, further along or further back. It
 // stays after the other picks, so the word doesn't change.
 pub fn slide_last(is_forward: Bool) {
+  if @ends_in_scrap { return }
   last = @preview.chosen.last() else return
   others = @picks.filter(pick => pick != last.position)
   twins = @game.counter
@@ -117,21 +181,27 @@ pub fn slide_last(is_forward: Bool) {
     twins.last_where(position => position < last.position)
   }
 
-  if twin is some(position) { set_picks(others + [position]) }
+  if twin is some(position) { end_word(others, position) }
 }
 
 // If a letter has stopped the word, that's the one that's taken back.
 pub fn unpick_last() {
-  kept = if @is_stopped { @picks.size } else { max(@picks.size - 1, 0) }
-  set_picks(@picks.first_items(kept).list())
+  if not @is_stopped {
+    if @ends_in_scrap { @rescue = none } else { _ = @picks.pop() }
+  }
+
+  set_picks(@picks)
 }
 
-pub fn put_back() { set_picks([]) }
+pub fn put_back() {
+  @rescue = none
+  set_picks([])
+}
 
 fn set_picks(take positions: List<Int>) {
   @picks = positions.sorted()
   @is_closing = false
-  @is_stopped = false
+  @missing = none
   @notice = none
   @playback = none
 }
