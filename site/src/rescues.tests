@@ -32,6 +32,37 @@ test "a rescue starves the storks, is spent by the chop, and is given back by Un
   expect pavement_of(tab) == "A H P" and rescues_of(tab) == "3 rescues left"
 }
 
+test "the shop stays open for a word that needs a rescue, which no hint gives away" {
+  set_time_limit(120s)
+  tab = open_after("orange van bea↓r hammer")
+  spell(tab, "p")
+  expect verdict_of(tab).ends_with("Press ↓ to rescue it from the pavement.")
+  spell(tab, "↓earl")
+  expect outlook_of(tab) == "3 scraps fall, and the storks eat TAIL for 8."
+  tab.press("enter")
+  chop(tab, "bed")
+  expect tab.texts(css("#counter p")) == ["I L L"]
+  expect verdict_of(tab) == "Spell a word of 4, 6 or 7 letters, from left to right."
+  tab.click("Hint (3)")
+  expect verdict_of(tab) == "No hint comes to mind, though there's still a word to be found."
+  chop(tab, "h↓ill")
+  for _ in 0..2 {
+    expect verdict_of(tab) == "You beat the storks, 89 to 8!"
+    expect letter_counts(tab) == [0, 31, 5, 4] and pavement_of(tab) == "H L R V Y"
+    expect tab.texts(css("nav small"))[0] == "★★★"
+    tab.reload()
+  }
+}
+
+test "with no rescue left, the same counter has to be swept up" {
+  set_time_limit(120s)
+  tab = open_after("orange va↓n bea↓r hammer p↓earl bed")
+  expect verdict_of(tab) == "No order can be cut from what's left, so it's time to sweep up."
+  tab.click("Sweep up")
+  expect verdict_of(tab) == "You beat the storks, 79 to 8!"
+  expect pavement_of(tab) == "H H I L L L R V Y"
+}
+
 test "a letter that's only about to fall can't be rescued" {
   set_time_limit(120s)
   tab = open_shop()

@@ -364,7 +364,19 @@ pub fn Game.can_sell(self, text: Str) -> Bool {
   @line.spot_for(text.size) is not none and @find(text) is not none
 }
 
-pub fn Game.has_a_cut(self) -> Bool { any_word(word => @can_sell(word)) }
+fn Game.can_sell_with_scrap(self, text: Str) -> Bool {
+  if @line.spot_for(text.size) is none { return false }
+  for index in 0..text.size {
+    if @find_rescue(text, index) is not none { return true }
+  }
+
+  false
+}
+
+pub fn Game.has_a_cut(self) -> Bool {
+  any_word(word => @can_sell(word))
+    or (@rescues_left() > 0 and not @is_over() and any_word(word => @can_sell_with_scrap(word)))
+}
 
 pub fn Game.is_over(self) -> Bool { @counter.is_empty() }
 
