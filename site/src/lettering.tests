@@ -329,3 +329,24 @@ test "each order is painted with its own customer's name, length and price" {
   wait(3s)
   expect reader.read_orders(known) == ["A40", "P55", "P36"]
 }
+
+test "the rescues' sign is painted with how many are left" {
+  set_time_limit(240s)
+  reader = open_reader(wide)
+  sign = Writing { middle: wide.rescues.at(0.5, 0.5), reach: 82.0, size: 17.8 }
+  chalked = Writing { middle: wide.chalkboard.at(0.26, 0.47), reach: 40.0, size: 42.0 }
+  var takings = List<Shape>(), counts = List<Shape>()
+
+  // The takings are 21 with three rescues left, and then 37 with two.
+  for words in ["orange", "va↓n bear"] {
+    chop(reader.tab, words)
+    wait(400ms)
+    takings.push(reader.shape_at(chalked, :left))
+    reader.tab.press("escape")
+    wait(400ms)
+    counts.push(reader.shape_at(sign, :left))
+  }
+
+  expect counts[0].is_like(takings[1]) and counts[1].is_like(takings[0])
+  expect not counts[0].is_like(counts[1])
+}

@@ -42,6 +42,21 @@ test "the scraps that would be eaten turn dark, on the counter and the pavement"
   expect link_colors(tab, [8, 9, 10, 12, 13, 15]) == [doomed, doomed, scrap, doomed, scrap, doomed]
 }
 
+test "a rescued scrap turns gold, and the feathers allow for it" {
+  set_time_limit(120s)
+  tab = open_shop()
+  chop(tab, "orange van")
+  wait(3s)
+
+  // The pavement has A, H and P, so the M at link 22 would make HAM.
+  (scraps, feather) = ([322.0, 371.0, 421.0], [196.5])
+  expect colors(tab, scraps, 593.0) == [scrap, scrap, scrap]
+  expect colors(tab, feather, 300.0)[0] < "6"
+  spell(tab, "h↓")
+  expect colors(tab, scraps, 593.0) == [scrap, picked, scrap]
+  expect colors(tab, feather, 300.0)[0] > "6"
+}
+
 test "only the order that the word would fill lights up" {
   tab = open_shop()
   spell(tab, "range")

@@ -15,6 +15,10 @@ pub data Layout {
   // Where the shop's front meets the pavement.
   ground: F64,
   scraps: Area,
+  // How far apart scraps lie, while there's room.
+  largest_scrap: F64,
+  // The sign that counts the rescues.
+  rescues: Area,
   thought: Area,
   // The storks' feet are in here.
   queue: Area,
@@ -34,6 +38,8 @@ pub const wide = Layout {
   link_size: 56.0,
   ground: 530.0,
   scraps: Area(30.0, 542.0, 650.0, 104.0),
+  largest_scrap: 49.28,
+  rescues: Area(30.0, 511.0, 176.0, 27.0),
   thought: Area(226.0, 407.0, 450.0, 108.0),
   queue: Area(810.0, 634.0, 310.0, 14.0),
   stork_scale: 1.0,
@@ -50,7 +56,9 @@ pub const tall = Layout {
   links_per_row: 10,
   link_size: 38.0,
   ground: 500.0,
-  scraps: Area(6.0, 508.0, 260.0, 82.0),
+  scraps: Area(6.0, 517.0, 260.0, 80.0),
+  largest_scrap: 39.0,
+  rescues: Area(64.0, 492.0, 144.0, 23.0),
   thought: Area(6.0, 403.0, 244.0, 84.0),
   queue: Area(312.0, 546.0, 66.0, 46.0),
   stork_scale: 0.56,
@@ -100,7 +108,7 @@ pub fn Layout.position_under(self, point: Point, count: Int) -> Int? {
 
 // Scraps shrink as the pavement fills, so that they never hide each other.
 pub fn Layout.scrap_size(self, count: Int) -> F64 {
-  var size = @link_size * 0.88
+  var size = @largest_scrap
   while (@scraps.width / size).floor() * (@scraps.height / size).floor() < F64(count) {
     size *= 0.95
   }

@@ -12,7 +12,7 @@ import ./playback { Playback, landed_at }
 import ./props { draw_cleaver, draw_parcel }
 import ./result { draw_result }
 import ./sausage { draw_feather, draw_piece, draw_twine }
-import ./shop { draw_counter, draw_street, draw_wall }
+import ./shop { draw_counter, draw_rescues, draw_street, draw_wall }
 import ./thought { draw_thought, thought_in }
 
 pub fn draw_picture(pen: Pen, frame: Frame) {
@@ -22,6 +22,7 @@ pub fn draw_picture(pen: Pen, frame: Frame) {
   draw_customers(pen, frame)
   draw_street(pen, layout)
   draw_counter(pen, layout)
+  draw_rescues(pen, layout, game)
   draw_thought(pen, layout, thought_in(frame))
   draw_storks(pen, frame)
   if frame.playback is some(playback) {

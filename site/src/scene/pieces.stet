@@ -4,10 +4,12 @@ import ../rules/links { Link }
 import ./geometry { Point, jitter }
 import ./layout { Layout }
 
-// A link is `doomed` if it's part of the storks' next meal.
+// A link is `doomed` if it's part of the storks' next meal, and `rescued` if it's a scrap that's in
+// the word.
 pub table Look | skin: Str | shade: Str | letter: Str {
   fresh        | "#c8503f" | "#96332b"  | "#fff7e6"
   picked       | "#ffd75e" | "#b9801a"  | "#2b2024"
+  rescued      | "#ffd75e" | "#17794a"  | "#2b2024"
   scrap        | "#ecd6cc" | "#a3857c"  | "#5c4540"
   doomed       | "#434a66" | "#22263a"  | "#ffffff"
 }
@@ -18,7 +20,7 @@ pub fn on_counter(layout: Layout, link: Link, count: Int, look: Look) -> Piece {
   piece = Piece { link, at: layout.link_at(link.position, count), size: layout.link_size, look }
   match look {
     :fresh => piece
-    :picked => Piece { ..piece, at: piece.at.moved(0.0, -piece.size * 0.08) }
+    :picked | :rescued => Piece { ..piece, at: piece.at.moved(0.0, -piece.size * 0.08) }
     :scrap | :doomed => Piece { ..piece, size: piece.size * 0.84, angle: tilt_of(link) }
   }
 }
@@ -27,7 +29,8 @@ pub fn on_counter(layout: Layout, link: Link, count: Int, look: Look) -> Piece {
 pub fn on_pavement(layout: Layout, link: Link, scraps: [Link], look: Look) -> Piece {
   index = scraps.count(other => (other.letter, other.position) < (link.letter, link.position))
   size = layout.scrap_size(scraps.size) * 0.94
-  Piece { link, at: layout.scrap_at(index, scraps.size), size, look, angle: tilt_of(link) }
+  angle = if look == :rescued { 0.0 } else { tilt_of(link) }
+  Piece { link, at: layout.scrap_at(index, scraps.size), size, look, angle }
 }
 
 pub fn in_thought(layout: Layout, word: [Link], index: Int, look: Look) -> Piece {
@@ -49,9 +52,12 @@ pub fn pieces_at_rest(layout: Layout, game: Game, preview: Preview) -> List<Piec
   game.pavement.map(link => on_pavement(layout, link, game.pavement, fate_of(link, preview)))
     + preview.uncut.map(link => on_counter(layout, link, count, :fresh))
     + preview.trimmings.map(link => on_counter(layout, link, count, fate_of(link, preview)))
-    + preview.chosen.map(link => on_counter(layout, link, count, :picked))
+    + preview.chosen
+      .filter(link => preview.rescued != link)
+      .map(link => on_counter(layout, link, count, :picked))
 }
 
 pub fn fate_of(scrap: Link, preview: Preview) -> Look {
+  if preview.rescued == scrap { return :rescued }
   if preview.meal.leftovers.has(scrap) { :scrap } else { :doomed }
 }

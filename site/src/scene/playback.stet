@@ -98,7 +98,12 @@ pub fn Playback.pieces(self, layout: Layout) -> List<Piece> {
 
 fn Playback.being_wrapped(self, layout: Layout, link: Link) -> Piece? {
   if @elapsed >= landed_at { return none }
-  piece = on_counter(layout, link, @before.sausage.size, :picked)
+  piece = if @preview.rescued == link {
+    on_pavement(layout, link, @before.pavement, :rescued)
+  } else {
+    on_counter(layout, link, @before.sausage.size, :picked)
+  }
+
   hands = layout.customer_at(try @buyer).moved(0.0, -22.0 * layout.customer_scale)
   fly(
     piece,
@@ -111,7 +116,7 @@ fn Playback.being_wrapped(self, layout: Layout, link: Link) -> Piece? {
 // A scrap on its way to the pavement, or making room there for the new ones.
 fn Playback.fallen(self, layout: Layout, link: Link) -> Piece {
   look = fate_of(link, @preview)
-  landed = on_pavement(layout, link, @before.pavement + @preview.trimmings, look)
+  landed = on_pavement(layout, link, @preview.scraps, look)
   fraction = @between(chopped_at, landed_at)
   if @before.pavement.has(link) {
     fly(on_pavement(layout, link, @before.pavement, look), landed, fraction)

@@ -1,5 +1,5 @@
 import ../rules/days { Day, sausage_for }
-import ../rules/game { Move }
+import ../rules/game { Move, Rescue }
 import ./layout { tall, wide }
 import ./pieces { pieces_at_rest }
 
@@ -82,6 +82,21 @@ test "a letter stays in sight until it reaches its buyer's hands or its stork's 
     follow_letters(game, move, layout)
     game.play(move)
   }
+}
+
+test "a rescued scrap travels from its place on the pavement to its buyer" {
+  layout = each(wide, tall)
+  var game = Game(sausage_for(:monday, 1).letters, 2)
+  for move in sausage_for(:monday, 1).solution[..2] { game.play(move) }
+
+  // This is BEAR, with the A that ORANGE dropped.
+  move = Move.rescue([14, 18, 19], Rescue { scrap: 0, after: 18 })
+  preview = game.preview(move)
+  playback = Playback { before: game, preview, buyer: 0 }
+  expect places(playback.pieces(layout)) == places(pieces_at_rest(layout, game, preview))
+  expect playback.pieces(layout).filter(piece => piece.look == :rescued).map(piece => piece.at)
+    == [layout.scrap_at(0, 3)]
+  follow_letters(game, move, layout)
 }
 
 test "no letter goes missing when the storks hurry through a whole sausage" {

@@ -1,7 +1,10 @@
 // The scenery: the shop's wall and awning, its counter, and the street outside.
+import ../captions { rescues_text }
+import ../rules/game { Game }
 import ./geometry { Area, Point, jitter }
 import ./layout { Layout }
-import ./pen { Pen, cream, ink, red }
+import ./pen { Pen, cream, ink, red, slate }
+import ./pieces { Look }
 
 pub fn draw_wall(pen: Pen, layout: Layout) {
   wall = Area(0.0, 0.0, layout.width, layout.counter.y)
@@ -39,6 +42,16 @@ fn draw_sign(pen: Pen) {
   pen.write("PLEASE", Point(0.0, -22.0), 13.0, ink)
   pen.write("DO NOT FEED", Point(0.0, 0.0), 18.0, red)
   pen.write("THE STORKS", Point(0.0, 22.0), 13.0, ink)
+}
+
+// It stands over the scraps, and turns gray once no more can be rescued.
+pub fn draw_rescues(pen: Pen, layout: Layout, game: Game) {
+  claim before Pen.write(text: line) { line == rescues_text(game) }
+
+  plate = layout.rescues
+  pen.box(plate, cream, radius: 7.0)
+  pen.box(plate.grown(-2.0), if game.rescues_left() > 0 { Look.rescued.shade } else { slate }, radius: 5.0)
+  pen.write(rescues_text(game), plate.at(0.5, 0.5), plate.height * 0.66, cream)
 }
 
 pub fn draw_counter(pen: Pen, layout: Layout) {
