@@ -24,7 +24,7 @@ test "the controls don't hide the pavement on a laptop or a phone" {
 }
 
 // All of the scene and the bar are in the window, and neither covers the other.
-fn expect_all_in_sight(tab: BrowserTab, width: Int, height: Int) {
+pub fn expect_all_in_sight(tab: BrowserTab, width: Int, height: Int) {
   scene = tab.bounding_box(css("canvas"))
   for box in [scene] + tab.bounding_boxes(css(".captions p, .buttons button")) {
     expect box.x >= 0.0 and box.x + box.width <= F64(width)

@@ -103,6 +103,16 @@ pub fn toggle(position: Int) {
   set_picks(if @picks.has(position) { others } else { others + [position] })
 }
 
+// Adds a scrap after the links picked so far, or puts it back.
+pub fn toggle_scrap(scrap: Link) {
+  if @preview.rescued == scrap {
+    @rescue = none
+    set_picks(@picks)
+  } else if not refuses_rescue(Char(scrap.letter)) and @can_pick {
+    add_scrap(scrap)
+  }
+}
+
 // Picks the next link that has this letter, or else stops the word. Either calls off closing.
 pub fn pick_letter(letter: Char) {
   if not @can_pick or @is_stopped { return }

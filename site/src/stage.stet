@@ -1,11 +1,13 @@
 // The canvas, which keeps the picture up to date and turns clicks into picks.
 import browser
 import ./play
+import ./rules/links { Link }
 import ./scene/frame { Frame }
 import ./scene/geometry { Point }
-import ./scene/layout { layout_for }
+import ./scene/layout { Layout, layout_for }
 import ./scene/pen { Pen }
 import ./scene/picture { draw_picture }
+import ./scene/pieces { piece_under, pieces_at_rest }
 
 pub view Stage() {
   var is_over_link = false
@@ -22,18 +24,36 @@ pub view Stage() {
       role="presentation"
       class.pointing={@is_over_link}
       on.mount={await animate(element)}
-      on.pointermove={@is_over_link = link_under(event) is not none}
-      on.click={if link_under(event) is some(position) { play.toggle(position) }}
+      on.pointermove={
+        @is_over_link = link_under(event) is not none or (play.can_pick and scrap_under(event) is not none)
+      }
+      on.click={
+        if link_under(event) is some(position) { play.toggle(position) }
+        if scrap_under(event) is some(scrap) { play.toggle_scrap(scrap) }
+      }
     ></canvas>
   </div>
 }
 
-fn link_under(event: PointerEvent) -> Int? {
+fn in_scene(event: PointerEvent) -> (Layout, Point) {
   layout = layout_for(event.width, event.height)
   scale = layout.width / event.width
-  position =
-    try layout.position_under(Point(event.x * scale, event.y * scale), play.game.sausage.size)
+  (layout, Point(event.x * scale, event.y * scale))
+}
+
+fn link_under(event: PointerEvent) -> Int? {
+  (layout, point) = in_scene(event)
+  position = try layout.position_under(point, play.game.sausage.size)
   if play.is_pickable(position) { position } else { none }
+}
+
+// Scraps shift about during a playback, so this goes by where they're drawn.
+fn scrap_under(event: PointerEvent) -> Link? {
+  (layout, point) = in_scene(event)
+  if point.y < layout.ground or play.game.is_over() { return none }
+  pieces = play.playback?.pieces(layout) else pieces_at_rest(layout, play.game, play.preview)
+  link = try piece_under(point, pieces)?.link
+  if play.game.pavement.has(link) { link } else { none }
 }
 
 fn animate(canvas: HTMLCanvasElement) {

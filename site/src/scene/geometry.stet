@@ -4,6 +4,9 @@ pub fn Point.new(x: F64, y: F64) -> Point { Point { x, y } }
 
 pub fn Point.moved(self, dx: F64, dy: F64) -> Point { Point(@x + dx, @y + dy) }
 
+// How far apart they are, across or down, whichever is more.
+pub fn Point.gap_to(self, other: Point) -> F64 { max((@x - other.x).abs(), (@y - other.y).abs()) }
+
 pub data Area { x: F64, y: F64, width: F64, height: F64 }
 
 pub fn Area.new(x: F64, y: F64, width: F64, height: F64) -> Area { Area { x, y, width, height } }

@@ -23,3 +23,12 @@ test "a whole sausage of scraps fits on the pavement" {
     }
   }
 }
+
+test "the rescues' sign is in the scene, clear of the scraps and the bubble" {
+  layout = each(wide, tall)
+  (sign, bubble) = (layout.rescues, layout.thought)
+  expect sign.x >= 0.0
+    and sign.bottom() <= layout.scraps.y
+    and layout.scraps.bottom() <= layout.height
+  expect sign.y >= bubble.bottom() or sign.x + sign.width <= bubble.x
+}

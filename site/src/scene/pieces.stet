@@ -61,3 +61,10 @@ pub fn fate_of(scrap: Link, preview: Preview) -> Look {
   if preview.rescued == scrap { return :rescued }
   if preview.meal.leftovers.has(scrap) { :scrap } else { :doomed }
 }
+
+// Each piece reaches a little past its edge, so that a tap between two of them finds one.
+pub fn piece_under(point: Point, pieces: [Piece]) -> Piece? {
+  pieces
+    .filter(piece => point.gap_to(piece.at) <= piece.size * 0.55)
+    .min_by(piece => point.gap_to(piece.at))
+}

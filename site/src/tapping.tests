@@ -1,0 +1,128 @@
+// Rescuing scraps with a mouse or a finger.
+import test_tabs { BrowserTab, css, wait }
+import ./app { expect_all_in_sight }
+import ./helpers { chop, open_shop, outlook_of, rescues_of, spell, verdict_of }
+import ./scene/geometry { Point }
+import ./scene/layout { Layout, tall, wide }
+
+with test_tabs
+
+// Where a point of the scene is on the canvas, in pixels.
+fn on_canvas(tab: BrowserTab, layout: Layout, point: Point) -> Point {
+  scale = tab.bounding_box(css("canvas")).width / layout.width
+  Point(point.x * scale, point.y * scale)
+}
+
+fn click(tab: BrowserTab, point: Point) {
+  at = on_canvas(tab, wide, point)
+  tab.point_at(css("canvas"), at.x, at.y)
+  tab.pointer_down()
+  tab.pointer_up()
+}
+
+fn click_links(tab: BrowserTab, positions: [Int]) {
+  for position in positions { click(tab, wide.link_at(position, 40)) }
+}
+
+// ORANGE and VAN leave these three on the pavement.
+fn click_scrap(tab: BrowserTab, letter: u8) {
+  click(tab, wide.scrap_at("AHP".bytes.find(letter) else panic("it isn't a scrap"), 3))
+}
+
+fn open_with_scraps() -> BrowserTab {
+  tab = open_shop()
+  tab.set_reduced_motion(true)
+  chop(tab, "orange van")
+  tab
+}
+
+test "a click adds a scrap to the word, a second scrap is refused, and a second click puts it back" {
+  set_time_limit(120s)
+  tab = open_with_scraps()
+  click_links(tab, [14, 18])
+  click_scrap(tab, 'A')
+  click_links(tab, [19])
+  expect verdict_of(tab) == "Aunt Rose will pay 10 for BEAR."
+  expect outlook_of(tab) == "5 scraps fall, but the storks can't spell anything yet."
+  click_scrap(tab, 'H')
+  expect verdict_of(tab) == "A word takes one scrap, and BEAR already has one."
+  expect tab.is_enabled("Chop")
+  click_scrap(tab, 'A')
+  expect verdict_of(tab).starts_with("BER…") and rescues_of(tab) == "3 rescues left"
+}
+
+test "the scrap keeps its place as links come and go, and a typed letter always goes last" {
+  set_time_limit(120s)
+  tab = open_with_scraps()
+  click_links(tab, [18])
+  click_scrap(tab, 'A')
+  for (position, word) in [
+    (19, "EAR"), (14, "BEAR"), (18, "BAR"), (18, "BEAR"), (19, "BEA"), (18, "BA"),
+  ] {
+    click_links(tab, [position])
+    expect verdict_of(tab).replace("…", " ").replace(".", " ").words().list().has(word)
+  }
+
+  // This is link 15, which comes before the E that the scrap was added after.
+  spell(tab, "r")
+  expect verdict_of(tab).starts_with("BAR…")
+}
+
+test "a click on a scrap ends a stop, and calls off closing" {
+  set_time_limit(120s)
+  tab = open_with_scraps()
+  if each(true, false) { spell(tab, "z") } else { tab.click("Close shop") }
+  click_scrap(tab, 'H')
+  spell(tab, "air")
+  expect verdict_of(tab) == "Aunt Rose will pay 10 for HAIR."
+}
+
+test "a click on a fourth scrap says why it's refused, even when there's nothing left to cut" {
+  set_time_limit(120s)
+  tab = open_with_scraps()
+  chop(tab, "bea↓r h↓ammer p↓earl")
+  click(tab, wide.scrap_at(0, 6))
+  expect verdict_of(tab) == "You have no rescues left."
+  chop(tab, "bed")
+  click(tab, wide.scrap_at(0, 6))
+  expect verdict_of(tab).starts_with("You have no rescues left. No order can be cut")
+}
+
+test "while the storks eat, a click finds the scrap that's drawn there" {
+  set_time_limit(120s)
+  tab = open_shop()
+  chop(tab, "orange brave here")
+  wait(1200ms)
+
+  // Of A A A H L L M M N P R V Y, the storks are about to leave L M N P Y.
+  click(tab, wide.scrap_at(3, 13))
+  expect verdict_of(tab).starts_with("Spell a word")
+  click(tab, wide.scrap_at(12, 13))
+  expect verdict_of(tab).starts_with("Y…")
+}
+
+test "on the smallest phone, scraps are far enough apart to be tapped" {
+  set_time_limit(120s)
+  tab = open_shop(has_touch: true)
+  tab.set_reduced_motion(true)
+  tab.resize(360, 550)
+  chop(tab, "orange van brave hammer")
+  expect tab.texts(css("#pavement p")) == ["A H L L P R Y"]
+  pixel = on_canvas(tab, tall, Point(1.0, 1.0)).x
+  for count in 2..=12 {
+    for later in 1..count {
+      for earlier in 0..later {
+        expect tall.scrap_at(earlier, count).gap_to(tall.scrap_at(later, count)) * pixel >= 20.0
+      }
+    }
+  }
+
+  for point in [tall.scrap_at(6, 7)] + [29, 32, 36].map(position => tall.link_at(position, 40)) {
+    at = on_canvas(tab, tall, point)
+    tab.finger_down(css("canvas"), at.x, at.y)
+    tab.finger_up()
+  }
+
+  expect verdict_of(tab) == "Aunt Rose will pay 10 for YARD."
+  expect_all_in_sight(tab, 360, 550)
+}
