@@ -35,7 +35,7 @@ pub fn plan_for(letters: [u8], storks: Int) -> Plan {
   for start in 0..=letters.size {
     if reaching[start].all(plans => plans.is_empty()) { continue }
     openings = openings_in(letters, start)
-    for spent, plans in copy reaching[start] {
+    for spent, plans in replace(edit reaching[start], []) {
       for plan in plans {
         closed = plan.closed(letters[start..], storks)
         if closed.lead > best.lead { best = closed }
