@@ -34,8 +34,11 @@ h1 { margin: 0 auto 0 0; color: var(--cream); font-size: 1.5rem; font-weight: 70
 main > header button { border: 0; background: none; box-shadow: none; color: #dccbbb }
 main > header button:hover { background: #fff2; color: var(--cream) }
 main > header nav { display: flex; gap: 0.15rem; margin-right: auto }
-main > header nav button { gap: 0.3rem; padding-inline: 0.6rem }
+main > header nav button { position: relative; gap: 0.3rem; padding-inline: 0.6rem }
 main > header nav small { color: var(--gold) }
+/* It's pinned to the button's corner and takes no room, so the header fits wherever it did. */
+.rosette { position: absolute; top: -0.125rem; right: 0; display: flex; color: var(--gold) }
+.rosette svg { width: 0.85rem; height: 0.85rem; fill: #3f7fe0 }
 main > header [aria-pressed="true"]:enabled { background: var(--red); color: var(--cream) }
 
 @container (max-width: 68rem) {

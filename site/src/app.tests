@@ -117,6 +117,41 @@ test "every upright window from 360 by 550 up shows it all, with a notice and th
   expect_upright_windows_fit(tab)
 }
 
+// Wednesday has the longest news, and each day has a rosette.
+const decorated_week =
+  `{"today":"wednesday","rounds":[R,R,R,R,R]}`.replace("R", `{"best":3,"has_rosette":true}`)
+
+test "every upright window from 360 by 550 up shows it all, with the goals and five rosettes" {
+  set_time_limit(180s)
+  tab = open_shop(saved: decorated_week, has_touch: each(false, true))
+  expect outlook_of(tab).ends_with("earns a rosette.") and tab.count(css(".rosette")) == 5
+  expect_upright_windows_fit(tab)
+}
+
+test "every upright window from 360 by 550 up shows it all, with a refused rescue and a long meal" {
+  set_time_limit(180s)
+  tab = open_shop(saved: `{"today":"friday"}`, has_touch: each(false, true))
+  chop(tab, "watch")
+  spell(tab, "tulipm↓")
+  expect verdict_of(tab).ends_with("further along the sausage. There's no M on the pavement.")
+  expect_upright_windows_fit(tab)
+
+  // The other notices, in the two tightest windows.
+  for (typed, notice) in [
+    ("tulips", "Press ↓ to rescue one."),
+    ("s↓tulipm↓", "sausage. A word takes one scrap."),
+    ("s↓tulip↓", "The word is still STULIP."),
+  ] {
+    tab.press("escape")
+    spell(tab, typed)
+    expect verdict_of(tab).ends_with(notice)
+    for height in [550, 630] {
+      tab.resize(360, height)
+      expect_all_in_sight(tab, 360, height)
+    }
+  }
+}
+
 test "where the bar doesn't fit, it runs off the window and leaves the scene in sight" {
   tab = open_shop()
   tab.click("Friday, 0 stars")

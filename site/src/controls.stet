@@ -36,13 +36,13 @@ fn closing_text() -> Text {
 }
 
 fn outlook() -> Text {
-  goal = "Win by {play.sausage.par.ceil_div(2)} for two stars, or by {play.sausage.par} for three."
   if play.game.is_over() {
-    return if play.stars == 3 {
-      "That's three stars. The old butcher would be proud."
-    } else {
-      goal
+    if play.wins_rosette {
+      return "That's three stars and a rosette. The champion wins by {play.champion.margin()}."
     }
+
+    if play.stars < 3 { return goals() }
+    return "That's three stars. The old butcher would be proud. {rosette_goal()}"
   }
 
   if play.preview.uncut.size < play.game.sausage.size { return meal_text(play.game, play.preview) }
@@ -50,8 +50,15 @@ fn outlook() -> Text {
     return "Try ORANGE. Pick or type its letters, and the A and H that you skip will fall to the storks."
   }
 
-  "{play.day.news} They score {play.day.storks} a letter. {goal}"
+  "{play.day.news} They score {play.day.storks} a letter. {goals()}"
 }
+
+fn goals() -> Text {
+  par = play.sausage.par
+  "Win by {par.ceil_div(2)} for two stars, or by {par} for three. {rosette_goal()}"
+}
+
+fn rosette_goal() -> Text { "The champion's {play.champion.margin()} earns a rosette." }
 
 view MoveButtons() {
   <Button class="ghost" disabled={not play.can_hint} on.press={play.hint()}>

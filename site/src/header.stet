@@ -37,14 +37,16 @@ pub view Header() {
 
 view DayButton(day: Day) {
   stars = play.best_on(day)
+  has_rosette = play.has_rosette_on(day)
 
   <button
-    aria-label="{day.title}, {stars.with_noun("star", "stars")}"
+    aria-label="{day.title}, {stars.with_noun("star", "stars")}{if has_rosette { " and a rosette" } else { "" }}"
     aria-pressed={day == play.day}
     on.click={play.go_to(day)}
   >
     {day.title.first_bytes(3)}
     <small>"{"★".repeat(stars)}{"☆".repeat(3 - stars)}"</small>
+    if has_rosette { <span class="rosette"><Icon name={icons.award}/></span> }
   </button>
 }
 

@@ -1,6 +1,7 @@
 // The day that's being played, and the move that the player is lining up.
 import storage
 import ./rules/advice { Craving, cravings_for, hint_for }
+import ./rules/champion { champion_for }
 import ./rules/days { Day, sausage_for, stars_for }
 import ./rules/game { Move, Rescue, Sale }
 import ./rules/links { Link, text_of }
@@ -32,8 +33,13 @@ pub live showing = @week.value
 pub live day = @showing.today
 pub live seed = @showing.round().seed
 pub live sausage = sausage_for(@day, @seed)
+pub live champion = champion_for(@day, @seed)
 pub live game = @showing.game()
 pub live stars = stars_for(@game.lead(), @sausage.par)
+
+// A day that ended before there were rosettes may have the lead for one, and not have been given it.
+pub live wins_rosette = @showing.round().has_rosette and @game.lead() >= @champion.margin()
+
 pub live can_pick = @game.has_a_cut()
 pub live can_undo = @game.moves_made > 0
 pub live hints_left = @showing.round().hints_left()
@@ -124,7 +130,7 @@ pub fn pick_letter(letter: Char) {
     set_picks(@picks)
     @missing = letter
     @notice = if why_not_rescue(letter) is none {
-      "{stop_text(letter)} Press ↓ to rescue it from the pavement."
+      "{stop_text(letter)} Press ↓ to rescue one."
     } else {
       stop_text(letter)
     }
@@ -161,18 +167,23 @@ fn add_scrap(scrap: Link) {
 }
 
 fn why_not_rescue(letter: Char) -> Text? {
-  if @rescue is not none {
-    return "A word takes one scrap, and {text_of(@preview.chosen)} already has one."
-  }
-
+  if @rescue is not none { return "A word takes one scrap." }
   if @game.rescues_left() == 0 { return "You have no rescues left." }
   if scrap_with(letter) is none { "There's no {letter} on the pavement." } else { none }
 }
 
-// If it does, this says why. A stopped word stays stopped, so it keeps its own notice too.
+// If it does, this says why, and that the word is as it was. Like any letter, it calls off closing.
 fn refuses_rescue(letter: Char) -> Bool {
   reason = why_not_rescue(letter) else return false
-  @notice = if @missing is some(missing) { "{stop_text(missing)} {reason}" } else { reason }
+  @is_closing = false
+  @notice = if @missing is some(missing) {
+    "{stop_text(missing)} {reason}"
+  } else if @has_letters {
+    "{reason} The word is still {text_of(@preview.chosen)}."
+  } else {
+    reason
+  }
+
   true
 }
 
@@ -259,6 +270,8 @@ pub fn hint() {
 }
 
 pub fn best_on(other: Day) -> Int { @showing.rounds[Int(other)].best }
+
+pub fn has_rosette_on(other: Day) -> Bool { @showing.rounds[Int(other)].has_rosette }
 
 pub fn go_to(other: Day) {
   @week.change(it => it.today = other)

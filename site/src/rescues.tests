@@ -36,7 +36,7 @@ test "the shop stays open for a word that needs a rescue, which no hint gives aw
   set_time_limit(120s)
   tab = open_after("orange van bea↓r hammer")
   spell(tab, "p")
-  expect verdict_of(tab).ends_with("Press ↓ to rescue it from the pavement.")
+  expect verdict_of(tab).ends_with("Press ↓ to rescue one.")
   spell(tab, "↓earl")
   expect outlook_of(tab) == "3 scraps fall, and the storks eat TAIL for 8."
   tab.press("enter")
@@ -49,7 +49,7 @@ test "the shop stays open for a word that needs a rescue, which no hint gives aw
   for _ in 0..2 {
     expect verdict_of(tab) == "You beat the storks, 89 to 8!"
     expect letter_counts(tab) == [0, 31, 5, 4] and pavement_of(tab) == "H L R V Y"
-    expect tab.texts(css("nav small"))[0] == "★★★"
+    expect tab.is_visible("Monday, 3 stars and a rosette")
     tab.reload()
   }
 }
@@ -69,7 +69,8 @@ test "a letter that's only about to fall can't be rescued" {
   spell(tab, "orangea")
   falling = outlook_of(tab)
   tab.press("down")
-  expect verdict_of(tab) == "There's no A on the pavement." and outlook_of(tab) == falling
+  expect verdict_of(tab) == "There's no A on the pavement. The word is still ORANGEA."
+  expect outlook_of(tab) == falling
   spell(tab, "p")
   expect verdict_of(tab).starts_with("ORANGEAP…")
 }
@@ -79,7 +80,7 @@ test "the stop's notice offers ↓ only when it would work, and a refusal leaves
   tab = open_after("orange van")
   stop = "There's no P further along the sausage."
   spell(tab, "hamp")
-  expect verdict_of(tab) == "{stop} Press ↓ to rescue it from the pavement."
+  expect verdict_of(tab) == "{stop} Press ↓ to rescue one."
   expect tab.is_disabled("Chop")
   spell(tab, "↓er")
   expect verdict_of(tab).starts_with("HAMPER…")
@@ -87,7 +88,7 @@ test "the stop's notice offers ↓ only when it would work, and a refusal leaves
   spell(tab, "ha↓mp")
   expect verdict_of(tab) == stop
   spell(tab, "↓e")
-  expect verdict_of(tab) == "{stop} A word takes one scrap, and HAM already has one."
+  expect verdict_of(tab) == "{stop} A word takes one scrap."
   expect tab.is_disabled("Chop")
   tab.press("backspace")
   expect verdict_of(tab) == "HAM… The orders are for 4, 5 or 7 letters."
@@ -104,7 +105,7 @@ test "a fourth rescue is refused, and trying again brings back all three" {
   expect verdict_of(tab) == "There's no P further along the sausage."
   tab.press("escape")
   spell(tab, "bed↓")
-  expect verdict_of(tab) == "You have no rescues left."
+  expect verdict_of(tab) == "You have no rescues left. The word is still BED."
   tab.press("enter")
   expect tab.texts(css("#parcels li")).last() == "BED 6"
   tab.click("Sweep up")

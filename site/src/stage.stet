@@ -25,7 +25,8 @@ pub view Stage() {
       class.pointing={@is_over_link}
       on.mount={await animate(element)}
       on.pointermove={
-        @is_over_link = link_under(event) is not none or (play.can_pick and scrap_under(event) is not none)
+        @is_over_link =
+          link_under(event) is not none or (play.can_pick and scrap_under(event) is not none)
       }
       on.click={
         if link_under(event) is some(position) { play.toggle(position) }
@@ -78,6 +79,7 @@ fn paint(canvas: HTMLCanvasElement, pen: Pen, time: F64) {
     buyer: play.sale?.spot,
     playback: play.playback,
     stars: play.stars,
+    has_rosette: play.wins_rosette,
     time,
   }
 

@@ -96,6 +96,18 @@ test "the closing sign fills in the stars that were earned" {
   expect colors(tab, [538.0, 600.0, 662.0], 326.0) == ["ffcd4d", "fff7e6", "fff7e6"]
 }
 
+test "the closing sign has a rosette only for a day that has earned one" {
+  set_time_limit(120s)
+  tab = open_shop()
+  tab.set_reduced_motion(true)
+  chop(tab, "orange van bea↓r hammer p↓earl bed h↓ill")
+  expect colors(tab, [754.0], 324.0) == ["3f7fe0"]
+  tab.click("Undo")
+  tab.click("Close shop")
+  tab.click("Sweep up")
+  expect colors(tab, [662.0, 754.0], 324.0) == ["ffcd4d", "fff7e6"]
+}
+
 test "the day's storks are all there, and a served customer gives way to the next" {
   tab = open_shop()
   wing = "343a4e"

@@ -45,7 +45,7 @@ test "a click adds a scrap to the word, a second scrap is refused, and a second 
   expect verdict_of(tab) == "Aunt Rose will pay 10 for BEAR."
   expect outlook_of(tab) == "5 scraps fall, but the storks can't spell anything yet."
   click_scrap(tab, 'H')
-  expect verdict_of(tab) == "A word takes one scrap, and BEAR already has one."
+  expect verdict_of(tab) == "A word takes one scrap. The word is still BEAR."
   expect tab.is_enabled("Chop")
   click_scrap(tab, 'A')
   expect verdict_of(tab).starts_with("BER…") and rescues_of(tab) == "3 rescues left"
@@ -81,6 +81,7 @@ test "a click on a fourth scrap says why it's refused, even when there's nothing
   set_time_limit(120s)
   tab = open_with_scraps()
   chop(tab, "bea↓r h↓ammer p↓earl")
+  tab.click("Close shop")
   click(tab, wide.scrap_at(0, 6))
   expect verdict_of(tab) == "You have no rescues left."
   chop(tab, "bed")

@@ -1,6 +1,6 @@
 // Customers refuse slurs and abbreviations, but a day that was saved with one keeps it.
 import test_tabs { css }
-import ./helpers { chop, letter_counts, open_shop, verdict_of }
+import ./helpers { chop, letter_counts, open_shop, rescues_of, verdict_of }
 
 with test_tabs
 
@@ -40,6 +40,7 @@ test "a day that was saved with PAPIST keeps it and can be played on, but can't 
   expect tab.texts(css("#storks li")) == ["CARTILAGE 27", "MORSEL 18", "BREW 12", "PEEL 12"]
   expect tab.texts(css("#pavement p")) == ["B B B D E E H K N"]
   expect letter_counts(tab) == [22, 6, 9, 23]
+  expect rescues_of(tab) == "3 rescues left" and tab.count(css(".rosette")) == 0
   chop(tab, "mode")
   tab.reload()
   expect tab.texts(css("#parcels li")) == ["PAPIST 21", "MODE 10"]

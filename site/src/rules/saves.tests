@@ -67,6 +67,7 @@ test "a week that was saved earlier replays to the same games" {
   ]
   expect week.today == :thursday and week.round().hints_left() == 1
   expect week.rounds.map(round => round.best) == [3, 1, 3, 0, 2]
+  expect not week.rounds.any(round => round.has_rosette)
 }
 
 // Each cut is saved with a stray position, which may be a scrap's. That has never been a rescue.

@@ -1,6 +1,7 @@
 // What's kept between visits. It has only seeds and moves, and the rules work out the rest, so
 // nothing in storage can put a letter in two places.
 import json { Json }
+import ./champion { champion_for }
 import ./days { Day, Sausage, replay, replayed, sausage_for, stars_for }
 import ./game { Game, Move }
 import ./words { weeded }
@@ -18,6 +19,7 @@ pub data Round {
   // The `hint_number` of each hint that's been spent. Seeing the same one again is free.
   hints: List<Int> = [],
   best: Stars = 0,
+  has_rosette: Bool = false,
 }
 
 Round is Json { hints as "hinted_at" }
@@ -29,6 +31,8 @@ Week is Json
 pub fn Week.round(self) -> edit Round { @rounds[Int(@today)] }
 
 fn Week.sausage(self) -> Sausage { sausage_for(@today, @round().seed) }
+
+fn Week.champions_margin(self) -> Int { champion_for(@today, @round().seed).margin() }
 
 // Today's game, before any move.
 spec fn Week.start(self) -> Game { Game(@sausage().letters, @today.storks) }
@@ -77,6 +81,16 @@ pub fn Week.apply(edit self, change: Change, seen: Week) -> Bool {
     @round().best == old @round().best
   }
 
+  // Nor is a rosette, which that move earns if it leads by as much as the champion.
+  claim if result
+      and change is :make(move)
+      and seen.game().after(move) is some(next)
+      and next.counter.is_empty() {
+    @round().has_rosette == (old @round().has_rosette or next.lead() >= seen.champions_margin())
+  } else {
+    @round().has_rosette == old @round().has_rosette
+  }
+
   // Only starting over changes the sausage, or gives back a hint.
   claim if change is not :restart(_) {
     @round().seed == old @round().seed and @round().hints_left() <= old @round().hints_left()
@@ -99,6 +113,7 @@ pub fn Week.apply(edit self, change: Change, seen: Week) -> Bool {
       round.record(move, game)
       if next.is_over() {
         round.best = max(round.best, stars_for(next.lead(), seen.sausage().par))
+        if next.lead() >= seen.champions_margin() { round.has_rosette = true }
       }
     }
     :undo => round.undo(game)
@@ -231,4 +246,6 @@ fn hint_number(positions: [Int]) -> Int {
 
 claim every day: Day { day.links <= 100 }
 
-fn Round.restart(edit self, seed: Int) { self = Round { seed, best: @best } }
+fn Round.restart(edit self, seed: Int) {
+  self = Round { seed, best: @best, has_rosette: @has_rosette }
+}

@@ -59,3 +59,34 @@ test "a cut of a weeded word isn't saved, where a replay would sell it" {
   _ = week.apply(:make(:cut([9, 14, 31, 32, 36, 37])), copy week)
   expect week == Week { today: :wednesday }
 }
+
+fn make(edit week: Week, word: Str, rescued: Int? = none) {
+  game = week.game()
+  move = if rescued is some(index) {
+    game.find_rescue(word, index)
+  } else {
+    game.find(word).map(positions => Move.cut(positions))
+  }
+
+  expect week.apply(:make(move else panic("{word} isn't there")), copy week)
+}
+
+test "a rosette takes the champion's lead at the day's end, and nothing takes it away" {
+  var week = Week {}
+  for (word, rescued) in [("ORANGE", none), ("VAN", none), ("BEAR", some(2)), ("HAMMER", none)] {
+    make(edit week, word, rescued: rescued)
+  }
+
+  make(edit week, "PEARL", rescued: 0)
+  make(edit week, "BED")
+  expect week.apply(:make(:sweep), copy week)
+  expect week.game().lead() == 71 and week.round().best == 3 and not week.round().has_rosette
+  expect week.apply(:undo, copy week)
+  make(edit week, "HILL", rescued: 0)
+  expect week.game().lead() == 81
+  changes: List<Change> = [:undo, :make(:sweep), :restart(1), :restart(2), :make(:sweep)]
+  for change in changes {
+    expect week.apply(change, copy week)
+    expect week.rounds.map(round => round.has_rosette) == [true, false, false, false, false]
+  }
+}

@@ -14,6 +14,7 @@ pub data Frame {
   playback: Playback? = none,
   // What the day has earned, once it's over.
   stars: Int = 0,
+  has_rosette: Bool = false,
   // In seconds. It only drives the fidgeting.
   time: F64,
 }

@@ -33,7 +33,7 @@ pub fn draw_picture(pen: Pen, frame: Frame) {
     draw_twine(pen, layout, frame.preview.uncut, game.sausage.size)
     for piece in pieces_at_rest(layout, game, frame.preview) { draw_piece(pen, piece) }
     draw_feathers(pen, frame)
-    if game.is_over() { draw_result(pen, layout, frame.stars) }
+    if game.is_over() { draw_result(pen, layout, frame.stars, frame.has_rosette) }
   }
 }
 
