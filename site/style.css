@@ -74,7 +74,8 @@ canvas.pointing { cursor: pointer }
   background: var(--cream);
 }
 
-.captions { flex: 1; min-width: 0; overflow-wrap: anywhere }
+/* A touch screen's larger text would give the goals another line, and push the bar off the window. */
+.captions { flex: 1; min-width: 0; overflow-wrap: anywhere; font-size: 0.875rem }
 .captions p { margin: 0 }
 .verdict { font: 700 1.1rem / 1.35 var(--font-heading) }
 .outlook { color: var(--slate) }

@@ -124,8 +124,17 @@ const decorated_week =
 test "every upright window from 360 by 550 up shows it all, with the goals and five rosettes" {
   set_time_limit(180s)
   tab = open_shop(saved: decorated_week, has_touch: each(false, true))
-  expect outlook_of(tab).ends_with("earns a rosette.") and tab.count(css(".rosette")) == 5
+  expect outlook_of(tab).ends_with("71 for a rosette.") and tab.count(css(".rosette")) == 5
   expect_upright_windows_fit(tab)
+}
+
+test "the goals fit wide windows with a touch screen too" {
+  set_time_limit(120s)
+  tab = open_shop(saved: decorated_week, has_touch: true)
+  for (width, height) in [(640, 360), (740, 360), (760, 660), (1024, 680), (1366, 680)] {
+    tab.resize(width, height)
+    expect_all_in_sight(tab, width, height)
+  }
 }
 
 test "every upright window from 360 by 550 up shows it all, with a refused rescue and a long meal" {

@@ -12,8 +12,7 @@ fn open_still(saved: Str? = none) -> BrowserTab {
 
 test "the champion's margin is shown with the stars' goals" {
   tab = open_shop(saved: `{"today":"tuesday"}`)
-  expect outlook_of(tab)
-    .ends_with("Win by 30 for two stars, or by 59 for three. The champion's 88 earns a rosette.")
+  expect outlook_of(tab).ends_with("Win by 30 for two stars, 59 for three, 88 for a rosette.")
 }
 
 test "matching the champion earns a rosette, which outlasts Undo, a new sausage and a reload" {
@@ -22,7 +21,7 @@ test "matching the champion earns a rosette, which outlasts Undo, a new sausage 
   chop(tab, "orange van brave hammer hair bed")
   tab.click("Sweep up")
   expect verdict_of(tab) == "You beat the storks, 79 to 10!"
-  expect outlook_of(tab).ends_with("would be proud. The champion's 81 earns a rosette.")
+  expect outlook_of(tab) == "That's three stars. Win by the champion's 81 for a rosette."
   expect tab.is_visible("Monday, 3 stars") and tab.count(css(".rosette")) == 0
   tab.click("Try again")
   chop(tab, "orange van bea↓r hammer p↓earl bed h↓ill")
@@ -40,7 +39,7 @@ test "a day that was saved with the lead but no rosette earns it when its last m
   tab = open_still()
   chop(tab, "orange van bea↓r hammer p↓earl bed h↓ill")
   tab.store(:local, "week", saved_week(tab).replace(`,"has_rosette":true`, ""))
-  expect tab.is_visible("Monday, 3 stars") and outlook_of(tab).ends_with("earns a rosette.")
+  expect tab.is_visible("Monday, 3 stars") and outlook_of(tab).ends_with("81 for a rosette.")
   tab.click("Undo")
   chop(tab, "h↓ill")
   expect tab.is_visible("Monday, 3 stars and a rosette")

@@ -42,7 +42,7 @@ fn outlook() -> Text {
     }
 
     if play.stars < 3 { return goals() }
-    return "That's three stars. The old butcher would be proud. {rosette_goal()}"
+    return "That's three stars. Win by the champion's {play.champion.margin()} for a rosette."
   }
 
   if play.preview.uncut.size < play.game.sausage.size { return meal_text(play.game, play.preview) }
@@ -54,11 +54,9 @@ fn outlook() -> Text {
 }
 
 fn goals() -> Text {
-  par = play.sausage.par
-  "Win by {par.ceil_div(2)} for two stars, or by {par} for three. {rosette_goal()}"
+  (par, margin) = (play.sausage.par, play.champion.margin())
+  "Win by {par.ceil_div(2)} for two stars, {par} for three, {margin} for a rosette."
 }
-
-fn rosette_goal() -> Text { "The champion's {play.champion.margin()} earns a rosette." }
 
 view MoveButtons() {
   <Button class="ghost" disabled={not play.can_hint} on.press={play.hint()}>

@@ -34,8 +34,7 @@ test "a narrow win earns one star, and leads on to the next day" {
   tab.click("Close shop")
   tab.press("enter")
   expect tab.is_visible("Monday, 1 star")
-  expect outlook_of(tab)
-    == "Win by 35 for two stars, or by 69 for three. The champion's 81 earns a rosette."
+  expect outlook_of(tab) == "Win by 35 for two stars, 69 for three, 81 for a rosette."
   tab.click("How the old butcher cut it")
   expect tab.texts(css(".answer p"))
     == ["He sold ORANGE, VAN, BRAVE, HAMMER, HAIR and BED, and won 79 to 10."]
