@@ -1,4 +1,5 @@
 import unicode
+import ./champion { ChampionsWords }
 import ./controls { Controls }
 import ./header { Header }
 import ./ledger { Ledger }
@@ -18,6 +19,7 @@ view Page() {
       <Stage/>
       <Controls/>
     </div>
+    <ChampionsWords/>
     <Ledger/>
   </main>
 }

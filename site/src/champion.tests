@@ -1,6 +1,9 @@
 // The champion's margin, and the rosette for matching it.
+import json
 import test_tabs { BrowserTab, css }
-import ./helpers { chop, open_shop, outlook_of, saved_week, verdict_of }
+import ./rules/days { Day, sausage_for }
+import ./rules/week { Round, Week }
+import ./helpers { chop, open_shop, outlook_of, saved_week, spell, verdict_of }
 
 with test_tabs
 
@@ -8,6 +11,31 @@ fn open_still(saved: Str? = none) -> BrowserTab {
   tab = open_shop(saved: saved)
   tab.set_reduced_motion(true)
   tab
+}
+
+const ask = "How the champion cut it"
+
+// Plays a day by the champion's words, going by nothing but what the page shows.
+fn cut_as_shown(tab: BrowserTab) {
+  for number in 1..=tab.count(css(".champion li")) {
+    item = ".champion li:nth-child({number})"
+    var keys = tab.texts(css("{item} b")).join("")
+    if tab.count(css("{item} mark")) == 1 {
+      end = tab.texts(css("{item} span, {item} mark")).join("").size
+      keys = "{keys[..end]}↓{keys[end..]}"
+    }
+
+    spell(tab, keys.lower_ascii())
+    if tab.texts(css("{item} small")).join("").words().list() is ["skip", times, ..] {
+      for _ in 0..(times.to_int() else panic("{times} isn't a number")) { tab.press("right") }
+    }
+
+    tab.press("enter")
+  }
+
+  if not tab.has_text(css(".champion p"), "sweep up") { return }
+  if tab.is_enabled("Close shop") { tab.click("Close shop") }
+  tab.click("Sweep up")
 }
 
 test "the champion's margin is shown with the stars' goals" {
@@ -23,13 +51,18 @@ test "matching the champion earns a rosette, which outlasts Undo, a new sausage 
   expect verdict_of(tab) == "You beat the storks, 79 to 10!"
   expect outlook_of(tab) == "That's three stars. Win by the champion's 81 for a rosette."
   expect tab.is_visible("Monday, 3 stars") and tab.count(css(".rosette")) == 0
+  tab.click(ask)
+  expect tab.texts(css(".champion b"))
+    == ["ORANGE", "VAN", "BEAR", "HAMMER", "PEARL", "BED", "HILL"]
+  expect tab.texts(css(".champion mark")) == ["A", "P", "H"]
   tab.click("Try again")
-  chop(tab, "orange van bea↓r hammer p↓earl bed h↓ill")
+  cut_as_shown(tab)
   expect verdict_of(tab) == "You beat the storks, 89 to 8!"
   expect outlook_of(tab) == "That's three stars and a rosette. The champion wins by 81."
   tab.click("Undo")
   tab.click("New sausage")
   tab.click("Start over")
+  expect not tab.is_visible(ask)
   tab.reload()
   expect tab.is_visible("Monday, 3 stars and a rosette") and tab.count(css(".rosette")) == 1
 }
@@ -43,4 +76,47 @@ test "a day that was saved with the lead but no rosette earns it when its last m
   tab.click("Undo")
   chop(tab, "h↓ill")
   expect tab.is_visible("Monday, 3 stars and a rosette")
+}
+
+// The last two are sausages where the champion needs a link that isn't the nearest.
+test "cutting the champion's words as shown wins by just the champion's margin" {
+  set_time_limit(300s)
+  (day, seed) = each(
+    (Day.tuesday, 1),
+    (Day.wednesday, 1),
+    (Day.thursday, 1),
+    (Day.friday, 1),
+    (Day.monday, 2915),
+    (Day.friday, 1917),
+  )
+  var week = Week { today: day }
+  week.round() = Round { seed, moves: sausage_for(day, seed).solution, best: 3 }
+  tab = open_still(saved: json.encode(week))
+  tab.click(ask)
+  tab.click("Try again")
+  goals = outlook_of(tab)
+  cut_as_shown(tab)
+  [ours, theirs] = tab.texts(css(".total")).filter_map(text => text.cut_last(' ').1?.to_int())
+    else panic("the ledger has two totals")
+  expect goals.ends_with(" {ours - theirs} for a rosette.")
+  expect tab.has_text(css(".champion p"), " {ours} to {theirs}.")
+  expect tab.is_visible("{day.title}, 3 stars and a rosette")
+}
+
+test "the champion's words are only offered once the day has ended with three stars" {
+  set_time_limit(120s)
+  tab = open_still(saved: `{"rounds":[{"best":3},{},{},{},{}]}`)
+  chop(tab, "orange van brave hammer")
+  expect not tab.is_visible(ask)
+  tab.click("Close shop")
+  tab.click("Sweep up")
+  expect outlook_of(tab).starts_with("Win by") and not tab.is_visible(ask)
+  tab.click("Undo")
+  chop(tab, "hair bed")
+  tab.click("Sweep up")
+  expect tab.is_visible(ask) and tab.count(css(".champion li")) == 0
+  tab.press_in(ask, "enter")
+  expect tab.count(css(".champion li")) == 7
+  tab.click("Tuesday, 0 stars")
+  expect not tab.is_visible(ask)
 }

@@ -19,7 +19,9 @@ pub fn saved_week(tab: BrowserTab) -> Text {
 
 // A ↓ in the word presses that arrow.
 pub fn spell(tab: BrowserTab, word: Str) {
-  for letter in word.chars { tab.press(if letter == '↓' { "down" } else { "{letter}" }) }
+  for letter in word.chars {
+    tab.press(if letter == '↓' { "down" } else { "{letter}" })
+  }
 }
 
 pub fn chop(tab: BrowserTab, words: Str) {

@@ -37,7 +37,8 @@ pub live champion = champion_for(@day, @seed)
 pub live game = @showing.game()
 pub live stars = stars_for(@game.lead(), @sausage.par)
 
-// A day that ended before there were rosettes may have the lead for one, and not have been given it.
+// A day that ended before there were rosettes may have the lead for one, and not have been given
+// it.
 pub live wins_rosette = @showing.round().has_rosette and @game.lead() >= @champion.margin()
 
 pub live can_pick = @game.has_a_cut()

@@ -28,13 +28,18 @@ pub fn draw_result(pen: Pen, layout: Layout, stars: Int, has_rosette: Bool) {
       })
     }
 
-    if has_rosette { pen.place(Point(132.0, 34.0), angle: 0.15, () => draw_rosette(pen)) }
+    if has_rosette {
+      pen.place(Point(132.0, 34.0), angle: 0.15, () => draw_rosette(pen))
+    }
   })
 }
 
 fn draw_rosette(pen: Pen) {
   pen.shape("M-16 8 L-24 52 L-13 45 L-5 55 L0 20 L5 55 L13 45 L24 52 L16 8Z", "#24509b")
-  for i in 0..12 { pen.place(Point(0.0, 0.0), angle: F64(i) * tau / 12.0, () => pen.dot(21.0, 0.0, 7.5, "#3f7fe0")) }
+  for i in 0..12 {
+    pen.place(Point(0.0, 0.0), angle: F64(i) * tau / 12.0, () => pen.dot(21.0, 0.0, 7.5, "#3f7fe0"))
+  }
+
   pen.dot(0.0, 0.0, 18.0, cream)
   pen.dot(0.0, 0.0, 15.5, gold)
   pen.write("1st", Point(0.0, 0.0), 14.0, ink)

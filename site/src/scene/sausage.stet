@@ -12,7 +12,10 @@ pub fn draw_piece(pen: Pen, piece: Piece) {
   look = piece.look
   pen.place(piece.at, scale: piece.size / full_size, angle: piece.angle, () => {
     pen.oval(0.0, 21.0, 23.0, 5.0, "#0002")
-    if look == :rescued { pen.box(Area(-30.0, -26.5, 60.0, 54.0), look.shade, radius: 24.0) }
+    if look == :rescued {
+      pen.box(Area(-30.0, -26.5, 60.0, 54.0), look.shade, radius: 24.0)
+    }
+
     pen.shape("M-29 -5 L-20 0 L-29 5Z M29 -5 L20 0 L29 5Z", look.shade)
     pen.box(Area(-26.0, -21.0, 52.0, 43.0), look.shade, radius: 19.0)
     pen.box(Area(-24.5, -19.5, 49.0, 37.0), look.skin, radius: 17.5)

@@ -50,7 +50,11 @@ pub fn draw_rescues(pen: Pen, layout: Layout, game: Game) {
 
   plate = layout.rescues
   pen.box(plate, cream, radius: 7.0)
-  pen.box(plate.grown(-2.0), if game.rescues_left() > 0 { Look.rescued.shade } else { slate }, radius: 5.0)
+  pen.box(
+    plate.grown(-2.0),
+    if game.rescues_left() > 0 { Look.rescued.shade } else { slate },
+    radius: 5.0,
+  )
   pen.write(rescues_text(game), plate.at(0.5, 0.5), plate.height * 0.66, cream)
 }
 

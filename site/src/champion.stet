@@ -1,0 +1,54 @@
+// The champion's words, for a player who has earned three stars.
+import ./play
+import ./rules/days { Day }
+import ./rules/steps { Step }
+
+pub view ChampionsWords() {
+  // The day and seed of the sausage that they were asked for. They stay up while it's tried again.
+  var asked_for: (Day, Int)? = none
+  live is_open = @asked_for == (play.day, play.seed)
+
+  if @is_open or (play.game.is_over() and play.stars == 3) {
+    <details class="champion" open={@is_open}>
+      <summary
+        on.click={
+          event.prevent_default()
+          @asked_for = if @is_open { none } else { (play.day, play.seed) }
+        }
+      >
+        "How the champion cut it"
+      </summary>
+      if @is_open { <Steps/> }
+    </details>
+  }
+}
+
+view Steps() {
+  end = play.champion.game
+  ending = if end.was_swept() { "Then sweep up, to win" } else { "That sells out, and wins" }
+
+  <ol>
+    for i, step in play.champion.steps key i { <StepItem step={step}/> }
+  </ol>
+  <p>
+    "Take the nearest link for each letter, as typing does. {ending} {end.takings()} to {end.stork_score()}."
+  </p>
+}
+
+view StepItem(step: Step) {
+  word = step.word
+
+  <li>
+    match step.twist {
+      :plain => <b>{word}</b>
+      :rescue(index) => {
+        <b><span>{word[..index]}</span><mark>{word[index..=index]}</mark>{word[index + 1..]}</b>
+        <small>"rescue the {word[index..=index]}"</small>
+      }
+      :slide(times) => {
+        <b>{word}</b>
+        <small>"skip {times} {word[word.size - 1..]} before its last letter, with →"</small>
+      }
+    }
+  </li>
+}
