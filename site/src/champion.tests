@@ -49,7 +49,8 @@ test "matching the champion earns a rosette, which outlasts Undo, a new sausage 
   chop(tab, "orange van brave hammer hair bed")
   tab.click("Sweep up")
   expect verdict_of(tab) == "You beat the storks, 79 to 10!"
-  expect outlook_of(tab) == "That's three stars. Win by the champion's 81 for a rosette."
+  expect outlook_of(tab)
+    == "That's three stars. The old butcher would be proud. Win by the champion's 81 for a rosette."
   expect tab.is_visible("Monday, 3 stars") and tab.count(css(".rosette")) == 0
   tab.click(ask)
   expect tab.texts(css(".champion b"))

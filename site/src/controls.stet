@@ -42,7 +42,7 @@ fn outlook() -> Text {
     }
 
     if play.stars < 3 { return goals() }
-    return "That's three stars. Win by the champion's {play.champion.margin()} for a rosette."
+    return "That's three stars. The old butcher would be proud. Win by the champion's {play.champion.margin()} for a rosette."
   }
 
   if play.preview.uncut.size < play.game.sausage.size { return meal_text(play.game, play.preview) }
