@@ -116,6 +116,7 @@ dialog { background: var(--cream) }
 .legend li { margin: 0 }
 .legend span { display: inline-block; margin-right: 0.4rem; padding: 0.2rem 0.7rem; border: 2px solid #0004; border-radius: 1rem; font: 700 1.1rem var(--font-heading) }
 .legend .picked { background: #ffd75e }
+.legend .rescued { border: 3px solid #17794a; background: #ffd75e }
 .legend .scrap { background: #ecd6cc; rotate: -10deg }
 .legend .doomed { background: #434a66; color: white; rotate: 10deg }
 

@@ -137,6 +137,19 @@ test "the help lists the storks' words, and keys don't reach the counter behind 
   expect tab.count(css("dialog")) == 0 and verdict_of(tab).starts_with("ORA…")
 }
 
+test "the help explains rescues and the champion" {
+  tab = open_shop()
+  tab.click("How to play")
+  for words in [
+    "three rescues",
+    "swaps it for a scrap",
+    "earns a rosette",
+    "the champion's words",
+  ] {
+    expect tab.has_text(css("dialog"), words)
+  }
+}
+
 test "muting is remembered" {
   tab = open_shop()
   tab.click("Mute")

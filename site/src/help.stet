@@ -20,10 +20,19 @@ pub view Help(on.close) {
         <b>"Watch the storks."</b>
         " They eat the longest word that they can spell from the scraps, breaking ties alphabetically, until they can spell no more. Each letter scores a point for each stork. Their bubble shows the meal before you chop."
       </li>
+      <li>
+        <b>"Rescue a scrap."</b>
+        " A word may take one scrap from the pavement, at any place in it, for the full price. Click the scrap when you reach its letter, and again to put it back. Each try at a sausage has three rescues."
+      </li>
       <li><b>"Sweep up."</b>" When you close, whatever's left on the counter goes to them too."</li>
+      <li>
+        <b>"Match the champion."</b>
+        " Win by as much as the champion, who plans ahead and uses rescues, and the day earns a rosette. After a day with three stars, you can ask for the champion's words, below the shop."
+      </li>
     </ol>
     <ul class="legend">
       <li><span class="picked">"A"</span>"goes in the parcel"</li>
+      <li><span class="rescued">"R"</span>"is rescued"</li>
       <li><span class="scrap">"B"</span>"falls, and lies there"</li>
       <li><span class="doomed">"C"</span>"gets eaten"</li>
     </ul>
@@ -38,7 +47,9 @@ pub view Help(on.close) {
       <kbd>"←"</kbd>
       " and "
       <kbd>"→"</kbd>
-      " move your last letter to another link that has it. A letter that isn't there stops the word, until you put it back."
+      " move your last letter to another link that has it, and "
+      <kbd>"↓"</kbd>
+      " swaps it for a scrap. A letter that isn't there stops the word, until you put it back or rescue it."
     </p>
     <Menu/>
     <button class="primary" on.click={on.close()}>"Back to the counter"</button>
