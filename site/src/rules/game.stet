@@ -2,7 +2,7 @@
 import json { Json }
 import ./customers { Line, listed_price, price_of }
 import ./links { Link, Word, copies_in, letters_in, links_of }
-import ./storks { Meal, is_available, is_greedy, meal_from }
+import ./storks { Meal, is_available, is_greedy, meal_from, needs_no_fewer }
 import ./words { any_word, is_listed, is_word, menu, weeded }
 
 pub const rescues_per_round = 3
@@ -80,6 +80,17 @@ pub proof fn is_in_one_place(game: Game, position: Int) {
     == 1
 }
 
+// A scrap is on the pavement once, and came from before all that's on the counter.
+proof fn lies_behind(game: Game, scrap: Link) {
+  require game.pavement.has(scrap)
+  claim game.pavement.count_of(scrap) == 1
+  claim every link in game.counter { scrap.position < link.position }
+
+  prove game.sausage.has(scrap)
+
+  is_in_one_place(game, scrap.position)
+}
+
 // A rescued scrap is in just one parcel. It never goes back to the pavement, or into a stork.
 pub proof fn is_safe_once_rescued(game: Game, scrap: Link) {
   require game.rescued.has(scrap)
@@ -139,6 +150,13 @@ pub fn Game.preview(self, move: Move) -> Preview {
   // The storks eat from the new trimmings, and every scrap but the rescued one.
   claim result.scraps == @pavement.filter(link => result.rescued != link) + result.trimmings
   claim identical(result.meal, meal_from(result.scraps, menu))
+  claim every link: Link {
+    result.scraps.count_of(link) + Int(result.rescued == link)
+      == @pavement.count_of(link) + result.trimmings.count_of(link)
+  }
+
+  // No word has more than one letter that isn't from the counter.
+  claim result.chosen.count(link => not @counter.has(link)) <= 1
 
   reach = @reach(move)
   prove @counter == @counter[..reach] + @counter[reach..]
@@ -148,6 +166,7 @@ pub fn Game.preview(self, move: Move) -> Preview {
   var chosen = @counter[..reach].filter(link => move.picks(link))
   rescued = @scrap_for(move)
   if move is :rescue(_, rescue) and rescued is some(scrap) {
+    proof lies_behind(self, scrap)
     chosen.insert(chosen.count(link => link.position <= rescue.after), scrap)
   }
 
@@ -280,6 +299,13 @@ pub fn Game.play(edit self, move: Move, is_replay: Bool = false) {
   }
 
   preview = @preview(move)
+  prove every word in menu {
+    if preview.trimmings.is_empty() { not is_available(word, preview.scraps, []) }
+  } by {
+    needs_no_fewer(word, @pavement, preview.rescued)
+  }
+
+  prove if preview.trimmings.is_empty() { preview.meal.words.is_empty() }
   if move is :rescue(_, _) and (preview.rescued is none or @rescues_left() == 0) {
     fail NoRescue {}
   }

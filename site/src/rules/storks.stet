@@ -16,6 +16,12 @@ pub spec fn is_available(word: Str, scraps: [Link], eaten: [Word]) -> Bool {
   }
 }
 
+// Taking a scrap away never makes a word available.
+pub proof fn needs_no_fewer(word: Str, scraps: [Link], taken: Link?) {
+  require not is_available(word, scraps, [])
+  claim not is_available(word, scraps.filter(link => taken != link), [])
+}
+
 // No available word is longer than this one, and none of its length comes earlier in the alphabet.
 spec fn is_best(word: Str, scraps: [Link], eaten: [Word], menu: [Text]) -> Bool {
   menu.has(word) and is_available(word, scraps, eaten) and every other in menu {
