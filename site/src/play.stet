@@ -33,7 +33,7 @@ pub live showing = @week.value
 pub live day = @showing.today
 pub live seed = @showing.round().seed
 pub live sausage = sausage_for(@day, @seed)
-pub live champion = champion_for(@day, @seed)
+pub live champion = champion_for(@day, @sausage)
 pub live game = @showing.game()
 pub live stars = stars_for(@game.lead(), @sausage.par)
 

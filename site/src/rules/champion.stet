@@ -1,5 +1,5 @@
 // The lead that earns a rosette, and a way to win by it.
-import ./days { Day, sausage_for }
+import ./days { Day, Sausage }
 import ./game { Game }
 import ./planner { plan_for }
 import ./steps { Step, follow, steps_for }
@@ -9,14 +9,11 @@ pub data Champion { steps: List<Step>, game: Game }
 
 pub fn Champion.margin(self) -> Int { @game.lead() }
 
-pub fn champion_for(day: Day, seed: Int) -> Champion {
-  spec today = sausage_for(day, seed)
-
+pub fn champion_for(day: Day, sausage: Sausage) -> Champion {
   // Every rosette can be won, by following the steps that are shown.
-  claim identical(follow(Game(today.letters, day.storks), result.steps), some(result.game))
-  claim result.game.counter.is_empty() and result.margin() >= today.par
+  claim identical(follow(Game(sausage.letters, day.storks), result.steps), some(result.game))
+  claim result.game.counter.is_empty() and result.margin() >= sausage.par
 
-  sausage = sausage_for(day, seed)
   start = Game(sausage.letters, day.storks)
   planned = plan_for(sausage.letters, day.storks).steps
   if winning_by(sausage.par, start, planned) is some(champion) { return champion }

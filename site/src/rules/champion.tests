@@ -1,8 +1,9 @@
+import ./days { sausage_for }
 import ./words { everyday }
 
 // A change here moves the goals that people are playing for.
 test "the first five champions win by what they did, which is more than the owner asked for" {
-  margins = Day.all.map(day => champion_for(day, 1).margin())
+  margins = Day.all.map(day => champion_for(day, sausage_for(day, 1)).margin())
   expect margins == [81, 88, 71, 73, 71]
   for i, least in [75, 80, 65, 45, 65] { expect margins[i] >= least }
 }
@@ -12,7 +13,8 @@ test "the champion uses everyday words, and beats the old butcher on three sausa
   day = Day.all[each(0..5)]
   var ahead = 0
   for seed in 0..40 {
-    (champion, par) = (champion_for(day, seed), sausage_for(day, seed).par)
+    sausage = sausage_for(day, seed)
+    (champion, par) = (champion_for(day, sausage), sausage.par)
     expect champion.game.parcels.map(parcel => parcel.text) == champion.steps.map(step => step.word)
     expect champion.steps.all(step => everyday.has(step.word)) and champion.margin() >= par
     ahead += Int(champion.margin() > par)
@@ -27,5 +29,5 @@ test "where the planner falls short, the champion cuts as the old butcher does" 
   start = Game(sausage.letters, day.storks)
   expect follow(start, plan_for(sausage.letters, day.storks).steps) is some(planned)
     and planned.lead() < sausage.par
-  expect champion_for(day, seed).margin() == sausage.par
+  expect champion_for(day, sausage).margin() == sausage.par
 }

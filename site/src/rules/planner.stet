@@ -19,7 +19,7 @@ pub type Plan {
   line: Line = Line(),
   scraps: Tally = [0; 26],
   lead: Int = 0,
-  // How well it's likely to end.
+  // Twice the lead that it's likely to keep.
   promise: Int = 0,
 }
 
@@ -31,22 +31,34 @@ data Opening { step: Step, end: Int }
 pub fn plan_for(letters: [u8], storks: Int) -> Plan {
   var reaching = List.filled(letters.size + 1, List.filled(rescues_per_round + 1, List<Plan>()))
   reaching[0][0].push(Plan {})
-  var best = Plan { lead: Int.min_value() }
+  var reached = List<(Int, Plan)>()
   for start in 0..=letters.size {
     if reaching[start].all(plans => plans.is_empty()) { continue }
     openings = openings_in(letters, start)
     for spent, plans in replace(edit reaching[start], []) {
       for plan in plans {
-        closed = plan.closed(letters[start..], storks)
-        if closed.lead > best.lead { best = closed }
         for opening in openings {
           total = spent + Int(opening.step.twist is :rescue(_))
           if total > rescues_per_round { continue }
-          next = plan.after(opening.step, letters[start..opening.end], storks) else continue
-          keep(edit reaching[opening.end][total], next)
+          plan.offer(
+            opening.step,
+            letters[start..opening.end],
+            storks,
+            edit reaching[opening.end][total],
+          )
         }
+
+        reached.push((start, plan))
       }
     }
+  }
+
+  // Closing never adds to a lead, so most of the shorter plans needn't be tried.
+  var best = Plan { lead: Int.min_value() }
+  for (start, plan) in reverse reached {
+    if plan.lead < best.lead { continue }
+    closed = plan.closed(letters[start..], storks)
+    if closed.lead >= best.lead { best = closed }
   }
 
   best
@@ -61,8 +73,11 @@ fn keep(edit plans: List<Plan>, take plan: Plan) {
 }
 
 fn openings_in(letters: [u8], start: Int) -> List<Opening> {
+  lacking = ~bits_of(tally_of(letters[start..].first_items(longest_word + most_skipped)))
   var found = List<Opening>()
-  for word in everyday {
+  for Spelling { word, bits } in spellings {
+    // A rescue only makes up for one letter that's out of reach.
+    if (bits & lacking).count_ones() > 1 { continue }
     for index in -1..word.size {
       end = end_of(word, index, letters, start) else continue
       found.push(Opening {
@@ -92,20 +107,25 @@ fn end_of(word: Str, rescued: Int, letters: [u8], start: Int) -> Int? {
   at
 }
 
-// `stretch` is all that the cut takes off the counter.
-fn Plan.after(self, step: Step, stretch: [u8], storks: Int) -> Plan? {
-  if step.twist is :rescue(index) and @scraps[slot(step.word[index])] == 0 { return none }
-  spot = try @line.spot_for(step.word.size)
+// Takes the step if it can, and keeps the plan if it's among the best of its rivals. `stretch` is
+// all that the cut takes off the counter.
+fn Plan.offer(self, step: Step, stretch: [u8], storks: Int, edit rivals: List<Plan>) {
+  if step.twist is :rescue(index) and @scraps[slot(step.word[index])] == 0 { return }
+  spot = @line.spot_for(step.word.size) else return
+  price = price_of(step.word.size)
+
+  // Most scraps are eaten sooner or later, so each counts half against a plan until it is.
+  unfed = @promise + 2 * price - (stretch.size - step.word.size) * storks
+  if rivals.size == plans_kept and unfed <= rivals[plans_kept - 1].promise { return }
   var next = copy self
   next.steps.push(step)
   next.line.serve(spot)
   for letter in stretch { next.scraps[slot(letter)] += 1 }
   for letter in step.word.bytes { next.scraps[slot(letter)] -= 1 }
-  next.lead += price_of(step.word.size) - feed(edit next.scraps) * storks
-
-  // Most scraps are eaten sooner or later, so each counts half against a plan.
-  next.promise = 2 * next.lead - next.scraps.sum() * storks
-  next
+  points = feed(edit next.scraps) * storks
+  next.lead += price - points
+  next.promise = unfed - points
+  keep(edit rivals, next)
 }
 
 fn Plan.closed(self, rest: [u8], storks: Int) -> Plan {
@@ -117,17 +137,21 @@ fn Plan.closed(self, rest: [u8], storks: Int) -> Plan {
 
 fn slot(letter: u8) -> Int { Int(letter - 'A') }
 
-// One of the storks' words, with a bit for each letter that's in it.
-data Dish { word: Text, bits: u32 }
+// A word, with a bit for each letter that's in it.
+data Spelling { word: Text, bits: u32 }
+
+fn spelling_of(word: Str) -> Spelling { Spelling { word, bits: bits_of(tally_of(word)) } }
+
+const spellings: List<Spelling> = everyday.map(word => spelling_of(word))
+const longest_word = everyday.map(word => word.size).max() else 0
 
 // These are in the order that the storks like them.
-const dishes: List<Dish> = menu.sorted()
-  .sorted_by(word => -word.size)
-  .map(word => Dish { word, bits: bits_of(tally_of(word)) })
+const dishes: List<Spelling> =
+  menu.sorted().sorted_by(word => -word.size).map(word => spelling_of(word))
 
-fn tally_of(word: Str) -> Tally {
+fn tally_of(letters: [u8]) -> Tally {
   var tally: Tally = [0; 26]
-  for letter in word.bytes { tally[slot(letter)] += 1 }
+  for letter in letters { tally[slot(letter)] += 1 }
   tally
 }
 

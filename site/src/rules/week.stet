@@ -32,7 +32,7 @@ pub fn Week.round(self) -> edit Round { @rounds[Int(@today)] }
 
 fn Week.sausage(self) -> Sausage { sausage_for(@today, @round().seed) }
 
-fn Week.champions_margin(self) -> Int { champion_for(@today, @round().seed).margin() }
+fn Week.champions_margin(self) -> Int { champion_for(@today, @sausage()).margin() }
 
 // Today's game, before any move.
 spec fn Week.start(self) -> Game { Game(@sausage().letters, @today.storks) }
