@@ -1,7 +1,7 @@
 // A tab that's frozen, or in the browser's history, can miss what another one saves.
 import json
 import test_tabs { BrowserTab, css }
-import ./helpers { chop, letter_counts, open_shop, saved_week, spell, verdict_of }
+import ./helpers { chop, letter_counts, open_shop, rescues_of, saved_week, spell, verdict_of }
 import ./rules/days { sausage_for }
 import ./rules/week { Week }
 
@@ -36,6 +36,21 @@ test "a tab that missed an undo doesn't make a cut that it never previewed" {
   expect letter_counts(tab) == [32, 6, 2, 0]
   chop(tab, "brave")
   expect letter_counts(tab) == [21, 11, 8, 0]
+}
+
+test "two tabs can't both rescue the same scrap" {
+  set_time_limit(120s)
+  tab = open_shop()
+  chop(tab, "orange van")
+  var elsewhere = json.decode<Week>(saved_week(tab))
+  bear = elsewhere.game().find_rescue("BEAR", 2) else panic("there's an A on the pavement")
+  expect elsewhere.apply(:make(bear), copy elsewhere)
+  spell(tab, "ha↓ir")
+  is_heard = each(true, false)
+  tab.store(:local, "week", json.encode(elsewhere), is_heard: is_heard)
+  if not is_heard { tab.click("Chop") }
+  expect saved_week(tab) == json.encode(elsewhere) and rescues_of(tab) == "2 rescues left"
+  expect tab.is_visible("Close shop")
 }
 
 test "agreeing to replace one day's sausage doesn't replace another's" {
