@@ -2,15 +2,16 @@
 
 A word game on a canvas. You chop words for customers from a long sausage of letters, and the
 marabou storks outside spell their own with your offcuts. Earn more than they score, from Monday's
-two storks to Friday's five.
+two storks to Friday's five. Rescue scraps from the pavement, and match the champion for a rosette.
 
     stet run --watch    # serves it at http://127.0.0.1:8080, with Node 22.15 or later
     stet test           # the page's tests need Chromium
     stet prove
 
 Click or type the letters of a word, and press Chop or Enter. Backspace puts back a letter, and Esc
-puts back all. A typed letter picks its nearest link, and → and ← move it to another. Before you
-chop, the storks' bubble shows what they'd eat. The browser keeps your week.
+puts back all. A typed letter picks its nearest link, and → and ← move it to another. To rescue a
+scrap, click it, or type its letter and press ↓. Before you chop, the storks' bubble shows what
+they'd eat. The browser keeps your week.
 
 It's written in Stet, whose pages are experimental. It has only been tried in Chromium.
 
@@ -69,7 +70,7 @@ Vim 9's English spelling list.
 - ↓ swaps the word's last letter for a scrap, or rescues the letter that has stopped the word. → and
   ← don't move a scrap. Backspace puts back the last letter, whether it's a link or a scrap.
 - A second scrap, a fourth rescue, or a letter that isn't on the pavement is refused with a notice.
-  The word stays as it was, and so does a stop.
+  The word stays as it was, and so does a stop. A click on a scrap calls off Close shop either way.
 - The shop stays open while any order can be cut, with a rescue if one is left.
 - At 360 by 550, up to twelve scraps are at least 20 pixels from middle to middle.
 
@@ -77,7 +78,7 @@ Vim 9's English spelling list.
 
 - Each sausage has a champion's margin, which is what a well-planned day wins by, with everyday
   words and up to three rescues. It's always the same for that sausage, and never below the old
-  butcher's. It may not be the best possible.
+  butcher's. It may not be the best possible. It's shown wherever the stars' goals are.
 - A move that ends the day with at least that lead earns a rosette, which is kept as stars are. A day
   that ended before there were rosettes has none until its last move is made again.
 - After a day ends with three stars, you can ask for the champion's words. They stay up while you try
@@ -97,6 +98,10 @@ one. They cover the calls that return, and don't rule out a panic or an endless 
 - **Cuts.** A cut drops all that it skips, and never a picked letter or one past the last that's
   picked. It's accepted exactly when it has an ordered length, is in the dictionary and isn't
   weeded, and one that's refused changes nothing.
+- **Rescues.** A cut with a scrap also needs that scrap to be on the pavement already, and fewer than
+  three rescues before it. It spends one, and no other move does. No word has more than one letter
+  that isn't from the counter. The storks eat from the trimmings and all the other scraps, and a
+  rescued scrap is then in just one parcel, and never on the pavement or in a stork.
 - **Weeded words.** No new cut sells a word that's in weeded.txt, and that list never stops a saved
   cut from replaying.
 - **The preview.** A move parcels, drops and feeds just what its preview gave. Once it's recorded,
@@ -108,6 +113,11 @@ one. They cover the calls that return, and don't rule out a panic or an endless 
   spot, and the others at the counter stay put.
 - **Stars** follow from the lead and the old butcher's margin as above. They're saved with the move
   that ends the day, and nothing else changes a day's best.
+- **Rosettes.** A move that ends the day with at least the champion's margin earns one. Nothing else
+  gives one, or takes one away.
+- **The champion.** The rules accept each of the champion's steps as a new cut, and with a sweep of
+  any rest they end the day with exactly the champion's margin. That the page shows those steps, and
+  that typing them makes those cuts, is only tested, by playing seven sausages from the page's list.
 - **A change to a round** never touches another day, and is refused if the round isn't the one that
   was seen. Starting over clears the moves, and gives back three hints.
 
@@ -119,23 +129,29 @@ test, a move that's being acted out is compared with its preview.
 In site/src/scene, it's proved that drawing an order writes nothing but the name, length and price of
 the customer that it's given.
 
-That a sausage can be won is checked each time one is stuffed.
+That a sausage can be won is checked each time one is stuffed, and that the champion does no worse
+than the old butcher is checked each time a margin is worked out.
 
 The rest is only tested:
 
-- Whole days are compared with a plain model, and runs of moves and undos with a stack of games.
+- Whole days with rescues are compared with a plain model, and runs of moves and undos with a stack
+  of games.
+- How clicks and keys put a scrap in a word, the notices that refuse one, and the scraps' spacing.
+- The champion uses everyday words, and beats the old butcher on at least 30 of 40 sausages for each
+  day. By hand, over 6,000 for each, that was 85% on Monday and at least 94% on the others.
 - Hints and their limit, feathers, when the shop has to close, Enter's wait before the sweep, and
   writing and reading a save.
 - That New sausage asks, and what it offers.
 - The keys can pick the same links as the mouse, and a word with a stray letter in it isn't sold.
 - What a save depends on is pinned: 25 sausages, the menu, the everyday words, the dictionary
-  and two saved weeks, one of which sold a weeded word.
+  and two saved weeks, one of which sold a weeded word. So are 20 days that were saved before there
+  were rescues, and the first five champions' margins.
 - The letters on the counter, on the pavement and in the bubble are read off the canvas's pixels,
   with shapes learned from another day's sausage. That leaves out J, Q, X and Z.
 - The scores, the orders and the bubble's sentences are checked just before they're painted. On the
   canvas, tests read each order's initial, its length and the last figure of its price. They see only
-  that the sentences take up room, and that each score is on its own side. The lettering on parcels
-  and signs isn't read.
+  that the sentences take up room, and that each score is on its own side. They read a 3 and a 2 on
+  the rescues' sign, and see the rosette's color. Other lettering on parcels and signs isn't read.
 - In a playback, each letter is followed from frame to frame until it reaches its buyer or its stork.
 - With long captions, the scene and the buttons are all in sight in 36 upright windows from 360 by
   550 up, with a mouse and with a touch screen, and in four wide ones from 640 by 360 up. In six
@@ -143,10 +159,14 @@ The rest is only tested:
 - A chop starts a noise, and none is started while the shop is muted. The test stands in for the
   speaker, so nothing tests that the browser really plays the noise.
 
+The wait for the champion was only measured by hand. Over 25 Fridays in Chromium, a new sausage held
+up the page for at most 0.12 seconds, or 0.37 with the processor slowed four times.
+
 ## The code
 
 site/src/rules has the rules, with no vars or views. site/src/scene draws the canvas, play.stet has
-the state, and the other files beside it are the views.
+the state, and the other files beside it are the views. rules/planner.stet proposes the champion's
+steps, and the real rules then play them. A change to it moves the margins that earn a rosette.
 
 Of Stet's parts it uses the look, dialogs and icons. It leaves widgets/shortcuts, since every letter
 key is input and not a command, and extra/data_table, since the ledger is four short lists with
@@ -159,3 +179,6 @@ those of its words that customers refuse. A save holds only seeds and moves, so 
 lists or how a sausage is stuffed, or taking a word out of the dictionary, changes the days that
 people have under way. rules/saves.tests or rules/words.tests then fails. To weed a word, add it to
 weeded.txt and leave it in the dictionary.
+
+The page from before rescues can't read a week that has one, and drops rosettes when it saves. That
+matters after a rollback, or in a tab that's been open since then.
