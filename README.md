@@ -129,8 +129,8 @@ test, a move that's being acted out is compared with its preview.
 In site/src/scene, it's proved that drawing an order writes nothing but the name, length and price of
 the customer that it's given.
 
-That a sausage can be won is checked each time one is stuffed, and that the champion does no worse
-than the old butcher is checked each time a margin is worked out.
+That a sausage can be won is checked each time one is stuffed. That the champion has such steps, and
+does no worse with them than the old butcher, is checked each time a margin is worked out.
 
 The rest is only tested:
 
