@@ -24,7 +24,9 @@ pub view Help(on.close) {
         <b>"Rescue a scrap."</b>
         " A word may take one scrap from the pavement, at any place in it, for the full price. Click the scrap when you reach its letter, and again to put it back. Each try at a sausage has three rescues."
       </li>
-      <li><b>"Sweep up."</b>" When you close, whatever's left on the counter goes to them too."</li>
+      <li>
+        <b>"Sweep up."</b>" When you close, whatever's left on the counter goes to the storks."
+      </li>
       <li>
         <b>"Match the champion."</b>
         " Win by as much as the champion, who plans ahead and uses rescues, and the day earns a rosette. After a day with three stars, you can ask for the champion's words, below the shop."
@@ -36,7 +38,7 @@ pub view Help(on.close) {
       <li><span class="scrap">"B"</span>"falls, and lies there"</li>
       <li><span class="doomed">"C"</span>"gets eaten"</li>
     </ul>
-    <p>"A feather marks a letter that would finish a word for them."</p>
+    <p>"A feather marks a letter that would finish a word for the storks."</p>
     <p class="wide-only">
       <kbd>"Enter"</kbd>
       " chops, "
