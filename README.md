@@ -36,9 +36,16 @@ Vim 9's English spelling list.
 - After each move the storks take the longest of their words that the scraps can spell, breaking
   ties alphabetically, and repeat until there's none. A letter scores a point for each stork.
 - Their meal is previewed before the move. While none is coming, a feather marks each letter that
-  would finish a word.
-- The day ends when the counter is bare. Closing early sweeps what's left to the storks. For
-  half a second after a cut that leaves only the sweep, Enter does nothing.
+  would finish a word. If a cut would make the shop sweep up, and that would feed them, the caption
+  names that meal too.
+- The day ends when the counter is bare. Closing early sweeps what's left to the storks.
+- When a cut leaves links from which no order can be cut, even with a rescue that's left, the shop
+  sweeps up by itself. The cut is acted out, and then the sweep. The day ends just as it would with
+  Sweep up, and the shop never closes by itself while an order can be cut.
+- Only a cut sets that off. A day that was saved with only the sweep left still waits for Sweep up,
+  and so does one that's left like that by undoing a weeded word.
+- Undo of a sweep that was the only move left takes back the cut before it too, with any rescue.
+  After closing early, it takes back just the sweep.
 - Every sausage can be won with everyday words. A win earns one star, half of the old butcher's
   margin earns two, and all of it earns three. Each day keeps its best.
 - Undo is free. Each try at a sausage has three hints, which look only one cut ahead and never use a
@@ -82,9 +89,11 @@ Vim 9's English spelling list.
 - A move that ends the day with at least that lead earns a rosette, which is kept as stars are. A day
   that ended before there were rosettes has none until its last move is made again.
 - After a day ends with three stars, you can ask for the champion's words. They stay up while you try
-  that sausage again, until you close them or reload.
+  that sausage again, until you close them or reload. Asking scrolls the page just far enough to show
+  the whole list.
 - Cutting them as shown wins by exactly the champion's margin. Each letter is its nearest link, as
-  typing picks it, unless it's marked as rescued or a note says that it's further along.
+  typing picks it, unless it's marked as rescued or a note says that it's further along. They say to
+  sweep up only if the shop would still be open after the last of them.
 
 ## What's proved, and what's tested
 
