@@ -37,6 +37,8 @@ pub fn outlook_of(tab: BrowserTab) -> Text { tab.texts(css(".outlook")).join("")
 
 pub fn rescues_of(tab: BrowserTab) -> Text { tab.texts(css(".rescues")).join("") }
 
+pub fn pavement_of(tab: BrowserTab) -> Text { tab.texts(css("#pavement p")).join("") }
+
 // How many letters are on the counter, in parcels, on the pavement and inside storks.
 pub fn letter_counts(tab: BrowserTab) -> List<Int> {
   tab.texts(css(".ledger small")).filter_map(text => text.cut(' ').0.to_int())

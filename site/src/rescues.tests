@@ -1,6 +1,6 @@
 // Rescuing scraps with the keys. ORANGE and VAN leave A, H and P on the pavement.
 import test_tabs { BrowserTab, css }
-import ./helpers { chop, letter_counts, open_shop, outlook_of, rescues_of, spell, verdict_of }
+import ./helpers { chop, letter_counts, open_shop, outlook_of, pavement_of, rescues_of, spell, verdict_of }
 
 with test_tabs
 
@@ -10,8 +10,6 @@ fn open_after(words: Str) -> BrowserTab {
   chop(tab, words)
   tab
 }
-
-fn pavement_of(tab: BrowserTab) -> Text { tab.texts(css("#pavement p")).join("") }
 
 test "a rescue starves the storks, is spent by the chop, and is given back by Undo" {
   set_time_limit(120s)

@@ -53,13 +53,13 @@ pub fn Week.apply(edit self, change: Change, seen: Week) -> Bool {
   claim result == (old @today == seen.today and old @round() == seen.round())
   claim result or identical(self, old self)
 
-  // A move leads to the game that was previewed, and Undo to the one before the latest move.
+  // A move leads to the game that was previewed, and Undo to the one before the latest choice.
   claim if result and change is :make(move) {
     @round().leads_to(seen.game().after(move) else seen.game(), @start())
   }
 
   claim if result and change is :undo and seen.game().moves_made > 0 {
-    @round().is_one_move_short_of(seen.round(), seen.game(), @start())
+    @round().is_undo_of(seen.round(), seen.game(), @start())
   }
 
   // No new cut sells a weeded word, though a day may have been saved with one.
@@ -116,12 +116,21 @@ pub fn Week.apply(edit self, change: Change, seen: Week) -> Bool {
         if next.lead() >= seen.champions_margin() { round.has_rosette = true }
       }
     }
-    :undo => round.undo(game)
+    :undo => @undo(game)
     :hint(positions) => round.spend_hint(positions)
     :restart(seed) => round.restart(seed)
   }
 
   true
+}
+
+// A sweep that was the only move left goes back with the cut before it.
+fn Week.undo(edit self, game: Game) {
+  is_sweep = @round().moves.get(game.moves_made - 1) is some(:sweep)
+  @round().undo(game)
+  if not is_sweep { return }
+  before = @game()
+  if not before.has_a_cut() { @round().undo(before) }
 }
 
 // Whether `replay` gives this game, on a day that opens as `start`.
@@ -134,6 +143,15 @@ spec fn Round.is_one_move_short_of(self, later: Round, game: Game, start: Game) 
   last = later.moves.get(@moves.size) else return false
   @moves == later.moves[..@moves.size]
     and identical(replayed(start, @moves).after(last, is_replay: true), some(game))
+}
+
+// Undo takes back the latest move. If that was a sweep with no order left to cut, the cut before it
+// goes too.
+spec fn Round.is_undo_of(self, later: Round, game: Game, start: Game) -> Bool {
+  last = game.moves_made - 1
+  before = replayed(start, later.moves[..last])
+  is_forced = last > 0 and later.moves[last] is :sweep and not before.has_a_cut()
+  @is_one_move_short_of(later, if is_forced { before } else { game }, start)
 }
 
 // `game` is this round so far. Any saved moves that it refused are dropped, or they'd block this

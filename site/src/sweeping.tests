@@ -1,0 +1,65 @@
+// The end of a day, when links are left on the counter.
+import test_tabs { BrowserTab, css, wait }
+import ./helpers { chop, open_shop, pavement_of, rescues_of, verdict_of }
+
+with test_tabs
+
+fn open_still(saved: Str? = none) -> BrowserTab {
+  tab = open_shop(saved: saved)
+  tab.set_reduced_motion(true)
+  tab
+}
+
+fn counter_of(tab: BrowserTab) -> Text { tab.texts(css("#counter p")).join("") }
+
+fn score_of(tab: BrowserTab) -> Text {
+  tab.texts(css(".total")).filter_map(text => text.cut_last(' ').1).join(" to ")
+}
+
+test "Undo takes back just the sweep, if the shop was closed with an order left to cut" {
+  set_time_limit(120s)
+  tab = open_still()
+  chop(tab, "orange van bea↓r hammer p↓earl bed")
+  expect counter_of(tab) == "I L L"
+  tab.click("Close shop")
+  tab.click("Sweep up")
+  expect verdict_of(tab) == "You beat the storks, 79 to 8!"
+  tab.click("Undo")
+  expect counter_of(tab) == "I L L" and rescues_of(tab) == "1 rescue left"
+  chop(tab, "h↓ill")
+  expect verdict_of(tab) == "You beat the storks, 89 to 8!"
+}
+
+// The page wrote this before the shop swept up by itself.
+const week_with_only_the_sweep = """
+  \{"today":"monday","rounds":[
+    \{"seed":1,"moves":[
+      \{"cut":[1,2,3,4,6,7]},\{"cut":[8,9,11]},\{"cut":[14,15,16,17,18]},
+      \{"cut":[20,21,22,23,24,26]},\{"cut":[28,29,31,32]},\{"cut":[34,35,36]}
+    ],"hinted_at":[],"best":0,"has_rosette":false},
+    \{"seed":1,"moves":[],"hinted_at":[],"best":0,"has_rosette":false},
+    \{"seed":1,"moves":[],"hinted_at":[],"best":0,"has_rosette":false},
+    \{"seed":1,"moves":[],"hinted_at":[],"best":0,"has_rosette":false},
+    \{"seed":1,"moves":[],"hinted_at":[],"best":0,"has_rosette":false}
+  ]}
+  """
+
+test "a day that was saved with only the sweep left waits for it, and Undo takes the cut too" {
+  set_time_limit(120s)
+  tab = open_still(saved: week_with_only_the_sweep)
+  wait(5s)
+  expect score_of(tab) == "79 to 10" and counter_of(tab) == "I L L"
+  expect verdict_of(tab) == "No order can be cut from what's left, so it's time to sweep up."
+  expect tab.is_visible("Monday, 0 stars")
+  if each(true, false) { tab.click("Sweep up") } else { tab.press_in(css("#stage"), "enter") }
+  expect tab.is_visible("Monday, 3 stars")
+  tab.click("Undo")
+  expect score_of(tab) == "73 to 10" and counter_of(tab) == "L B E D I L L"
+  expect pavement_of(tab) == "L L P Y" and tab.is_visible("Monday, 3 stars")
+}
+
+test "Undo takes back just one cut of a day that was saved with only the sweep left" {
+  tab = open_still(saved: week_with_only_the_sweep)
+  tab.click("Undo")
+  expect score_of(tab) == "73 to 10" and counter_of(tab) == "L B E D I L L"
+}
