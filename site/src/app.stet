@@ -27,11 +27,6 @@ view Page() {
 fn press(event: KeyEvent) {
   if event.ctrl or event.meta or event.alt { return }
   match event.key {
-    "Enter" => {
-      // The scene handles its own Enter. This keeps one from pressing a button.
-      if play.ignores_enter { event.prevent_default() }
-      return
-    }
     "Backspace" => play.unpick_last()
     "Escape" => play.put_back()
     "ArrowLeft" | "ArrowRight" => {

@@ -34,7 +34,8 @@ fn cut_as_shown(tab: BrowserTab) {
   }
 
   if not tab.has_text(css(".champion p"), "sweep up") { return }
-  if tab.is_enabled("Close shop") { tab.click("Close shop") }
+  if not tab.is_visible("Close shop") { return }
+  tab.click("Close shop")
   tab.click("Sweep up")
 }
 
@@ -47,7 +48,6 @@ test "matching the champion earns a rosette, which outlasts Undo, a new sausage 
   set_time_limit(120s)
   tab = open_still()
   chop(tab, "orange van brave hammer hair bed")
-  tab.click("Sweep up")
   expect verdict_of(tab) == "You beat the storks, 79 to 10!"
   expect outlook_of(tab)
     == "That's three stars. The old butcher would be proud. Win by the champion's 81 for a rosette."
@@ -114,7 +114,6 @@ test "the champion's words are only offered once the day has ended with three st
   expect outlook_of(tab).starts_with("Win by") and not tab.is_visible(ask)
   tab.click("Undo")
   chop(tab, "hair bed")
-  tab.click("Sweep up")
   expect tab.is_visible(ask) and tab.count(css(".champion li")) == 0
   tab.press_in(ask, "enter")
   expect tab.count(css(".champion li")) == 7

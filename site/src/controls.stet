@@ -85,10 +85,11 @@ view EndButtons() {
 }
 
 // Most of these buttons replace each other, so the second half of a double click would land on
-// another. The focus goes back to the scene, where Enter chops.
+// another. That mustn't take the focus either, which goes back to the scene, where Enter chops.
 view Button(can_repeat: Bool = false, children: view(), on.press, ...button) {
   <button
     ...
+    on.mousedown={event.prevent_default()}
     on.click={
       Window.focus("stage")
       if can_repeat or event.click_count < 2 { on.press() }

@@ -85,21 +85,6 @@ test "once the hints are spent, no other first or second cut brings a new one" {
   }
 }
 
-test "with reduced motion, a double Enter on the last cut leaves the sweep to be read" {
-  set_time_limit(120s)
-  tab = open_shop()
-  tab.set_reduced_motion(true)
-  chop(tab, "orange van brave hammer hair bed")
-  wait(100ms)
-  tab.press("enter")
-  expect tab.texts(css("#parcels li")).last() == "BED 6"
-  expect tab.texts(css("#counter p")) == ["I L L"]
-  expect outlook_of(tab) == "3 scraps fall, but the storks can't spell anything yet."
-  wait(1s)
-  tab.press("enter")
-  expect verdict_of(tab) == "You beat the storks, 79 to 10!" and tab.is_visible("Monday, 3 stars")
-}
-
 // BED is the last word that Monday's customers will buy.
 fn open_at_last_cut(is_still: Bool) -> BrowserTab {
   var week = Week {}
@@ -110,31 +95,24 @@ fn open_at_last_cut(is_still: Bool) -> BrowserTab {
   tab
 }
 
-test "however the last cut is made and shown, Enter waits for half a second" {
+test "however the last cut is made and shown, it ends the day, and another Enter changes nothing" {
   set_time_limit(120s)
   tab = open_at_last_cut(each(true, false))
   if each(true, false) { tab.press("enter") } else { tab.click("Chop") }
-
-  // This cuts short any playback.
-  tab.press("escape")
-  for target in [css("#stage"), "Sweep up", css("#stage")] {
-    wait(140ms)
-    tab.press_in(target, "enter")
-    expect letter_counts(tab) == [3, 27, 5, 5]
+  ended = saved_week(tab)
+  for pause in [0s, 140ms, 1s, 5s] {
+    wait(pause)
+    tab.press("enter")
+    expect letter_counts(tab) == [0, 27, 8, 5] and saved_week(tab) == ended
   }
-
-  wait(100ms)
-  tab.press("enter")
-  expect letter_counts(tab) == [0, 27, 8, 5]
 }
 
-test "the wait doesn't hold up a click on Sweep up, or Enter once the cut is undone" {
+test "the last cut can be undone and made again at once" {
   set_time_limit(120s)
-  tab = open_at_last_cut(true)
+  tab = open_at_last_cut(each(true, false))
   tab.press("enter")
   tab.click("Undo")
+  expect letter_counts(tab) == [7, 24, 4, 5]
   chop(tab, "bed")
-  expect letter_counts(tab) == [3, 27, 5, 5]
-  tab.click("Sweep up")
   expect letter_counts(tab) == [0, 27, 8, 5]
 }

@@ -1,6 +1,6 @@
 import json
 import test_tabs { css, wait }
-import ./helpers { chop, letter_counts, open_shop, outlook_of, saved_week, verdict_of }
+import ./helpers { chop, letter_counts, open_shop, outlook_of, saved_week, spell, verdict_of }
 import ./rules/days { Day, sausage_for }
 import ./rules/week { Round, Week }
 
@@ -9,13 +9,13 @@ with test_tabs
 test "a perfect day earns three stars, which a worse one doesn't take away" {
   tab = open_shop()
   expect outlook_of(tab).starts_with("Try ORANGE.")
-  chop(tab, "orange van brave hammer hair bed")
+  chop(tab, "orange van brave hammer hair")
+  spell(tab, "bed")
 
-  // A stray Enter can't sweep up before the sweep has been previewed.
+  // Neither the second click nor a stray Enter goes on to Tuesday.
+  tab.double_click("Chop")
   tab.press("enter")
-  expect verdict_of(tab) == "No order can be cut from what's left, so it's time to sweep up."
   wait(4s)
-  tab.double_click("Sweep up")
   expect verdict_of(tab) == "You beat the storks, 79 to 10!"
   expect letter_counts(tab) == [0, 27, 8, 5]
   tab.click("Try again")
@@ -69,7 +69,6 @@ test "New sausage asks after closing and before a cut, and offers the way back t
   tab = open_shop()
   tab.set_reduced_motion(true)
   chop(tab, "orange van brave hammer hair bed")
-  tab.click("Sweep up")
   won = saved_week(tab)
   tab.click("New sausage")
   expect tab.texts(css("dialog button")) == ["Cancel", "Start over"]

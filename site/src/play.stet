@@ -3,7 +3,7 @@ import storage
 import ./rules/advice { Craving, cravings_for, hint_for }
 import ./rules/champion { champion_for }
 import ./rules/days { Day, sausage_for, stars_for }
-import ./rules/game { Move, Rescue, Sale }
+import ./rules/game { Game, Move, Rescue, Sale }
 import ./rules/links { Link, text_of }
 import ./rules/week { Change, Week, first_seed }
 import ./scene/playback { Playback }
@@ -26,8 +26,9 @@ live is_stopped = @missing is not none
 // Why the last thing that the player tried did nothing.
 pub var notice: Text? = none
 
-// The latest move, for as long as it's being acted out.
-pub var playback: Playback? = none
+// The latest move and any sweep that followed it, each until it has been acted out.
+var playbacks: List<Playback> = []
+pub live playback: Playback? = @playbacks.first()
 
 pub live showing = @week.value
 pub live day = @showing.today
@@ -35,6 +36,9 @@ pub live seed = @showing.round().seed
 pub live sausage = sausage_for(@day, @seed)
 pub live champion = champion_for(@day, @sausage)
 pub live game = @showing.game()
+
+// The scene doesn't show a sweep until the cut before it has been acted out.
+pub live staged_game: Game = @playbacks.get(1)?.before else @game
 pub live stars = stars_for(@game.lead(), @sausage.par)
 
 // A day that ended before there were rosettes may have the lead for one, and not have been given
@@ -73,8 +77,14 @@ pub live sale: Sale? = if @is_stopped {
 pub live is_ready =
   @playback is none and not @game.is_over() and (@move is :sweep or @sale is not none)
 
-// Otherwise a double press on the last possible cut would sweep up before the meal could be read.
-pub live ignores_enter = settle_after_cut.running and not @can_pick and not @game.is_over()
+// The sweep that the shop would make by itself, if the picked word were chopped.
+live forced_sweep: Playback? = if @sale is not none
+    and @game.after(@move) is some(next)
+    and next.has_only_the_sweep() {
+  Playback { before: next, preview: next.preview(:sweep), buyer: none }
+} else {
+  none
+}
 
 // Once a meal is coming, another letter could change all of it, so the preview takes over from
 // these.
@@ -87,10 +97,10 @@ pub live cravings: List<Craving> = if @preview.meal.words.is_empty() {
 // A proof can't follow live values, so each page test checks after each event that a move has led
 // to the game that its preview showed.
 tested claim if @playback is some(playback) {
-  @game.counter == playback.preview.uncut
-    and @game.pavement == playback.preview.meal.leftovers
-    and @game.eaten == playback.before.eaten + playback.preview.meal.words
-    and @game.parcels.flat_map(parcel => parcel.links)
+  @staged_game.counter == playback.preview.uncut
+    and @staged_game.pavement == playback.preview.meal.leftovers
+    and @staged_game.eaten == playback.before.eaten + playback.preview.meal.words
+    and @staged_game.parcels.flat_map(parcel => parcel.links)
       == playback.before.parcels.flat_map(parcel => parcel.links) + playback.preview.chosen
 }
 
@@ -225,7 +235,7 @@ fn set_picks(take positions: List<Int>) {
   @is_closing = false
   @missing = none
   @notice = none
-  @playback = none
+  @playbacks = []
 }
 
 // This only previews the sweep, which the player then has to confirm.
@@ -245,16 +255,10 @@ pub fn apply(change: Change, take seen: Week) -> Bool {
 
 pub fn make_move() {
   if not @is_ready { return }
-  acting = Playback { before: @game, preview: @preview, buyer: @sale?.spot }
+  var acts: List<Playback> = [Playback { before: @game, preview: @preview, buyer: @sale?.spot }]
+  if @forced_sweep is some(sweep) { acts.push(sweep) }
   if not apply(:make(@move), @showing) { return }
-  if acting.buyer is not none { settle_after_cut() }
-  if wants_stillness() { sound.make(:chop) } else { @playback = acting }
-}
-
-action settle_after_cut() {
-  restart if running
-
-  await sleep(500ms)
+  if wants_stillness() { sound.make(:chop) } else { @playbacks = acts }
 }
 
 pub fn undo() { _ = apply(:undo, @showing) }
@@ -293,8 +297,7 @@ pub fn advance(seconds: F64) {
     for cue in @playback?.cues_within(seconds) else [] { sound.make(cue) }
   }
 
-  if edit @playback is some(playback) {
-    playback.elapsed += seconds
-    if playback.is_done() { @playback = none }
-  }
+  if @playbacks.is_empty() { return }
+  @playbacks[0].elapsed += seconds
+  if @playbacks[0].is_done() { _ = @playbacks.remove(0) }
 }

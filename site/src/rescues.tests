@@ -1,6 +1,8 @@
 // Rescuing scraps with the keys. ORANGE and VAN leave A, H and P on the pavement.
 import test_tabs { BrowserTab, css }
-import ./helpers { chop, letter_counts, open_shop, outlook_of, pavement_of, rescues_of, spell, verdict_of }
+import ./helpers {
+  chop, letter_counts, open_shop, outlook_of, pavement_of, rescues_of, spell, verdict_of,
+}
 
 with test_tabs
 
@@ -52,11 +54,9 @@ test "the shop stays open for a word that needs a rescue, which no hint gives aw
   }
 }
 
-test "with no rescue left, the same counter has to be swept up" {
+test "with no rescue left, the same counter is swept up" {
   set_time_limit(120s)
   tab = open_after("orange va↓n bea↓r hammer p↓earl bed")
-  expect verdict_of(tab) == "No order can be cut from what's left, so it's time to sweep up."
-  tab.click("Sweep up")
   expect verdict_of(tab) == "You beat the storks, 79 to 8!"
   expect pavement_of(tab) == "H H I L L L R V Y"
 }
@@ -106,7 +106,6 @@ test "a fourth rescue is refused, and trying again brings back all three" {
   expect verdict_of(tab) == "You have no rescues left. The word is still BED."
   tab.press("enter")
   expect tab.texts(css("#parcels li")).last() == "BED 6"
-  tab.click("Sweep up")
   tab.click("Try again")
   expect rescues_of(tab) == "3 rescues left"
 }

@@ -18,7 +18,7 @@ pub view Stage() {
     tabindex="0"
     role="application"
     aria-label="The butcher's counter. Type a word, and press Enter to chop it."
-    on.keydown.enter={if not event.repeat and not play.ignores_enter { play.make_move() }}
+    on.keydown.enter={if not event.repeat { play.make_move() }}
   >
     <canvas
       role="presentation"
@@ -73,7 +73,7 @@ fn paint(canvas: HTMLCanvasElement, pen: Pen, time: F64) {
   layout = layout_for(F64(canvas.width), F64(canvas.height))
   frame = Frame {
     layout,
-    game: play.game,
+    game: play.staged_game,
     preview: play.preview,
     cravings: play.cravings,
     buyer: play.sale?.spot,

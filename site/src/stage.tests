@@ -87,6 +87,26 @@ test "with reduced motion, the scraps are on the pavement at once" {
   expect colors(tab, [347.0, 396.0], 593.0) == [scrap, scrap]
 }
 
+test "the last cut is acted out, then the sweep, and only then does the closing sign go up" {
+  set_time_limit(120s)
+  tab = open_shop()
+  tab.set_frame_rate(10)
+  chop(tab, "orange van brave hammer hair bed")
+
+  // These are the I that BED leaves, the first order and the sign's first star.
+  (link, order, star) = ([1035.0], [285.0], [538.0])
+
+  // The cleaver hides the I at first.
+  wait(400ms)
+  expect colors(tab, link, 319.0) == [fresh] and colors(tab, order, 140.0) == ["ffffff"]
+  wait(800ms)
+  expect colors(tab, link, 319.0) == [scrap] and colors(tab, order, 140.0) != ["ffffff"]
+  wait(600ms)
+  expect colors(tab, link, 319.0) != [scrap] and colors(tab, star, 326.0) != ["ffcd4d"]
+  wait(600ms)
+  expect colors(tab, star, 326.0) == ["ffcd4d"]
+}
+
 test "the closing sign fills in the stars that were earned" {
   tab = open_shop()
   chop(tab, "orange brave here")

@@ -1,6 +1,6 @@
 // The end of a day, when links are left on the counter.
 import test_tabs { BrowserTab, css, wait }
-import ./helpers { chop, open_shop, pavement_of, rescues_of, verdict_of }
+import ./helpers { chop, letter_counts, open_shop, pavement_of, rescues_of, verdict_of }
 
 with test_tabs
 
@@ -14,6 +14,38 @@ fn counter_of(tab: BrowserTab) -> Text { tab.texts(css("#counter p")).join("") }
 
 fn score_of(tab: BrowserTab) -> Text {
   tab.texts(css(".total")).filter_map(text => text.cut_last(' ').1).join(" to ")
+}
+
+test "a cut that leaves no order to fill ends the day, and one Undo takes back both" {
+  set_time_limit(120s)
+  tab = open_still()
+  chop(tab, "orange van brave hammer hair bed")
+  for _ in 0..2 {
+    expect verdict_of(tab) == "You beat the storks, 79 to 10!" and tab.is_visible("Monday, 3 stars")
+    expect letter_counts(tab) == [0, 27, 8, 5] and pavement_of(tab) == "I L L L L L P Y"
+    tab.press("enter")
+    tab.reload()
+  }
+
+  tab.click("Undo")
+  expect score_of(tab) == "73 to 10" and counter_of(tab) == "L B E D I L L"
+  expect pavement_of(tab) == "L L P Y" and tab.is_visible("Monday, 3 stars")
+  tab.click("Undo")
+  expect score_of(tab) == "63 to 0"
+}
+
+const wednesday_before_pie = "shade pot parcel bake bee storm↓ mi↓nt ladder"
+
+test "the shop's own sweep feeds the storks and earns a rosette, and Undo gives back the rescue" {
+  set_time_limit(120s)
+  tab = open_still(saved: `{"today":"wednesday"}`)
+  chop(tab, "{wednesday_before_pie} p↓ie")
+  expect verdict_of(tab) == "You beat the storks, 110 to 39!"
+  expect pavement_of(tab) == "G K K L M R T W"
+  expect tab.is_visible("Wednesday, 3 stars and a rosette")
+  tab.click("Undo")
+  expect score_of(tab) == "104 to 27" and counter_of(tab) == "N K M I T E K R"
+  expect rescues_of(tab) == "1 rescue left" and tab.is_visible("Wednesday, 3 stars and a rosette")
 }
 
 test "Undo takes back just the sweep, if the shop was closed with an order left to cut" {

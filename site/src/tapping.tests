@@ -1,7 +1,7 @@
 // Rescuing scraps with a mouse or a finger.
 import test_tabs { BrowserTab, css, wait }
 import ./app { expect_all_in_sight }
-import ./helpers { chop, open_shop, outlook_of, rescues_of, spell, verdict_of }
+import ./helpers { chop, open_shop, outlook_of, rescues_of, saved_week, spell, verdict_of }
 import ./scene/geometry { Point }
 import ./scene/layout { Layout, tall, wide }
 
@@ -85,6 +85,9 @@ test "a click on a fourth scrap says why it's refused, even when there's nothing
   click(tab, wide.scrap_at(0, 6))
   expect verdict_of(tab) == "You have no rescues left."
   chop(tab, "bed")
+
+  // Only an older save can have just the sweep left.
+  tab.store(:local, "week", saved_week(tab).replace(`,"sweep"`, ""))
   click(tab, wide.scrap_at(0, 6))
   expect verdict_of(tab).starts_with("You have no rescues left. No order can be cut")
 }

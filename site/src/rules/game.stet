@@ -404,6 +404,9 @@ pub fn Game.has_a_cut(self) -> Bool {
     or (@rescues_left() > 0 and not @is_over() and any_word(word => @can_sell_with_scrap(word)))
 }
 
+// Links are left, and no order can be cut from them. If a cut leaves that, the shop sweeps up.
+pub fn Game.has_only_the_sweep(self) -> Bool { not @is_over() and not @has_a_cut() }
+
 pub fn Game.is_over(self) -> Bool { @counter.is_empty() }
 
 // A sweep is the only move that makes no parcel.

@@ -53,9 +53,10 @@ pub fn Week.apply(edit self, change: Change, seen: Week) -> Bool {
   claim result == (old @today == seen.today and old @round() == seen.round())
   claim result or identical(self, old self)
 
-  // A move leads to the game that was previewed, and Undo to the one before the latest choice.
+  // A move leads to the game that was previewed, which is swept up if no order can be cut from it.
+  // Undo leads to the one before the latest choice.
   claim if result and change is :make(move) {
-    @round().leads_to(seen.game().after(move) else seen.game(), @start())
+    @round().leads_to(after_turn(seen.game(), move) else seen.game(), @start())
   }
 
   claim if result and change is :undo and seen.game().moves_made > 0 {
@@ -71,20 +72,20 @@ pub fn Week.apply(edit self, change: Change, seen: Week) -> Bool {
   claim @today == old @today
   claim every i, round in old @rounds { i == Int(@today) or @rounds[i] == round }
 
-  // No star is ever lost, and they're earned just by the move that bares the counter.
+  // No star is ever lost, and they're earned just by the turn that bares the counter.
   claim if result
       and change is :make(move)
-      and seen.game().after(move) is some(next)
+      and after_turn(seen.game(), move) is some(next)
       and next.counter.is_empty() {
     @round().best == max(old @round().best, stars_for(next.lead(), seen.sausage().par))
   } else {
     @round().best == old @round().best
   }
 
-  // Nor is a rosette, which that move earns if it leads by as much as the champion.
+  // Nor is a rosette, which that turn earns if it leads by as much as the champion.
   claim if result
       and change is :make(move)
-      and seen.game().after(move) is some(next)
+      and after_turn(seen.game(), move) is some(next)
       and next.counter.is_empty() {
     @round().has_rosette == (old @round().has_rosette or next.lead() >= seen.champions_margin())
   } else {
@@ -108,9 +109,14 @@ pub fn Week.apply(edit self, change: Change, seen: Week) -> Bool {
   match change {
     :make(move) => {
       // A replay would accept a weeded word, so a move that's refused mustn't be recorded.
-      next = game.after(move) else return true
+      var next = game.after(move) else return true
       proof replays_alike(game, move)
       round.record(move, game)
+      if next.has_only_the_sweep() {
+        round.record(:sweep, next)
+        next = next.after(:sweep) else panic("a sweep is always allowed")
+      }
+
       if next.is_over() {
         round.best = max(round.best, stars_for(next.lead(), seen.sausage().par))
         if next.lead() >= seen.champions_margin() { round.has_rosette = true }
@@ -124,13 +130,19 @@ pub fn Week.apply(edit self, change: Change, seen: Week) -> Bool {
   true
 }
 
+// A turn is a move, and then a sweep if that's all that's left to do.
+spec fn after_turn(game: Game, move: Move) -> Game? {
+  next = try game.after(move)
+  if next.counter.is_empty() or next.has_a_cut() { next } else { next.after(:sweep) }
+}
+
 // A sweep that was the only move left goes back with the cut before it.
 fn Week.undo(edit self, game: Game) {
   is_sweep = @round().moves.get(game.moves_made - 1) is some(:sweep)
   @round().undo(game)
   if not is_sweep { return }
   before = @game()
-  if not before.has_a_cut() { @round().undo(before) }
+  if before.has_only_the_sweep() { @round().undo(before) }
 }
 
 // Whether `replay` gives this game, on a day that opens as `start`.

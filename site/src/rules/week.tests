@@ -1,5 +1,6 @@
 import ./days { replay }
 import ./game { Rescue }
+import ./words { everyday }
 
 const letters = "WAXLAMBJSTUEAKNHAMKBRISKET"
 
@@ -88,5 +89,50 @@ test "a rosette takes the champion's lead at the day's end, and nothing takes it
   for change in changes {
     expect week.apply(change, copy week)
     expect week.rounds.map(round => round.has_rosette) == [true, false, false, false, false]
+  }
+}
+
+// What the player can press. A cut's number chooses among the words that can be cut.
+type Press = cut(u8) | rescue(u8) | close | undo
+
+fn cut_for(press: Press, game: Game) -> Move? {
+  words = everyday.filter(word => game.line.spot_for(word.size) is not none)
+  (choice, moves) = match press {
+    :cut(choice) => (choice, words.filter_map(word => game.find(word).map(at => Move.cut(at))))
+    :rescue(choice) => (choice, words.filter_map(word => game.find_rescue(word, 0)))
+    :close => return :sweep
+    :undo => return none
+  }
+
+  moves.get(Int(choice) % max(moves.size, 1))
+}
+
+// The stack has the game that each press was made in, and the model presses Sweep up by hand.
+test "each press is one Undo, and a day ends as its cuts and Sweep up would end it" (
+  day: Day,
+  seed: u8,
+  presses: [Press; 6],
+) {
+  set_time_limit(120s)
+  var week = Week { today: day }
+  week.round().seed = seed
+  (par, margin) = (week.sausage().par, week.champions_margin())
+  var game = week.game(), earlier = List<Game>(), best = 0, has_rosette = false
+  for press in presses {
+    if press is :undo {
+      expect week.apply(:undo, copy week)
+      game = earlier.pop() else game
+    } else {
+      move = cut_for(press, game) else continue
+      expect week.apply(:make(move), copy week)
+      if play_on_stack(move, edit game, edit earlier) and not game.has_a_cut() {
+        if not game.is_over() { game.play(:sweep) }
+        best = max(best, stars_for(game.lead(), par))
+        if game.lead() >= margin { has_rosette = true }
+      }
+    }
+
+    expect week.game() == game
+    expect week.round().best == best and week.round().has_rosette == has_rosette
   }
 }
