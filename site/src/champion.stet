@@ -1,7 +1,8 @@
 // The champion's words, for a player who has earned three stars.
 import ./play
 import ./rules/days { Day }
-import ./rules/steps { Step }
+import ./rules/game { Game }
+import ./rules/steps { Step, leaves_shop_open }
 
 pub view ChampionsWords() {
   // The day and seed of the sausage that they were asked for. They stay up while it's tried again.
@@ -25,14 +26,20 @@ pub view ChampionsWords() {
 
 view Steps() {
   end = play.champion.game
-  ending = if end.was_swept() { "Then sweep up, to win" } else { "That sells out, and wins" }
 
   <ol>
     for i, step in play.champion.steps key i { <StepItem step={step}/> }
   </ol>
   <p>
-    "Take the nearest link for each letter, as typing does. {ending} {end.takings()} to {end.stork_score()}."
+    "Take the nearest link for each letter, as typing does. {ending()} {end.takings()} to {end.stork_score()}."
   </p>
+}
+
+fn ending() -> Str {
+  if not play.champion.game.was_swept() { return "That sells out, and wins" }
+  start = Game(play.sausage.letters, play.day.storks)
+  if leaves_shop_open(start, play.champion.steps) { return "Then sweep up, to win" }
+  "The shop then closes by itself, and you win"
 }
 
 view StepItem(step: Step) {

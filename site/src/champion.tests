@@ -34,7 +34,6 @@ fn cut_as_shown(tab: BrowserTab) {
   }
 
   if not tab.has_text(css(".champion p"), "sweep up") { return }
-  if not tab.is_visible("Close shop") { return }
   tab.click("Close shop")
   tab.click("Sweep up")
 }
@@ -79,7 +78,27 @@ test "a day that was saved with the lead but no rosette earns it when its last m
   expect tab.is_visible("Monday, 3 stars and a rosette")
 }
 
-// The last two are sausages where the champion needs a link that isn't the nearest.
+// The old butcher's cuts have earned three stars.
+fn open_won(day: Day, seed: Int) -> BrowserTab {
+  var week = Week { today: day }
+  week.round() = Round { seed, moves: sausage_for(day, seed).solution, best: 3 }
+  open_still(saved: json.encode(week))
+}
+
+test "the champion's words say to sweep up only if the shop would still be open" {
+  set_time_limit(120s)
+  (day, seed, ending) = each(
+    (Day.monday, 1, "That sells out, and wins"),
+    (Day.wednesday, 1, "The shop then closes by itself, and you win"),
+    (Day.monday, 0, "Then sweep up, to win"),
+  )
+  tab = open_won(day, seed)
+  tab.click(ask)
+  expect tab.has_text(css(".champion p"), "as typing does. {ending} ")
+}
+
+// Monday's sausage 0 has to be closed early. The last two are sausages where the champion needs a
+// link that isn't the nearest.
 test "cutting the champion's words as shown wins by just the champion's margin" {
   set_time_limit(300s)
   (day, seed) = each(
@@ -87,12 +106,11 @@ test "cutting the champion's words as shown wins by just the champion's margin" 
     (Day.wednesday, 1),
     (Day.thursday, 1),
     (Day.friday, 1),
+    (Day.monday, 0),
     (Day.monday, 2915),
     (Day.friday, 1917),
   )
-  var week = Week { today: day }
-  week.round() = Round { seed, moves: sausage_for(day, seed).solution, best: 3 }
-  tab = open_still(saved: json.encode(week))
+  tab = open_won(day, seed)
   tab.click(ask)
   tab.click("Try again")
   goals = outlook_of(tab)

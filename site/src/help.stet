@@ -25,7 +25,8 @@ pub view Help(on.close) {
         " A word may take one scrap from the pavement, at any place in it, for the full price. Click the scrap when you reach its letter, and again to put it back. Each try at a sausage has three rescues."
       </li>
       <li>
-        <b>"Sweep up."</b>" When you close, whatever's left on the counter goes to the storks."
+        <b>"Finish the day."</b>
+        " Once no order can be cut, even with a rescue, the shop closes by itself. You may also close it early. Either way, whatever's left on the counter goes to the storks."
       </li>
       <li>
         <b>"Match the champion."</b>

@@ -31,9 +31,19 @@ fn twins_from(game: Game, position: Int) -> List<Int> {
 pub fn follow(start: Game, steps: [Step]) -> Game? {
   claim if result is some(end) { end.counter.is_empty() }
 
+  game = try cut_by(start, steps)
+  game.after(:sweep) else game
+}
+
+fn cut_by(start: Game, steps: [Step]) -> Game? {
   var game = copy start
   for step in steps { game = try game.after(try step.move_in(game)) }
-  game.after(:sweep) else game
+  game
+}
+
+// Whether an order can still be cut after the last step, so that the player has to close the shop.
+pub fn leaves_shop_open(start: Game, steps: [Step]) -> Bool {
+  cut_by(start, steps) is some(game) and game.has_a_cut()
 }
 
 // Steps that score as these cuts do. Only a word's last link matters to that, since the others just

@@ -20,3 +20,8 @@ test "steps are followed with their rescues, and the rest is swept up" {
   expect end?.takings() == 16 and end.map(game => text_of(game.pavement)) == "Z"
   expect follow(start, [Step { word: "LAMB" }, Step { word: "HAT" }]) is none
 }
+
+test "steps only leave the shop open if another order can be cut, with a rescue or without" {
+  (rest, is_open) = each(("", false), ("QZ", false), ("CAT", true), ("AT", true))
+  expect leaves_shop_open(Game("HLAMB{rest}", 2), [Step { word: "LAMB" }]) == is_open
+}
