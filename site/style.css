@@ -101,7 +101,8 @@ canvas.pointing { cursor: pointer }
 .ledger .total, .ledger .rescues { color: var(--cream); font-weight: 700; text-align: right; word-spacing: normal }
 
 .answer, .champion { padding-inline: 1.1rem; border: 0; color: #dccbbb }
-.champion ol { display: flex; flex-wrap: wrap; gap: 0.5rem 2.5rem; margin: 0.25rem 0 0.5rem }
+/* A scroll stops on a whole pixel, which without a margin can clip the last row. */
+.champion ol { display: flex; flex-wrap: wrap; gap: 0.5rem 2.5rem; margin: 0.25rem 0 0.5rem; scroll-margin: 0.25rem }
 .champion li { margin: 0 }
 .champion b { color: var(--cream); font: 700 1.1rem var(--font-heading); letter-spacing: 0.05em }
 .champion mark { margin-inline: 0.1em; padding-inline: 0.25em; border: 2px solid #17794a; border-radius: 0.6em; background: #ffd75e; color: #2b2024 }

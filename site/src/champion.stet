@@ -15,6 +15,7 @@ pub view ChampionsWords() {
         on.click={
           event.prevent_default()
           @asked_for = if @is_open { none } else { (play.day, play.seed) }
+          if @is_open { bring_into_sight() }
         }
       >
         "How the champion cut it"
@@ -24,10 +25,18 @@ pub view ChampionsWords() {
   }
 }
 
+// They open below the shop, which on a phone fills the window.
+action bring_into_sight() {
+  restart if running
+
+  await next_draw()
+  Window.scroll_into_view("champions-words")
+}
+
 view Steps() {
   end = play.champion.game
 
-  <ol>
+  <ol id="champions-words">
     for i, step in play.champion.steps key i { <StepItem step={step}/> }
   </ol>
   <p>

@@ -138,3 +138,38 @@ test "the champion's words are only offered once the day has ended with three st
   tab.click("Tuesday, 0 stars")
   expect not tab.is_visible(ask)
 }
+
+// How far the end of the champion's list is above the bottom of a window this high.
+fn room_below_list(tab: BrowserTab, height: Int) -> F64 {
+  list = tab.bounding_box(css(".champion ol"))
+  F64(height) - list.y - list.height
+}
+
+test "asking for the champion's words scrolls just far enough to show them all" {
+  set_time_limit(180s)
+  (width, height) = each((1280, 800), (375, 667), (740, 360))
+  tab = open_shop()
+  tab.resize(width, height)
+  chop(tab, "orange van brave hammer hair bed")
+  tab.click(ask)
+  words = tab.bounding_boxes(css(".champion li"))
+  expect words.size == 7
+  for word in words {
+    expect word.x >= 0.0 and word.x + word.width <= F64(width)
+    expect word.y >= 0.0 and word.y + word.height <= F64(height)
+  }
+
+  expect room_below_list(tab, height) < 5.0
+}
+
+test "the page doesn't scroll if the words fit, or when they come back with their day" {
+  set_time_limit(120s)
+  tab = open_won(:monday, 1)
+  tab.resize(1280, 1000)
+  tab.click(ask)
+  expect tab.bounding_box(css("main > header")).y == 0.0 and room_below_list(tab, 1000) > 0.0
+  tab.resize(375, 667)
+  tab.click("Tuesday, 0 stars")
+  tab.click("Monday, 3 stars")
+  expect tab.bounding_box(css("main > header")).y == 0.0 and room_below_list(tab, 667) < 0.0
+}
