@@ -117,6 +117,23 @@ test "every upright window from 360 by 550 up shows it all, with a notice and th
   expect_upright_windows_fit(tab)
 }
 
+// Of 1,000 Fridays, this one has the first cut with the most to say of its own meal and the
+// sweep's.
+const longest_last_cut = `{"today":"friday","rounds":[{},{},{},{},{"seed":969}]}`
+
+test "the windows that show it all still do with a notice, a long meal and the sweep's meal" {
+  set_time_limit(180s)
+  tab = open_shop(saved: longest_last_cut, has_touch: each(false, true))
+  spell(tab, "kite↓")
+  expect verdict_of(tab).ends_with("The word is still KITE.")
+  expect outlook_of(tab).ends_with("HAM, MUD, ONION and WHEY for 270.")
+  expect_upright_windows_fit(tab)
+  for (width, height) in [(640, 360), (740, 360), (1024, 560), (1366, 680)] {
+    tab.resize(width, height)
+    expect_all_in_sight(tab, width, height)
+  }
+}
+
 // Wednesday has the longest news, and each day has a rosette.
 const decorated_week =
   `{"today":"wednesday","rounds":[R,R,R,R,R]}`.replace("R", `{"best":3,"has_rosette":true}`)

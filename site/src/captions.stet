@@ -46,7 +46,16 @@ pub fn meal_text(game: Game, preview: Preview) -> Text {
   falling = preview.trimmings.size.with_noun("scrap falls", "scraps fall")
   words = preview.meal.words
   if words.is_empty() { return "{falling}, but the storks can't spell anything yet." }
-  "{falling}, and the storks eat {in_a_list(words.map(word => word.text), "and")} for {game.points_for(words)}."
+  "{falling}, and the storks eat {words_and_points(game, words)}."
+}
+
+// For a cut that would make the shop sweep up. It's one sentence, since two can overflow the bar.
+pub fn last_meals_text(game: Game, cut: Preview, sweep: Preview) -> Text {
+  "With the sweep after it, the storks eat {words_and_points(game, cut.meal.words + sweep.meal.words)}."
+}
+
+fn words_and_points(game: Game, words: [Word]) -> Text {
+  "{in_a_list(words.map(word => word.text), "and")} for {game.points_for(words)}"
 }
 
 pub fn result_text(game: Game) -> Text {

@@ -78,7 +78,7 @@ pub live is_ready =
   @playback is none and not @game.is_over() and (@move is :sweep or @sale is not none)
 
 // The sweep that the shop would make by itself, if the picked word were chopped.
-live forced_sweep: Playback? = if @sale is not none
+pub live forced_sweep: Playback? = if @sale is not none
     and @game.after(@move) is some(next)
     and next.has_only_the_sweep() {
   Playback { before: next, preview: next.preview(:sweep), buyer: none }

@@ -1,6 +1,8 @@
 // The end of a day, when links are left on the counter.
 import test_tabs { BrowserTab, css, wait }
-import ./helpers { chop, letter_counts, open_shop, pavement_of, rescues_of, verdict_of }
+import ./helpers {
+  chop, letter_counts, open_shop, outlook_of, pavement_of, rescues_of, spell, verdict_of,
+}
 
 with test_tabs
 
@@ -46,6 +48,23 @@ test "the shop's own sweep feeds the storks and earns a rosette, and Undo gives 
   tab.click("Undo")
   expect score_of(tab) == "104 to 27" and counter_of(tab) == "N K M I T E K R"
   expect rescues_of(tab) == "1 rescue left" and tab.is_visible("Wednesday, 3 stars and a rosette")
+}
+
+test "what the storks would eat from the shop's own sweep is previewed before the cut" {
+  set_time_limit(120s)
+  tab = open_still()
+  spell(tab, "hill")
+  expect outlook_of(tab)
+    == "With the sweep after it, the storks eat MEATBALL, DINNER, GRAVY, HAM and LARVA for 54."
+  tab.press("enter")
+  expect tab.texts(css("#storks li"))
+    == ["MEATBALL 16", "DINNER 12", "GRAVY 10", "HAM 6", "LARVA 10"]
+
+  // The sweep that follows BED feeds them nothing.
+  tab.click("Try again")
+  chop(tab, "orange van brave hammer hair")
+  spell(tab, "bed")
+  expect outlook_of(tab) == "1 scrap falls, but the storks can't spell anything yet."
 }
 
 test "Undo takes back just the sweep, if the shop was closed with an order left to cut" {
