@@ -63,6 +63,13 @@ pub fn Week.apply(edit self, change: Change, seen: Week) -> Bool {
     @round().is_undo_of(seen.round(), seen.game(), @start())
   }
 
+  // The shop never closes by itself while any cut would be accepted.
+  claim if result and change is :make(move) and seen.game().after(move) is some(next) {
+    every other: Move {
+      if other is not :sweep and next.after(other) is not none { @round().leads_to(next, @start()) }
+    }
+  }
+
   // No new cut sells a weeded word, though a day may have been saved with one.
   claim if result and change is :make(_) and @game() returns now {
     every i, parcel in now.parcels { i < seen.game().parcels.size or not weeded.has(parcel.text) }
@@ -108,15 +115,7 @@ pub fn Week.apply(edit self, change: Change, seen: Week) -> Bool {
   edit round = @round()
   match change {
     :make(move) => {
-      // A replay would accept a weeded word, so a move that's refused mustn't be recorded.
-      var next = game.after(move) else return true
-      proof replays_alike(game, move)
-      round.record(move, game)
-      if next.has_only_the_sweep() {
-        round.record(:sweep, next)
-        next = next.after(:sweep) else panic("a sweep is always allowed")
-      }
-
+      next = round.take_turn(move, game) else return true
       if next.is_over() {
         round.best = max(round.best, stars_for(next.lead(), seen.sausage().par))
         if next.lead() >= seen.champions_margin() { round.has_rosette = true }
@@ -138,6 +137,14 @@ spec fn after_turn(game: Game, move: Move) -> Game? {
 
 // A sweep that was the only move left goes back with the cut before it.
 fn Week.undo(edit self, game: Game) {
+  claim if (old @round()).leads_to(game, @start()) and game.moves_made > 0 {
+    @round().is_undo_of(old @round(), game, @start())
+  }
+
+  claim @today == old @today
+    and identical(@round(), Round { ..old @round(), moves: @round().moves })
+  claim every i, round in old @rounds { i == Int(@today) or @rounds[i] == round }
+
   is_sweep = @round().moves.get(game.moves_made - 1) is some(:sweep)
   @round().undo(game)
   if not is_sweep { return }
@@ -164,6 +171,35 @@ spec fn Round.is_undo_of(self, later: Round, game: Game, start: Game) -> Bool {
   before = replayed(start, later.moves[..last])
   is_forced = last > 0 and later.moves[last] is :sweep and not before.has_a_cut()
   @is_one_move_short_of(later, if is_forced { before } else { game }, start)
+}
+
+// Records a move and any sweep that it forces, and returns the game that they lead to.
+fn Round.take_turn(edit self, move: Move, game: Game) -> Game? {
+  claim identical(result, after_turn(game, move))
+  claim every start: Game {
+    if (old self).leads_to(game, start) { @leads_to(result else game, start) }
+  }
+
+  claim if game.after(move) is some(next) {
+    every other: Move {
+      if other is not :sweep and next.after(other) is not none { identical(result, some(next)) }
+    }
+  }
+
+  claim if result is some(end) {
+    every i, parcel in end.parcels { i < game.parcels.size or not weeded.has(parcel.text) }
+  }
+
+  claim identical(self, Round { ..old self, moves: @moves })
+
+  // A replay would accept a weeded word, so a move that's refused mustn't be recorded.
+  next = try game.after(move)
+  proof replays_alike(game, move)
+  @record(move, game)
+  if not next.has_only_the_sweep() { return next }
+  proof replays_alike(next, :sweep)
+  @record(:sweep, next)
+  next.after(:sweep)
 }
 
 // `game` is this round so far. Any saved moves that it refused are dropped, or they'd block this

@@ -31,6 +31,10 @@ pub fn is_listed(text: Str) -> Bool {
 }
 
 pub fn any_word(fits: fn(Str) -> Bool) -> Bool {
+  claim every text: Text {
+    if is_word(text) and fits(text) { result }
+  }
+
   any_listed(word => fits(word) and not weeded.has(word))
 }
 
