@@ -438,6 +438,7 @@ fn Game.has_letters_for(self, text: [u8], index: Int) -> Bool {
   if not @pavement.any(scrap => scrap.letter == text[index]) { return false }
   var count = 0
   for at, link in @counter {
+    // It picks the same links that `find` would for the other letters.
     invariant count == spelled_along(@counter[..at], others)
 
     if text.get(if count < index { count } else { count + 1 }) == link.letter { count += 1 }
@@ -468,17 +469,13 @@ proof fn is_found(game: Game, move: Move) {
   claim if move is :cut(_) { game.can_sell(text) } else { game.can_sell_with_scrap(text) }
 
   prove is_word(text) and text.bytes == letters
-  if move is :cut(positions) {
-    earliest_is_best(game.counter, positions, letters)
-    prove game.can_sell(text)
-  }
+  if move is :cut(positions) { earliest_is_best(game.counter, positions, letters) }
 
   if move is :rescue(positions, rescue) {
     spec picked = game.counter.filter(link => positions.has(link.position))
     spec place = picked.count(link => link.position <= rescue.after)
     earliest_is_best(game.counter, positions, letters[..place] + letters[place + 1..])
     prove game.has_letters_for(text, place)
-    prove game.can_sell_with_scrap(text)
   }
 }
 
