@@ -37,7 +37,7 @@ Vim 9's English spelling list.
   ties alphabetically, and repeat until there's none. A letter scores a point for each stork.
 - Their meal is previewed before the move. While none is coming, a feather marks each letter that
   would finish a word. If a cut would make the shop sweep up, and that would feed them, the caption
-  names that meal too.
+  lists both meals together. The bubble and the links' colors show just the cut's.
 - The day ends when the counter is bare. Closing early sweeps what's left to the storks.
 - When a cut leaves links from which no order can be cut, even with a rescue that's left, the shop
   sweeps up by itself. The cut is acted out, and then the sweep. The day ends just as it would with
@@ -114,8 +114,12 @@ one. They cover the calls that return, and don't rule out a panic or an endless 
 - **Weeded words.** No new cut sells a word that's in weeded.txt, and that list never stops a saved
   cut from replaying.
 - **The preview.** A move parcels, drops and feeds just what its preview gave. Once it's recorded,
-  the round replays to that very game.
-- **Undo** gives back the game that the latest move was made in.
+  the round replays to that very game, or to its sweep if the shop then closes by itself.
+- **Sweeping up.** The shop never closes by itself while any cut would be accepted, with a rescue or
+  without. When it does, the day ends in the very game that Sweep up would give, and earns that
+  game's stars and rosette. That it never stays open with nothing to cut is only tested.
+- **Undo** gives back the game that the latest move was made in. If that was a sweep, and the shop
+  had found no order to cut, it gives back the one that the cut before it was made in.
 - **Scores.** The takings are the parcels' prices, and the storks have a point each for every letter
   eaten. Every sale earns something, and a move that drops nothing gives the storks nothing.
 - **The line** has each of the five customers once. The buyer goes to the back, the next takes that
@@ -126,7 +130,7 @@ one. They cover the calls that return, and don't rule out a panic or an endless 
   gives one, or takes one away.
 - **The champion.** The rules accept each of the champion's steps as a new cut, and with a sweep of
   any rest they end the day with exactly the champion's margin. That the page shows those steps, and
-  that typing them makes those cuts, is only tested, by playing seven sausages from the page's list.
+  that typing them makes those cuts, is only tested, by playing eight sausages from the page's list.
 - **A change to a round** never touches another day, and is refused if the round isn't the one that
   was seen. Starting over clears the moves, and gives back three hints.
 
@@ -144,12 +148,14 @@ does no worse with them than the old butcher, is checked each time a margin is w
 The rest is only tested:
 
 - Whole days with rescues are compared with a plain model, and runs of moves and undos with a stack
-  of games.
+  of games. So are days that the shop sweeps up, with their stars and rosettes.
 - How clicks and keys put a scrap in a word, the notices that refuse one, and the scraps' spacing.
 - The champion uses everyday words, and beats the old butcher on at least 30 of 40 sausages for each
   day. By hand, over 6,000 for each, that was 85% on Monday and at least 94% on the others.
-- Hints and their limit, feathers, when the shop has to close, Enter's wait before the sweep, and
-  writing and reading a save.
+- Hints and their limit, feathers, and writing and reading a save.
+- That the last cut is acted out before the shop's sweep, and the caption that previews both meals.
+- Whether the champion's words say to sweep up, and that asking for them scrolls the list into sight
+  in three windows.
 - That New sausage asks, and what it offers.
 - The keys can pick the same links as the mouse, and a word with a stray letter in it isn't sold.
 - What a save depends on is pinned: 25 sausages, the menu, the everyday words, the dictionary
