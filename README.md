@@ -98,7 +98,7 @@ Vim 9's English spelling list.
 ## What's proved, and what's tested
 
 These are proved in site/src/rules, for every sausage and every saved list of moves, even a damaged
-one. They cover the calls that return, and don't rule out a panic or an endless loop.
+one. A move is a cut or a sweep. The proofs don't rule out a crash or an endless loop.
 
 - **Letters.** Each is in exactly one of the four places, and every word is spelled by the letters in
   it.
@@ -113,37 +113,42 @@ one. They cover the calls that return, and don't rule out a panic or an endless 
   rescued scrap is then in just one parcel, and never on the pavement or in a stork.
 - **Weeded words.** No new cut sells a word that's in weeded.txt, and that list never stops a saved
   cut from replaying.
-- **The preview.** A move parcels, drops and feeds just what its preview gave. Once it's recorded,
-  the round replays to that very game, or to its sweep if the shop then closes by itself.
+- **The preview.** A move parcels, drops and feeds just what its preview gave, and the day's saved
+  moves lead back to the same game. A cut's preview leaves out any sweep that the shop then makes by
+  itself, so the storks may eat more. The caption that warns of that meal is only tested.
 - **Sweeping up.** The shop never closes by itself while any cut would be accepted, with a rescue or
-  without. When it does, the day ends in the very game that Sweep up would give, and earns that
-  game's stars and rosette. That it never stays open with nothing to cut is only tested.
-- **Undo** gives back the game that the latest move was made in. If that was a sweep, and the shop
-  had found no order to cut, it gives back the one that the cut before it was made in.
+  without. When it does close, the day ends just as Sweep up would end it, with the same stars and
+  rosette.
+- **Undo** takes back the latest move exactly. If that was a sweep, and the shop had found no order
+  to cut, it takes back the cut before it too. After closing early, it takes back just the sweep.
 - **Scores.** The takings are the parcels' prices, and the storks have a point each for every letter
   eaten. Every sale earns something, and a move that drops nothing gives the storks nothing.
 - **The line** has each of the five customers once. The buyer goes to the back, the next takes that
   spot, and the others at the counter stay put.
-- **Stars** follow from the lead and the old butcher's margin as above. They're saved with the move
-  that ends the day, and nothing else changes a day's best.
+- **Stars** follow from the lead and the old butcher's margin as above. The move that ends the day
+  earns them, and nothing else changes a day's best.
 - **Rosettes.** A move that ends the day with at least the champion's margin earns one. Nothing else
   gives one, or takes one away.
-- **The champion.** The rules accept each of the champion's steps as a new cut, and with a sweep of
-  any rest they end the day with exactly the champion's margin. That the page shows those steps, and
-  that typing them makes those cuts, is only tested, by playing eight sausages from the page's list.
-- **A change to a round** never touches another day, and is refused if the round isn't the one that
-  was seen. Starting over clears the moves, and gives back three hints.
+- **Days and tabs.** A move, an undo, a hint or starting over never touches another day, and is
+  refused if the day has changed since the player saw it. Starting over clears the moves, and gives
+  back three hints.
 
-The proofs stop at `Week.apply`, and the compiler checks that the page saves only through
-`play.apply`, which calls it, or to change the day or to mute. What those three save is only tested.
-So is that the page hands over the move and the week that it's showing: after each event of a page
-test, a move that's being acted out is compared with its preview.
+Sweeping up and Undo both rely on the shop's search for an order to cut. It's proved never to miss
+one. That it always notices when there's none is only tested.
+
+The proofs cover the rules, up to `Week.apply`, and not the page around them. That the page shows the
+rules' answers, makes the move that you picked and saves the result is only tested. The compiler does
+check that it saves in just three places: to change a day's play, to switch days, and to mute.
 
 In site/src/scene, it's proved that drawing an order writes nothing but the name, length and price of
 the customer that it's given.
 
-That a sausage can be won is checked each time one is stuffed. That the champion has such steps, and
-does no worse with them than the old butcher, is checked each time a margin is worked out.
+Two rules are checked as the page runs:
+
+- **A sausage can be won.** The old butcher's cuts are played each time one is stuffed.
+- **The champion's margin can be reached,** and is no less than the old butcher's. The champion's
+  words are played by the rules each time, with a sweep of any rest, and the lead that they end with
+  is the margin. The code that plays them is only tested.
 
 The rest is only tested:
 
@@ -152,8 +157,10 @@ The rest is only tested:
 - How clicks and keys put a scrap in a word, the notices that refuse one, and the scraps' spacing.
 - The champion uses everyday words, and beats the old butcher on at least 30 of 40 sausages for each
   day. By hand, over 6,000 for each, that was 85% on Monday and at least 94% on the others.
+- Typing the champion's words as the page lists them wins by the champion's margin, on eight sausages.
 - Hints and their limit, feathers, and writing and reading a save.
-- That the last cut is acted out before the shop's sweep, and the caption that previews both meals.
+- After each event of a page test, a move that's being acted out is compared with its preview.
+- That the last cut is acted out before the shop's sweep.
 - Whether the champion's words say to sweep up, and that asking for them scrolls the list into sight
   in three windows.
 - That New sausage asks, and what it offers.
