@@ -66,3 +66,46 @@ These may be deliberate, but each could hurt a player.
   old save is still in storage as `week.unread`, but nothing offers it back. It matters for a rollback.
 - **The word list.** The first Thursday sells CHINK, and the first Friday sells PONCE. Both have
   another sense, as README.md's rule asks. The first Thursday refuses RAMEN.
+
+## 2027-01-08, a second look at the same code
+
+I found no new bug. The code hasn't changed, so the three above stand. I didn't try them again.
+
+### What I tried
+
+I looked where the first review didn't, on the built page in Chromium.
+
+- What the canvas draws, against a separate model, after each of 6,652 inputs on 107 random sausages
+  in three windows. That's each link's letter and color, the feathers, the bubble, the orders and the
+  chalkboard. The inputs mixed clicks, taps, typing, arrows and Backspace in one word, and asked for
+  130 hints. All matched.
+- 791 random actions with the playback on, among them resizing and clicking scraps. Nothing crashed,
+  and the ledger always had as many letters as the sausage.
+- The old butcher's words for 1,000 sausages, in the model. On the page, three sausages where the
+  champion has to copy him. Their notes about → were right.
+- Keys while a dialog is up, the keyboard alone, blocked or cleared storage, Back after playing in
+  another tab, dark mode, forced colors, large fonts, and 39 windows with a mouse and with touch.
+
+### For the owner to decide
+
+None of these breaks a written rule, but each could hurt a player. The worst is first.
+
+- **The old butcher's words don't give his score on everyone's first Friday.** Close that shop, and
+  open "How the old butcher cut it". It says "He sold WATCH, WINDOW, PIG, FROST, JUNGLE, LETTUCE and
+  TULIP, and won 121 to 70." Press Try again, and type those words. You win 121 to 90, with two stars,
+  so you can't ask for the champion's words. He takes a later E for the end of LETTUCE, and nothing
+  says so. Typing his words fell short on 7 of the 1,000 sausages. Should his list have the notes
+  that the champion's has?
+- **A sausage can show a slur.** Wednesday's with seed 155 begins COON, its 104 has KIKE in a row, and
+  Friday's 113 has FAG. Customers refuse all three words. One of them was in 6 of the 1,000 sausages,
+  though in none of the first five. New sausage can draw any of those seeds.
+- **A second press on Undo can spend a hint.** At 1280 by 800, on a new Monday, cut ORANGE, VAN, BRAVE,
+  HAMMER, HAIR and BED. Click the right third of Undo, and the same spot 0.7 seconds later. The buttons
+  have shifted, so that's now Hint: HAIR stays sold, BED is picked, and two hints are left. At 820 by
+  1180 with touch, nearly half of Undo does that. Phones were fine.
+- **A small tablet on its side opens with the buttons under the scene out of sight.** At 1024 by 600
+  with touch, Mute takes a row of its own, and Chop starts at 613 pixels down. With a mouse it fits.
+  Chop is also out of sight at 1280 by 720 with the browser's font set to 20 pixels. A scroll reaches it.
+- **Enter stops chopping after a click on the caption or the page's margin.** On a new Monday, type
+  ORANGE, click the caption, and press Enter. Nothing happens, though Chop is lit and letters still
+  work.
