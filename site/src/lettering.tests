@@ -178,6 +178,32 @@ test "the word in the bubble is the one that's swallowed, and the rest lies on t
   expect reader.read(scraps.map(link => on_pavement(wide, link, scraps, :scrap))) == "LMNPY"
 }
 
+test "before a last cut, the bubble has the first word of its meal and the sweep's, or no meal" {
+  set_time_limit(240s)
+  var reader = open_reader(wide)
+  reader.learn_letters()
+  for (day, cuts, last, word) in [
+    ("monday", "hair", "bed", "LOIN"),
+    ("monday", "orange van brave", "hall", "MEATBALL"),
+    ("thursday", "pond", "el↓f", "SOUR"),
+  ] {
+    reader.tab.store(:local, "week", "\{\"today\":\"{day}\"}")
+    chop(reader.tab, cuts)
+    spell(reader.tab, last)
+    wait(400ms)
+    expect reader.read_bubble(word.size) == word
+  }
+
+  // This is the width of "Drop something, butcher."
+  reader.tab.store(:local, "week", none)
+  wait(400ms)
+  asking = reader.width_of_line(0.5)
+  chop(reader.tab, "valley bea↓d")
+  spell(reader.tab, "il↓l")
+  wait(400ms)
+  expect reader.width_of_line(0.15) == 0 and reader.width_of_line(0.5) != asking
+}
+
 test "the bubble's heading and footer are painted, and the footer makes room for a second word" {
   set_time_limit(180s)
   reader = open_reader(wide)

@@ -87,6 +87,39 @@ test "with reduced motion, the scraps are on the pavement at once" {
   expect colors(tab, [347.0, 396.0], 593.0) == [scrap, scrap]
 }
 
+// The colors of the last few links of a Monday.
+fn last_colors(tab: BrowserTab, count: Int) -> List<Text> {
+  colors(tab, List.filled_by(count, i => 85.0 + 56.0 * F64(20 - count + i)), 319.0)
+}
+
+test "before a last cut, each link and scrap is colored for where the sweep leaves it" {
+  set_time_limit(120s)
+  tab = open_shop()
+  tab.set_reduced_motion(true)
+  chop(tab, "hair")
+
+  // The counter has L B E D I L L, and the pavement has A E H N O P R R. The meal is LOIN.
+  spell(tab, "bed")
+  expect last_colors(tab, 7) == [doomed, picked, picked, picked, doomed, scrap, scrap]
+  expect colors(tab, List.filled_by(8, i => 198.0 + 49.28 * F64(i)), 593.0)
+    == [scrap, scrap, scrap, doomed, doomed, scrap, scrap, scrap]
+
+  // The I would finish LOIN, so it has a feather once it's no longer about to fall.
+  feathers = [1036.5, 1092.5, 1148.5]
+  expect colors(tab, feathers, 300.0).all(color => color > "6")
+  tab.press("backspace")
+  expect last_colors(tab, 3) == [fresh, fresh, fresh]
+  expect colors(tab, feathers, 300.0).map(color => color < "6") == [true, false, false]
+}
+
+test "before a last cut, a link that would be swept up and not eaten is colored as a scrap" {
+  set_time_limit(120s)
+  tab = open_shop()
+  chop(tab, "valley bea↓d")
+  spell(tab, "il↓l")
+  expect last_colors(tab, 3) == [picked, picked, scrap]
+}
+
 test "the last cut is acted out, then the sweep, and only then does the closing sign go up" {
   set_time_limit(120s)
   tab = open_shop()

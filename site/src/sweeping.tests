@@ -64,7 +64,25 @@ test "what the storks would eat from the shop's own sweep is previewed before th
   tab.click("Try again")
   chop(tab, "orange van brave hammer hair")
   spell(tab, "bed")
-  expect outlook_of(tab) == "1 scrap falls, but the storks can't spell anything yet."
+  expect outlook_of(tab) == "With the sweep after it, the storks go hungry."
+}
+
+test "the caption of a last cut gives its meal and the sweep's together" {
+  set_time_limit(120s)
+  (day, cuts, last, meal, score) = each(
+    ("monday", "hair", "bed", "eat LOIN for 8", "16 to 50"),
+    ("monday", "orange van brave", "hall", "eat MEATBALL, DRIP and EEL for 30", "52 to 30"),
+    ("thursday", "pond", "el↓f", "eat SOUR for 16", "16 to 172"),
+    ("monday", "valley bea↓d", "il↓l", "go hungry", "37 to 48"),
+  )
+  tab = open_still(saved: "\{\"today\":\"{day}\"}")
+  chop(tab, cuts)
+  spell(tab, last)
+  expect outlook_of(tab) == "With the sweep after it, the storks {meal}."
+  tab.press("enter")
+  expect score_of(tab) == score and counter_of(tab) == "Nothing"
+  if last == "bed" { expect pavement_of(tab) == "A E H L L P R R" }
+  if last == "il↓l" { expect pavement_of(tab) == "L P R" }
 }
 
 test "Undo takes back just the sweep, if the shop was closed with an order left to cut" {
