@@ -63,7 +63,7 @@ pub live move: Move = if @is_closing or not @can_pick {
   :cut(@picks)
 }
 
-pub live preview = @game.preview(@move)
+pub live preview = @game.preview_turn(@move)
 
 live ends_in_scrap = @rescue is some(rescue) and @picks.all(pick => pick <= rescue.after)
 

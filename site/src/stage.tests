@@ -1,6 +1,16 @@
 // These read the drawing back from the canvas's pixels.
+import json
+import random
 import test_tabs { BrowserTab, css, wait }
-import ./helpers { chop, open_shop, spell }
+import ./helpers { chop, open_shop, saved_week, spell }
+import ./rules/days { Day }
+import ./rules/game { Game }
+import ./rules/links { Link }
+import ./rules/week { Week }
+import ./rules/words { everyday }
+import ./scene/geometry { Point }
+import ./scene/layout { wide }
+import ./scene/pieces { on_counter, on_pavement }
 
 with test_tabs
 
@@ -11,10 +21,14 @@ const doomed = "434a66"
 
 // The colors at some points along a line across the wide scene, in its own units.
 fn colors(tab: BrowserTab, xs: [F64], y: F64) -> List<Text> {
+  colors_at(tab, xs.map(x => Point(x, y)))
+}
+
+fn colors_at(tab: BrowserTab, points: [Point]) -> List<Text> {
   wait(400ms)
   scale = tab.bounding_box(css("canvas")).width / 1200.0
-  xs.map(x => {
-    color = tab.color_at(css("canvas"), x * scale, y * scale)
+  points.map(point => {
+    color = tab.color_at(css("canvas"), point.x * scale, point.y * scale)
     "{color.r.hex(2)}{color.g.hex(2)}{color.b.hex(2)}"
   })
 }
@@ -118,6 +132,36 @@ test "before a last cut, a link that would be swept up and not eaten is colored 
   chop(tab, "valley bea↓d")
   spell(tab, "il↓l")
   expect last_colors(tab, 3) == [picked, picked, scrap]
+}
+
+// The color of each scrap and link of this game, in that order.
+fn all_colors(tab: BrowserTab, game: Game) -> List<Text> {
+  pieces = game.pavement.map(link => on_pavement(wide, link, game.pavement, :scrap))
+    + game.counter.map(link => on_counter(wide, link, game.sausage.size, :fresh))
+  colors_at(tab, pieces.map(piece => piece.at.moved(piece.size * 0.3, 0.0)))
+}
+
+fn color_for_place(link: Link, game: Game) -> Text {
+  if game.counter.has(link) { return fresh }
+  if game.pavement.has(link) { return scrap }
+  if game.eaten.any(word => word.links.has(link)) { doomed } else { picked }
+}
+
+test "all day long, each letter is colored for where it is once the chop has been made" {
+  set_time_limit(240s)
+  var week = Week { today: Day.all[each(0..5)] }, rng = random.new(Int(week.today))
+  week.round().seed = rng.below(1000)
+  tab = open_shop(saved: json.encode(week))
+  while not week.game().is_over() {
+    game = week.game()
+    word = rng.choice(everyday.filter(word => game.can_sell(word)))
+    if word is some(text) { spell(tab, text.lower_ascii()) } else { tab.click("Close shop") }
+    shown = all_colors(tab, game)
+    tab.press("enter")
+    week = json.decode<Week>(saved_week(tab))
+    end = week.game()
+    expect shown == (game.pavement + game.counter).map(link => color_for_place(link, end))
+  }
 }
 
 test "the last cut is acted out, then the sweep, and only then does the closing sign go up" {

@@ -362,6 +362,26 @@ pub fn Game.after(self, move: Move, is_replay: Bool = false) -> Game? {
   next
 }
 
+// A turn is a move, and then a sweep if that's all that's left to do.
+pub spec fn after_turn(game: Game, move: Move) -> Game? {
+  next = try game.after(move)
+  if next.counter.is_empty() or next.has_a_cut() { next } else { next.after(:sweep) }
+}
+
+// What the player is shown before a move.
+pub fn Game.preview_turn(self, move: Move) -> Preview {
+  // By the time that the player can move again, every letter is where this put it.
+  claim if after_turn(self, move) is some(end) {
+    end.eaten == @eaten + result.meal.words
+      and end.pavement == result.meal.leftovers
+      and end.counter == result.uncut
+      and end.parcels.flat_map(parcel => parcel.links)
+        == @parcels.flat_map(parcel => parcel.links) + result.chosen
+  }
+
+  @preview(move)
+}
+
 // Picks the earliest links that spell this text, which leaves the fewest trimmings.
 pub fn Game.find(self, text: Str) -> List<Int>? {
   claim (result is not none) == (spelled_along(@counter, text.bytes) == text.size)

@@ -3,7 +3,7 @@
 import json { Json }
 import ./champion { champion_for }
 import ./days { Day, Sausage, replay, replayed, sausage_for, stars_for }
-import ./game { Game, Move }
+import ./game { Game, Move, after_turn }
 import ./words { weeded }
 
 // Everyone starts with the same five sausages, so friends can compare scores.
@@ -127,12 +127,6 @@ pub fn Week.apply(edit self, change: Change, seen: Week) -> Bool {
   }
 
   true
-}
-
-// A turn is a move, and then a sweep if that's all that's left to do.
-spec fn after_turn(game: Game, move: Move) -> Game? {
-  next = try game.after(move)
-  if next.counter.is_empty() or next.has_a_cut() { next } else { next.after(:sweep) }
 }
 
 // A sweep that was the only move left goes back with the cut before it.
