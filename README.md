@@ -36,12 +36,16 @@ Vim 9's English spelling list.
 - After each move the storks take the longest of their words that the scraps can spell, breaking
   ties alphabetically, and repeat until there's none. A letter scores a point for each stork.
 - Their meal is previewed before the move. While none is coming, a feather marks each letter that
-  would finish a word. If a cut would make the shop sweep up, and that would feed them, the caption
-  lists both meals together. The bubble and the links' colors show just the cut's.
+  would finish a word.
+- If a chop would make the shop sweep up, both are previewed together. The bubble shows the whole
+  meal, with the cut's words first, and never asks for a letter. Each link and scrap is colored for
+  where it will end up, and none has a feather. The caption begins "With the sweep after it," and
+  lists that meal, or says that the storks go hungry.
 - The day ends when the counter is bare. Closing early sweeps what's left to the storks.
 - When a cut leaves links from which no order can be cut, even with a rescue that's left, the shop
-  sweeps up by itself. The cut is acted out, and then the sweep. The day ends just as it would with
-  Sweep up, and the shop never closes by itself while an order can be cut.
+  sweeps up by itself. The cut is acted out, and then the sweep, and the storks eat after each. The
+  day ends just as it would with Sweep up, and the shop never closes by itself while an order can be
+  cut.
 - Only a cut sets that off. A day that was saved with only the sweep left still waits for Sweep up,
   and so does one that's left like that by undoing a weeded word.
 - Undo of a sweep that was the only move left takes back the cut before it too, with any rescue.
@@ -113,9 +117,9 @@ one. A move is a cut or a sweep. The proofs don't rule out a crash or an endless
   rescued scrap is then in just one parcel, and never on the pavement or in a stork.
 - **Weeded words.** No new cut sells a word that's in weeded.txt, and that list never stops a saved
   cut from replaying.
-- **The preview.** A move parcels, drops and feeds just what its preview gave, and the day's saved
-  moves lead back to the same game. A cut's preview leaves out any sweep that the shop then makes by
-  itself, so the storks may eat more. The caption that warns of that meal is only tested.
+- **The preview.** By the time that you can move again or the day has ended, the storks have eaten
+  just the words that the preview gave, in that order, and every other letter is where it said. That
+  takes in any sweep that the shop makes by itself. The day's saved moves lead back to the same game.
 - **Sweeping up.** The shop never closes by itself while any cut would be accepted, with a rescue or
   without. When it does close, the day ends just as Sweep up would end it, with the same stars and
   rosette.
@@ -159,7 +163,10 @@ The rest is only tested:
   day. By hand, over 6,000 for each, that was 85% on Monday and at least 94% on the others.
 - Typing the champion's words as the page lists them wins by the champion's margin, on eight sausages.
 - Hints and their limit, feathers, and writing and reading a save.
-- After each event of a page test, a move that's being acted out is compared with its preview.
+- After each event of a page test, a move that's being acted out is compared with the game that it
+  led to.
+- Through five whole days, each letter's color before a chop is compared with where it ends up. The
+  bubble and the caption are read before four last cuts.
 - That the last cut is acted out before the shop's sweep.
 - Whether the champion's words say to sweep up, and that asking for them scrolls the list into sight
   in three windows.

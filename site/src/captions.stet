@@ -42,16 +42,18 @@ pub fn meal_text(game: Game, preview: Preview) -> Text {
     return "Pick or type its letters. Any that you skip will fall to the storks."
   }
 
+  words = preview.meal.words
+
+  // This is one sentence for both meals, since two can overflow the bar.
+  if preview.has_sweep {
+    if words.is_empty() { return "With the sweep after it, the storks go hungry." }
+    return "With the sweep after it, the storks eat {words_and_points(game, words)}."
+  }
+
   if preview.trimmings.is_empty() { return "Nothing falls, so the storks go hungry." }
   falling = preview.trimmings.size.with_noun("scrap falls", "scraps fall")
-  words = preview.meal.words
   if words.is_empty() { return "{falling}, but the storks can't spell anything yet." }
   "{falling}, and the storks eat {words_and_points(game, words)}."
-}
-
-// For a cut that would make the shop sweep up. It's one sentence, since two can overflow the bar.
-pub fn last_meals_text(game: Game, cut: Preview, sweep: Preview) -> Text {
-  "With the sweep after it, the storks eat {words_and_points(game, cut.meal.words + sweep.meal.words)}."
 }
 
 fn words_and_points(game: Game, words: [Word]) -> Text {

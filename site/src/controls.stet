@@ -1,5 +1,5 @@
 // The bar under the scene, which says what the next move would do and has its buttons.
-import ./captions { cut_text, last_meals_text, meal_text, result_text }
+import ./captions { cut_text, meal_text, result_text }
 import ./play
 import ./rules/week { first_seed }
 
@@ -43,11 +43,6 @@ fn outlook() -> Text {
 
     if play.stars < 3 { return goals() }
     return "That's three stars. The old butcher would be proud. Win by the champion's {play.champion.margin()} for a rosette."
-  }
-
-  // There's no press before this sweep, so its meal has to be previewed with the cut's.
-  if play.forced_sweep is some(sweep) and not sweep.preview.meal.words.is_empty() {
-    return last_meals_text(play.game, play.preview, sweep.preview)
   }
 
   if play.preview.uncut.size < play.game.sausage.size { return meal_text(play.game, play.preview) }

@@ -63,7 +63,8 @@ pub live move: Move = if @is_closing or not @can_pick {
   :cut(@picks)
 }
 
-pub live preview = @game.preview_turn(@move)
+// A word that's stopped can't be chopped, so no sweep would follow it.
+pub live preview = if @is_stopped { @game.preview(@move) } else { @game.preview_turn(@move) }
 
 live ends_in_scrap = @rescue is some(rescue) and @picks.all(pick => pick <= rescue.after)
 
@@ -77,25 +78,16 @@ pub live sale: Sale? = if @is_stopped {
 pub live is_ready =
   @playback is none and not @game.is_over() and (@move is :sweep or @sale is not none)
 
-// The sweep that the shop would make by itself, if the picked word were chopped.
-pub live forced_sweep: Playback? = if @sale is not none
-    and @game.after(@move) is some(next)
-    and next.has_only_the_sweep() {
-  Playback { before: next, preview: next.preview(:sweep), buyer: none }
-} else {
-  none
-}
-
 // Once a meal is coming, another letter could change all of it, so the preview takes over from
-// these.
-pub live cravings: List<Craving> = if @preview.meal.words.is_empty() {
+// these. Nor can another letter fall once the shop has swept up.
+pub live cravings: List<Craving> = if @preview.meal.words.is_empty() and not @preview.has_sweep {
   cravings_for(@preview.meal.leftovers)
 } else {
   []
 }
 
 // A proof can't follow live values, so each page test checks after each event that a move has led
-// to the game that its preview showed.
+// to the game that its playback shows.
 tested claim if @playback is some(playback) {
   @staged_game.counter == playback.preview.uncut
     and @staged_game.pavement == playback.preview.meal.leftovers
@@ -255,8 +247,15 @@ pub fn apply(change: Change, take seen: Week) -> Bool {
 
 pub fn make_move() {
   if not @is_ready { return }
-  var acts: List<Playback> = [Playback { before: @game, preview: @preview, buyer: @sale?.spot }]
-  if @forced_sweep is some(sweep) { acts.push(sweep) }
+
+  // A cut and the sweep after it are previewed together, but acted out one at a time.
+  var acts: List<Playback> = [
+    Playback { before: @game, preview: @game.preview(@move), buyer: @sale?.spot },
+  ]
+  if @preview.has_sweep and @game.after(@move) is some(next) {
+    acts.push(Playback { before: next, preview: next.preview(:sweep), buyer: none })
+  }
+
   if not apply(:make(@move), @showing) { return }
   if wants_stillness() { sound.make(:chop) } else { @playbacks = acts }
 }

@@ -85,6 +85,15 @@ test "the caption of a last cut gives its meal and the sweep's together" {
   if last == "il↓l" { expect pavement_of(tab) == "L P R" }
 }
 
+test "no sweep is previewed while a missing letter stops the last word" {
+  tab = open_still()
+  chop(tab, "hair")
+  spell(tab, "bedz")
+  expect outlook_of(tab) == "1 scrap falls, but the storks can't spell anything yet."
+  tab.press("backspace")
+  expect outlook_of(tab) == "With the sweep after it, the storks eat LOIN for 8."
+}
+
 test "Undo takes back just the sweep, if the shop was closed with an order left to cut" {
   set_time_limit(120s)
   tab = open_still()

@@ -32,6 +32,8 @@ pub data Preview {
   // All that the storks have to eat from.
   scraps: List<Link>,
   meal: Meal,
+  // Whether this takes in a sweep that the shop would make by itself, after the cut.
+  has_sweep: Bool = false,
 }
 
 // A word, and the spot of the customer who takes it.
@@ -368,7 +370,7 @@ pub spec fn after_turn(game: Game, move: Move) -> Game? {
   if next.counter.is_empty() or next.has_a_cut() { next } else { next.after(:sweep) }
 }
 
-// What the player is shown before a move.
+// What the player is shown before a move, which takes in any sweep that it would force.
 pub fn Game.preview_turn(self, move: Move) -> Preview {
   // By the time that the player can move again, every letter is where this put it.
   claim if after_turn(self, move) is some(end) {
@@ -379,7 +381,22 @@ pub fn Game.preview_turn(self, move: Move) -> Preview {
         == @parcels.flat_map(parcel => parcel.links) + result.chosen
   }
 
-  @preview(move)
+  claim result.has_sweep
+    == (@after(move) is some(next) and not next.counter.is_empty() and not next.has_a_cut())
+  claim result.has_sweep or identical(result, @preview(move))
+
+  cut = @preview(move)
+  next = @after(move) else return cut
+  if not next.has_only_the_sweep() { return cut }
+  meal = next.preview(:sweep).meal
+  Preview {
+    ..cut,
+    trimmings: cut.trimmings + cut.uncut,
+    uncut: [],
+    scraps: cut.scraps + cut.uncut,
+    meal: Meal { words: cut.meal.words + meal.words, leftovers: meal.leftovers },
+    has_sweep: true,
+  }
 }
 
 // Picks the earliest links that spell this text, which leaves the fewest trimmings.

@@ -1,4 +1,6 @@
 import ../rules/advice { cravings_for }
+import ../rules/days { Day, sausage_for }
+import ../rules/game { Preview }
 import ../rules/links { text_of }
 import ./layout { wide }
 
@@ -6,7 +8,10 @@ import ./layout { wide }
 fn read_bubble(sausage: Str) -> List<Text> {
   game = Game(sausage, 3)
   preview = game.preview(:cut([sausage.size - 1]))
-  cravings = cravings_for(preview.meal.leftovers)
+  read_thought(game, preview, cravings_for(preview.meal.leftovers))
+}
+
+fn read_thought(game: Game, preview: Preview, cravings: [Craving]) -> List<Text> {
   thought = thought_in(Frame { layout: wide, game, preview, cravings, buyer: none, time: 0.0 })
   [
     thought.heading,
@@ -31,4 +36,26 @@ test "the storks only ask for something to be dropped while nothing is about to 
 
   // These are the scraps of WATCH, on the first Friday.
   expect read_bubble("STTH") == ["", "We'll need more than that.", ""]
+}
+
+// Reads it while the last of these words is picked, with a scrap for its letter at `rescued`.
+fn read_last_bubble(day: Day, words: [Text], rescued: Int? = none) -> List<Text> {
+  var game = Game(sausage_for(day, 1).letters, day.storks)
+  for word in words[..words.size - 1] { game.play(:cut(game.find(word) else [])) }
+  last = words[words.size - 1]
+  move = if rescued is some(index) {
+    game.find_rescue(last, index) else panic("{last} isn't there")
+  } else {
+    :cut(game.find(last) else [])
+  }
+
+  read_thought(game, game.preview_turn(move), [])
+}
+
+test "before a last cut, it has the cut's words first, and the points for the sweep's too" {
+  expect read_last_bubble(:monday, ["HAIR", "BED"]) == ["OUR NEXT MEAL", "LOIN", "for 8 points"]
+  expect read_last_bubble(:monday, ["ORANGE", "VAN", "BRAVE", "HALL"])
+    == ["OUR NEXT MEAL", "MEATBALL", "and 2 more words, for 30 points"]
+  expect read_last_bubble(:thursday, ["POND", "ELF"], rescued: 1)
+    == ["OUR NEXT MEAL", "SOUR", "for 16 points"]
 }
