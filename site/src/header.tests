@@ -108,10 +108,36 @@ test "at any stage of any sausage, a slip on New sausage loses nothing, and the 
   }
 }
 
-test "Stuff another doesn't ask" {
-  tab = open_shop(saved: `{"rounds":[{"moves":["sweep"]},{},{},{},{}]}`)
+test "a second press on the last Chop loses nothing, since Stuff another asks first" {
+  set_time_limit(120s)
+  tab = open_shop()
+  tab.set_reduced_motion(each(false, true))
+  chop(tab, "meal")
+  spell(tab, "bed")
+  box = tab.bounding_box(css(".buttons .primary"))
+  tab.point_at(css(".buttons .primary"), box.width / 2.0, box.height / 2.0)
+  for _ in 0..2 {
+    tab.pointer_down()
+    tab.pointer_up()
+    wait(700ms)
+  }
+
+  expect verdict_of(tab) == "You lost to the storks, 16 to 48."
+  ended = saved_week(tab)
+  expect tab.is_visible("Start on a new sausage?")
+  tab.click("Cancel")
   tab.click("Stuff another")
-  expect tab.count(css("dialog")) == 0 and letter_counts(tab) == [40, 0, 0, 0]
+  expect tab.texts(css("dialog button")) == ["Cancel", "Start over"]
+  tab.click("Cancel")
+  expect saved_week(tab) == ended
+  tab.click("Undo")
+  expect tab.texts(css(".total")) == ["Your takings: 10", "Their score: 28"]
+  tab.click("Hint (3)")
+  tab.press("escape")
+  chop(tab, "bed")
+  tab.click("Stuff another")
+  tab.click("Start over")
+  expect letter_counts(tab) == [40, 0, 0, 0] and tab.is_enabled("Hint (3)")
   expect not tab.has_text(css("#counter p"), "A O R A N H G E")
 }
 
