@@ -1,7 +1,7 @@
 import unicode
 import ./champion { ChampionsWords }
 import ./controls { Controls }
-import ./header { Header }
+import ./header { Header, SausageQuestion }
 import ./ledger { Ledger }
 import ./play
 import ./sound
@@ -11,6 +11,10 @@ with sound.Speaker = sound.BrowserSpeaker {}
 
 // Only these three save anything. The first changes a round, by `Week.apply`.
 claim never uses Storage.set except [play.apply, play.go_to, sound.toggle]
+
+// No sausage is replaced without the player being asked.
+claim never uses play.stuff_another except [SausageQuestion]
+claim never uses play.go_back_to_first except [SausageQuestion]
 
 view Page() {
   <main class="light" on.keydown={press(event)}>

@@ -50,7 +50,7 @@ view DayButton(day: Day) {
   </button>
 }
 
-view SausageQuestion(seen: Week, on.close) {
+pub view SausageQuestion(seen: Week, on.close) {
   <dialog.AlertDialog
     aria-label="Start on a new sausage?"
     aria-describedby="stakes"

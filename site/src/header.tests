@@ -141,6 +141,25 @@ test "a second press on the last Chop loses nothing, since Stuff another asks fi
   expect not tab.has_text(css("#counter p"), "A O R A N H G E")
 }
 
+test "at any stage of a day, no one press in the bar replaces a sausage" {
+  set_time_limit(180s)
+  day = each(Day.monday, Day.friday)
+  solution = sausage_for(day, 7).solution
+  tab = open_shop()
+  for moves in [[], solution[..1].list(), [:sweep], solution] {
+    var week = Week { today: day, rounds: [Round { seed: 7 }; 5] }
+    week.round().moves = moves
+    tab.store(:local, "week", json.encode(week))
+    for label in tab.texts(css(".buttons button:enabled")) {
+      tab.store(:local, "week", json.encode(week))
+      tab.reload()
+      tab.click(label)
+      expect json.decode<Week>(saved_week(tab)).rounds.all(round => round.seed == 7)
+      tab.press("escape")
+    }
+  }
+}
+
 test "a saved move that the rules refuse doesn't block the next" {
   tab = open_shop()
   chop(tab, "orange van")
