@@ -54,9 +54,9 @@ Vim 9's English spelling list.
   margin earns two, and all of it earns three. Each day keeps its best.
 - Undo is free. Each try at a sausage has three hints, which look only one cut ahead and never use a
   rescue. Seeing the same one again is free.
-- Everyone starts with the same five sausages. New sausage always asks, and if the day isn't on its
-  first sausage, it also offers to go back to that one, uncut and with three hints. Stars are kept.
-  Stuff another, at the end of a day, doesn't ask.
+- Everyone starts with the same five sausages, and none is replaced without asking. New sausage and
+  Stuff another ask the same question. If the day isn't on its first sausage, that also offers to go
+  back to that one, uncut and with three hints. Stars are kept.
 - Tabs share the week. If one has missed another's change to the day, its next move, undo or hint
   isn't made, and it shows the newer game. The same goes for either way of replacing the sausage, if
   another tab has changed the game while the question was up.
@@ -142,7 +142,8 @@ one. That it always notices when there's none is only tested.
 
 The proofs cover the rules, up to `Week.apply`, and not the page around them. That the page shows the
 rules' answers, makes the move that you picked and saves the result is only tested. The compiler does
-check that it saves in just three places: to change a day's play, to switch days, and to mute.
+check that it saves in just three places: to change a day's play, to switch days, and to mute. It also
+checks that nothing but the question calls the code that deals a new sausage or goes back to the first.
 
 In site/src/scene, it's proved that drawing an order writes nothing but the name, length and price of
 the customer that it's given.
@@ -170,7 +171,8 @@ The rest is only tested:
 - That the last cut is acted out before the shop's sweep.
 - Whether the champion's words say to sweep up, and that asking for them scrolls the list into sight
   in three windows.
-- That New sausage asks, and what it offers.
+- That New sausage and Stuff another ask, and what they offer. At four stages of a day, no one press
+  in the bar replaces a sausage.
 - The keys can pick the same links as the mouse, and a word with a stray letter in it isn't sold.
 - What a save depends on is pinned: 25 sausages, the menu, the everyday words, the dictionary
   and two saved weeks, one of which sold a weeded word. So are 20 days that were saved before there

@@ -1,9 +1,10 @@
 import unicode
 import ./champion { ChampionsWords }
 import ./controls { Controls }
-import ./header { Header, SausageQuestion }
+import ./header { Header }
 import ./ledger { Ledger }
 import ./play
+import ./question { SausageQuestion }
 import ./sound
 import ./stage { Stage }
 
@@ -19,6 +20,7 @@ claim never uses play.go_back_to_first except [SausageQuestion]
 view Page() {
   <main class="light" on.keydown={press(event)}>
     <Header/>
+    <SausageQuestion/>
     <div class="shop">
       <Stage/>
       <Controls/>

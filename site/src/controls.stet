@@ -1,6 +1,7 @@
 // The bar under the scene, which says what the next move would do and has its buttons.
 import ./captions { cut_text, meal_text, result_text }
 import ./play
+import ./question
 import ./rules/week { first_seed }
 
 pub view Controls() {
@@ -80,7 +81,7 @@ view EndButtons() {
   if play.stars > 0 and play.day.next() is some(next) {
     <Button class="primary" on.press={play.go_to(next)}>"On to {next.title}"</Button>
   } else {
-    <Button class="primary" on.press={play.stuff_another(play.showing)}>"Stuff another"</Button>
+    <Button class="primary" on.press={question.ask()}>"Stuff another"</Button>
   }
 }
 
