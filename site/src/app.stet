@@ -1,6 +1,7 @@
 import unicode
 import ./champion { ChampionsWords }
 import ./controls { Controls }
+import ./dealing
 import ./header { Header }
 import ./ledger { Ledger }
 import ./play
@@ -8,6 +9,7 @@ import ./question { SausageQuestion }
 import ./sound
 import ./stage { Stage }
 
+with dealing.Lottery = dealing.BrowserLottery {}
 with sound.Speaker = sound.BrowserSpeaker {}
 
 // Only these three save anything. The first changes a round, by `Week.apply`.

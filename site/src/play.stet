@@ -1,5 +1,6 @@
 // The day that's being played, and the move that the player is lining up.
 import storage
+import ./dealing { Lottery }
 import ./rules/advice { Craving, cravings_for, hint_for }
 import ./rules/champion { champion_for }
 import ./rules/days { Day, sausage_for, stars_for }
@@ -284,7 +285,7 @@ pub fn go_to(other: Day) {
 
 pub fn try_again() { _ = apply(:restart(@seed), @showing) }
 
-pub fn stuff_another(seen: Week) { _ = apply(:restart(Random.below(1_000_000_000)), seen) }
+pub fn stuff_another(seen: Week) { _ = apply(:restart(Lottery.draw()), seen) }
 
 pub fn go_back_to_first(seen: Week) { _ = apply(:restart(first_seed), seen) }
 
