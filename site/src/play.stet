@@ -3,7 +3,7 @@ import storage
 import ./dealing { Lottery }
 import ./rules/advice { Craving, cravings_for, hint_for }
 import ./rules/champion { champion_for }
-import ./rules/days { Day, sausage_for, stars_for }
+import ./rules/days { Day, sausage_for, seed_to_deal, stars_for }
 import ./rules/game { Game, Move, Rescue, Sale }
 import ./rules/links { Link, text_of }
 import ./rules/week { Change, Week, first_seed }
@@ -285,7 +285,9 @@ pub fn go_to(other: Day) {
 
 pub fn try_again() { _ = apply(:restart(@seed), @showing) }
 
-pub fn stuff_another(seen: Week) { _ = apply(:restart(Lottery.draw()), seen) }
+pub fn stuff_another(seen: Week) {
+  _ = apply(:restart(seed_to_deal(seen.today, Lottery.draw())), seen)
+}
 
 pub fn go_back_to_first(seen: Week) { _ = apply(:restart(first_seed), seen) }
 

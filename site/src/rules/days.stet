@@ -3,7 +3,7 @@ import json { Json }
 import random { Rng }
 import ./customers { Line }
 import ./game { Game, Move }
-import ./words { everyday }
+import ./words { everyday, offensive }
 
 // `gristle` is how many stray letters go in for every hundred that belong to a word.
 pub table Day | title: Str  | links: Int | storks: Int | gristle: Int | news: Str {
@@ -38,6 +38,21 @@ pub fn sausage_for(day: Day, seed: Int) -> Sausage {
     if not game.is_over() { panic("the old butcher left links on the counter") }
     sausage.par = game.lead()
     if sausage.par >= least_par { return sausage }
+  }
+}
+
+// The seed of the sausage that's dealt for a draw.
+pub fn seed_to_deal(day: Day, draw: Int) -> Int {
+  claim is_fit_to_show(sausage_for(day, result).letters)
+  claim if is_fit_to_show(sausage_for(day, draw).letters) { result == draw }
+
+  draw
+}
+
+// No run of links, read forward, is a word on the list.
+spec fn is_fit_to_show(letters: [u8]) -> Bool {
+  every word in offensive {
+    every start in 0..=letters.size - word.size { letters[start..start + word.size] != word.bytes }
   }
 }
 

@@ -19,3 +19,23 @@ test "a replay stops at a move that's refused" {
 test "a draw earns no star" {
   expect [-3, 0, 1, 20, 21, 40, 41, 60].map(lead => stars_for(lead, 41)) == [0, 0, 1, 1, 2, 2, 3, 3]
 }
+
+// This reads the sausage as text, with none of the code that it checks.
+fn offenses_in(day: Day, seed: Int) -> List<Text> {
+  letters = sausage_for(day, seed).letters.utf8_lossy()
+  offensive.filter(word => letters.cut_text(word).1 is not none)
+}
+
+test "of 200 draws for each day, just those that spell something on the list are passed over" {
+  set_time_limit(120s)
+  day = Day.all[each(0..5)]
+  for draw in 0..200 {
+    seed = seed_to_deal(day, draw)
+    expect offenses_in(day, seed) == [] and (seed == draw) == offenses_in(day, draw).is_empty()
+  }
+}
+
+// Going back to one of these deals it whatever it spells.
+test "the first five sausages spell nothing on the list" {
+  expect Day.all.flat_map(day => offenses_in(day, 1)) == []
+}

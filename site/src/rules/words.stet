@@ -4,6 +4,7 @@ const menu_text: Str = embed "../words/menu.txt"
 const everyday_text: Str = embed "../words/everyday.txt"
 const dictionary_text: Str = embed "../words/dictionary.txt"
 const weeded_text: Str = embed "../words/weeded.txt"
+const offensive_text: Str = embed "../words/offensive.txt"
 
 // The only words that the storks know.
 pub const menu: List<Text> = list_words(menu_text)
@@ -13,6 +14,9 @@ pub const everyday: List<Text> = list_words(everyday_text)
 
 // The dictionary's slurs and abbreviations, as far as they've been found by hand.
 pub const weeded: List<Text> = list_words(weeded_text)
+
+// Slurs and obscenities that a new sausage mustn't spell. This too is made by hand.
+pub const offensive: List<Text> = list_words(offensive_text)
 
 fn list_words(text: Str) -> List<Text> {
   var found = List<Text>()

@@ -47,6 +47,11 @@ test "customers take a word that has a harmless sense, and the five that the own
   expect list_words(taken).filter(word => not is_word(word)) == []
 }
 
+test "the offensive words are in capitals, and have the six that the owner asked for" {
+  expect offensive.all(word => word.bytes.all(letter => letter is 'A'..='Z'))
+  expect list_words("COON FAG KIKE WOP SLUT TWAT").all(word => offensive.has(word))
+}
+
 test "customers take every everyday word" {
   known = Set.of(list_words(dictionary_text))
   expect everyday.filter(word => not known.has(word)) == []
