@@ -57,6 +57,10 @@ Vim 9's English spelling list.
 - Everyone starts with the same five sausages, and none is replaced without asking. New sausage and
   Stuff another ask the same question. If the day isn't on its first sausage, that also offers to go
   back to that one, uncut and with three hints. Stars are kept.
+- Starting over never deals a sausage whose consecutive links, read forward, spell a word on a short
+  list of slurs and obscenities, even inside a harmless word. It quietly deals another. The list is
+  made by hand, and may miss some. Every seed keeps its letters, so a day that was saved on such a
+  sausage stays on it, even for another try.
 - Tabs share the week. If one has missed another's change to the day, its next move, undo or hint
   isn't made, and it shows the newer game. The same goes for either way of replacing the sausage, if
   another tab has changed the game while the question was up.
@@ -133,6 +137,9 @@ one. A move is a cut or a sweep. The proofs don't rule out a crash or an endless
   earns them, and nothing else changes a day's best.
 - **Rosettes.** A move that ends the day with at least the champion's margin earns one. Nothing else
   gives one, or takes one away.
+- **New sausages.** The sausage that's chosen for a draw has no word of offensive.txt in consecutive
+  links, and a draw that has none is dealt as it fell. That Start over deals that sausage, and that
+  the first five have no such word, is only tested.
 - **Days and tabs.** A move, an undo, a hint or starting over never touches another day, and is
   refused if the day has changed since the player saw it. Starting over clears the moves, and gives
   back three hints.
@@ -209,7 +216,8 @@ some abbreviations and slurs, with its usual British spellings and a few additio
 those of its words that customers refuse. A save holds only seeds and moves, so changing the first two
 lists or how a sausage is stuffed, or taking a word out of the dictionary, changes the days that
 people have under way. rules/saves.tests or rules/words.tests then fails. To weed a word, add it to
-weeded.txt and leave it in the dictionary.
+weeded.txt and leave it in the dictionary. offensive.txt has what a new sausage mustn't spell, and no
+save depends on it.
 
 The page from before rescues can't read a week that has one, and drops rosettes when it saves. That
 matters after a rollback, or in a tab that's been open since then.

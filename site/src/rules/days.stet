@@ -41,12 +41,21 @@ pub fn sausage_for(day: Day, seed: Int) -> Sausage {
   }
 }
 
-// The seed of the sausage that's dealt for a draw.
+// The seed of the sausage that's dealt for a draw. An offensive one is passed over here, and not as
+// it's stuffed, since a saved day needs its seed to keep its letters.
 pub fn seed_to_deal(day: Day, draw: Int) -> Int {
   claim is_fit_to_show(sausage_for(day, result).letters)
   claim if is_fit_to_show(sausage_for(day, draw).letters) { result == draw }
 
-  draw
+  var seed = draw
+  while is_offensive(sausage_for(day, seed).letters) { seed += 1 }
+  seed
+}
+
+fn is_offensive(letters: [u8]) -> Bool {
+  claim result == not is_fit_to_show(letters)
+
+  offensive.any(word => letters.contains(word))
 }
 
 // No run of links, read forward, is a word on the list.
