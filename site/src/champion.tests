@@ -173,3 +173,45 @@ test "the page doesn't scroll if the words fit, or when they come back with thei
   tab.click("Monday, 3 stars")
   expect tab.bounding_box(css("main > header")).y == 0.0 and room_below_list(tab, 667) < 0.0
 }
+
+const ask_butcher = "How the old butcher cut it"
+
+// Closes the shop at once, and opens the old butcher's words.
+fn open_answer(day: Day, seed: Int) -> BrowserTab {
+  var week = Week { today: day }
+  week.round() = Round { seed, moves: [:sweep] }
+  tab = open_still(saved: json.encode(week))
+  tab.click(ask_butcher)
+  tab
+}
+
+test "the old butcher's words say where he takes a later link" {
+  set_time_limit(120s)
+  tab = open_answer(:friday, 1)
+  expect tab.has_text(css(".answer"), "skip 1 E before its last letter, with →")
+  expect tab.texts(css(".answer b"))
+    == ["WATCH", "WINDOW", "PIG", "FROST", "JUNGLE", "LETTUCE", "TULIP"]
+  expect tab.texts(css(".answer li:has(small) b")) == ["LETTUCE"]
+  expect tab.has_text(css(".answer p"), " 121 to 70.")
+  tab.click("Try again")
+  chop(tab, "watch window pig frost jungle")
+  spell(tab, "lettuce")
+  for key in ["right", "enter"] { tab.press(key) }
+  chop(tab, "tulip")
+  expect verdict_of(tab) == "You beat the storks, 121 to 70!" and tab.is_visible("Friday, 3 stars")
+}
+
+test "the old butcher's words say to sweep up only if the shop would still be open" {
+  set_time_limit(120s)
+  (day, words, ending) = each(
+    (Day.tuesday, "TIDE WIG WEATHER LAKE PEN LIBRARY FOAM", "Then sweep up, to win 98 to 39."),
+    (
+      Day.monday,
+      "ORANGE VAN BRAVE HAMMER HAIR BED",
+      "The shop then closes by itself, and you win 79 to 10.",
+    ),
+  )
+  tab = open_answer(day, 1)
+  expect tab.has_text(css(".answer p"), ending)
+  expect tab.texts(css(".answer li")).join(" ") == words
+}
