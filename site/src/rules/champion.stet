@@ -1,15 +1,24 @@
 // The lead that earns a rosette, and a way to win by it.
-import ./days { Day, Sausage }
+import ./days { Day, Sausage, replay }
 import ./game { Game }
 import ./planner { plan_for }
 import ./steps { Step, follow, steps_for }
 
-// `game` is how the day ends, once the steps have been followed.
-pub data Champion { steps: List<Step>, game: Game }
+// The words that someone cuts from `start`, as they're listed for the player. `game` has the score
+// that's given for them.
+pub type Walkthrough { start: Game, pub readonly steps: List<Step>, pub readonly game: Game }
+  // Cutting them as listed ends the day in just that game.
+  claim identical(follow(@start, @steps), some(@game))
 
-pub fn Champion.margin(self) -> Int { @game.lead() }
+pub fn Walkthrough.margin(self) -> Int { @game.lead() }
 
-pub fn champion_for(day: Day, sausage: Sausage) -> Champion {
+pub fn old_butcher_for(day: Day, sausage: Sausage) -> Walkthrough {
+  game = replay(day, sausage.letters, sausage.solution)
+  steps = game.parcels.map(word => Step { word: word.text })
+  Walkthrough { start: Game(sausage.letters, day.storks), steps, game }
+}
+
+pub fn champion_for(day: Day, sausage: Sausage) -> Walkthrough {
   // Every rosette can be won, by following the steps that are shown.
   claim identical(follow(Game(sausage.letters, day.storks), result.steps), some(result.game))
   claim result.game.counter.is_empty() and result.margin() >= sausage.par
@@ -23,7 +32,7 @@ pub fn champion_for(day: Day, sausage: Sausage) -> Champion {
   winning_by(sausage.par, start, his) else panic("the old butcher's steps fall short of his cuts")
 }
 
-fn winning_by(least: Int, start: Game, steps: [Step]) -> Champion? {
+fn winning_by(least: Int, start: Game, steps: [Step]) -> Walkthrough? {
   game = try follow(start, steps)
-  if game.lead() >= least { Champion { steps, game } } else { none }
+  if game.lead() >= least { Walkthrough { start, steps, game } } else { none }
 }
