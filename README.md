@@ -102,6 +102,8 @@ Vim 9's English spelling list.
 - Cutting them as shown wins by exactly the champion's margin. Each letter is its nearest link, as
   typing picks it, unless it's marked as rescued or a note says that it's further along. They say to
   sweep up only if the shop would still be open after the last of them.
+- The old butcher's words are offered whenever a day has ended, with the same notes. Cutting them as
+  shown ends with the score that's given for them, which earns three stars.
 
 ## What's proved, and what's tested
 
@@ -155,12 +157,14 @@ checks that nothing but the question calls the code that deals a new sausage or 
 In site/src/scene, it's proved that drawing an order writes nothing but the name, length and price of
 the customer that it's given.
 
-Two rules are checked as the page runs:
+Three rules are checked as the page runs:
 
 - **A sausage can be won.** The old butcher's cuts are played each time one is stuffed.
 - **The champion's margin can be reached,** and is no less than the old butcher's. The champion's
   words are played by the rules each time, with a sweep of any rest, and the lead that they end with
   is the margin. The code that plays them is only tested.
+- **A list of words gives its score.** The champion's and the old butcher's are both played as they're
+  listed, notes included, and the score that's shown is the one that they end with.
 
 The rest is only tested:
 
@@ -170,14 +174,16 @@ The rest is only tested:
 - The champion uses everyday words, and beats the old butcher on at least 30 of 40 sausages for each
   day. By hand, over 6,000 for each, that was 85% on Monday and at least 94% on the others.
 - Typing the champion's words as the page lists them wins by the champion's margin, on eight sausages.
+  Typing the old butcher's gives his score on seven. On 1,000, his list has the words and both scores
+  of the cuts that he made.
 - Hints and their limit, feathers, and writing and reading a save.
 - After each event of a page test, a move that's being acted out is compared with the game that it
   led to.
 - Through five whole days, each letter's color before a chop is compared with where it ends up. The
   bubble and the caption are read before four last cuts.
 - That the last cut is acted out before the shop's sweep.
-- Whether the champion's words say to sweep up, and that asking for them scrolls the list into sight
-  in three windows.
+- Whether either list says to sweep up, and that asking for the champion's scrolls it into sight in
+  three windows.
 - That New sausage and Stuff another ask, and what they offer. At four stages of a day, no one press
   in the bar replaces a sausage.
 - The keys can pick the same links as the mouse, and a word with a stray letter in it isn't sold.

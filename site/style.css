@@ -102,11 +102,11 @@ canvas.pointing { cursor: pointer }
 
 .answer, .champion { padding-inline: 1.1rem; border: 0; color: #dccbbb }
 /* A scroll stops on a whole pixel, which without a margin can clip the last row. */
-.champion ol { display: flex; flex-wrap: wrap; gap: 0.5rem 2.5rem; margin: 0.25rem 0 0.5rem; scroll-margin: 0.25rem }
-.champion li { margin: 0 }
-.champion b { color: var(--cream); font: 700 1.1rem var(--font-heading); letter-spacing: 0.05em }
-.champion mark { margin-inline: 0.1em; padding-inline: 0.25em; border: 2px solid #17794a; border-radius: 0.6em; background: #ffd75e; color: #2b2024 }
-.champion small { display: block; color: var(--gold) }
+.steps { display: flex; flex-wrap: wrap; gap: 0.5rem 2.5rem; margin: 0.25rem 0 0.5rem; scroll-margin: 0.25rem }
+.steps li { margin: 0 }
+.steps b { color: var(--cream); font: 700 1.1rem var(--font-heading); letter-spacing: 0.05em }
+.steps mark { margin-inline: 0.1em; padding-inline: 0.25em; border: 2px solid #17794a; border-radius: 0.6em; background: #ffd75e; color: #2b2024 }
+.steps small { display: block; color: var(--gold) }
 
 dialog { background: var(--cream) }
 .help { width: min(40rem, 100% - 1rem); max-width: none }

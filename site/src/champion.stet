@@ -1,8 +1,7 @@
 // The champion's words, for a player who has earned three stars.
 import ./play
 import ./rules/days { Day }
-import ./rules/game { Game }
-import ./rules/steps { Step, leaves_shop_open }
+import ./steps { Steps }
 
 pub view ChampionsWords() {
   // The day and seed of the sausage that they were asked for. They stay up while it's tried again.
@@ -20,7 +19,7 @@ pub view ChampionsWords() {
       >
         "How the champion cut it"
       </summary>
-      if @is_open { <Steps/> }
+      if @is_open { <Steps id="champions-words" way={play.champion}/> }
     </details>
   }
 }
@@ -31,40 +30,4 @@ action bring_into_sight() {
 
   await next_draw()
   Window.scroll_into_view("champions-words")
-}
-
-view Steps() {
-  end = play.champion.game
-
-  <ol id="champions-words">
-    for i, step in play.champion.steps key i { <StepItem step={step}/> }
-  </ol>
-  <p>
-    "Take the nearest link for each letter, as typing does. {ending()} {end.takings()} to {end.stork_score()}."
-  </p>
-}
-
-fn ending() -> Str {
-  if not play.champion.game.was_swept() { return "That sells out, and wins" }
-  start = Game(play.sausage.letters, play.day.storks)
-  if leaves_shop_open(start, play.champion.steps) { return "Then sweep up, to win" }
-  "The shop then closes by itself, and you win"
-}
-
-view StepItem(step: Step) {
-  word = step.word
-
-  <li>
-    match step.twist {
-      :plain => <b>{word}</b>
-      :rescue(index) => {
-        <b><span>{word[..index]}</span><mark>{word[index..=index]}</mark>{word[index + 1..]}</b>
-        <small>"rescue the {word[index..=index]}"</small>
-      }
-      :slide(times) => {
-        <b>{word}</b>
-        <small>"skip {times} {word[word.size - 1..]} before its last letter, with →"</small>
-      }
-    }
-  </li>
 }

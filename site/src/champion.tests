@@ -1,4 +1,4 @@
-// The champion's margin, and the rosette for matching it.
+// The champion's margin, the rosette for matching it, and the champion's and old butcher's words.
 import json
 import test_tabs { BrowserTab, css }
 import ./rules/days { Day, sausage_for }
@@ -15,28 +15,41 @@ fn open_still(saved: Str? = none) -> BrowserTab {
 
 const ask = "How the champion cut it"
 
-// Plays a day by the champion's words, going by nothing but what the page shows.
-fn cut_as_shown(tab: BrowserTab) {
-  for number in 1..=tab.count(css(".champion li")) {
-    item = ".champion li:nth-child({number})"
-    var keys = tab.texts(css("{item} b")).join("")
+// How to follow a list of words, going by nothing but what the page shows.
+data Directions { words: List<(Text, Int)>, sweeps_up: Bool }
+
+fn directions_in(tab: BrowserTab, list: Str) -> Directions {
+  words = List.filled_by(tab.count(css("{list} li")), index => {
+    item = "{list} li:nth-child({index + 1})"
+    var keys = tab.texts(css("{item} b")).join(""), skips = 0
     if tab.count(css("{item} mark")) == 1 {
       end = tab.texts(css("{item} span, {item} mark")).join("").size
       keys = "{keys[..end]}↓{keys[end..]}"
     }
 
-    spell(tab, keys.lower_ascii())
     if tab.texts(css("{item} small")).join("").words().list() is ["skip", times, ..] {
-      for _ in 0..(times.to_int() else panic("{times} isn't a number")) { tab.press("right") }
+      skips = times.to_int() else panic("{times} isn't a number")
     }
 
+    (keys.lower_ascii(), skips)
+  })
+
+  Directions { words, sweeps_up: tab.has_text(css("{list} p"), "sweep up") }
+}
+
+fn cut_by(tab: BrowserTab, directions: Directions) {
+  for (keys, skips) in directions.words {
+    spell(tab, keys)
+    for _ in 0..skips { tab.press("right") }
     tab.press("enter")
   }
 
-  if not tab.has_text(css(".champion p"), "sweep up") { return }
+  if not directions.sweeps_up { return }
   tab.click("Close shop")
   tab.click("Sweep up")
 }
+
+fn cut_as_shown(tab: BrowserTab) { cut_by(tab, directions_in(tab, ".champion")) }
 
 test "the champion's margin is shown with the stars' goals" {
   tab = open_shop(saved: `{"today":"tuesday"}`)
@@ -214,4 +227,25 @@ test "the old butcher's words say to sweep up only if the shop would still be op
   tab = open_answer(day, 1)
   expect tab.has_text(css(".answer p"), ending)
   expect tab.texts(css(".answer li")).join(" ") == words
+}
+
+// His list goes with the ended day, so it's read before Try again.
+test "cutting the old butcher's words as shown ends with the score that's given for them" {
+  set_time_limit(300s)
+  (day, seed) = each(
+    (Day.monday, 1),
+    (Day.tuesday, 1),
+    (Day.wednesday, 1),
+    (Day.thursday, 1),
+    (Day.friday, 1),
+    (Day.monday, 2915),
+    (Day.friday, 1917),
+  )
+  tab = open_answer(day, seed)
+  (directions, given) = (directions_in(tab, ".answer"), tab.texts(css(".answer p")).join(""))
+  tab.click("Try again")
+  cut_by(tab, directions)
+  score = verdict_of(tab).strip_prefix("You beat the storks, ") else panic("the day wasn't won")
+  expect given.ends_with(" {score.replace("!", ".")}")
+    and outlook_of(tab).starts_with("That's three stars")
 }

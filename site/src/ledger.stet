@@ -1,8 +1,9 @@
 // Accounts for every letter of the sausage, in words.
-import ./captions { in_a_list, rescues_text, spelled_out }
+import ./captions { rescues_text, spelled_out }
 import ./play
 import ./rules/champion { old_butcher_for }
 import ./rules/customers { price_of }
+import ./steps { Steps }
 
 pub view Ledger() {
   game = play.game
@@ -36,12 +37,9 @@ pub view Ledger() {
 }
 
 view Answer() {
-  his = old_butcher_for(play.day, play.sausage)
-  words = in_a_list(his.steps.map(step => step.word), "and")
-
   <details class="answer">
     <summary>"How the old butcher cut it"</summary>
-    <p>"He sold {words}, and won {his.game.takings()} to {his.game.stork_score()}."</p>
+    <Steps way={old_butcher_for(play.day, play.sausage)}/>
   </details>
 }
 

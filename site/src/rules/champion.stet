@@ -1,21 +1,25 @@
-// The lead that earns a rosette, and a way to win by it.
-import ./days { Day, Sausage, replay }
+// The old butcher's way to win, and the champion's, whose lead earns a rosette.
+import ./days { Day, Sausage }
 import ./game { Game }
 import ./planner { plan_for }
 import ./steps { Step, follow, steps_for }
 
 // The words that someone cuts from `start`, as they're listed for the player. `game` has the score
 // that's given for them.
-pub type Walkthrough { start: Game, pub readonly steps: List<Step>, pub readonly game: Game }
+pub type Walkthrough {
+  pub readonly start: Game,
+  pub readonly steps: List<Step>,
+  pub readonly game: Game,
+}
   // Cutting them as listed ends the day in just that game.
   claim identical(follow(@start, @steps), some(@game))
 
 pub fn Walkthrough.margin(self) -> Int { @game.lead() }
 
 pub fn old_butcher_for(day: Day, sausage: Sausage) -> Walkthrough {
-  game = replay(day, sausage.letters, sausage.solution)
-  steps = game.parcels.map(word => Step { word: word.text })
-  Walkthrough { start: Game(sausage.letters, day.storks), steps, game }
+  start = Game(sausage.letters, day.storks)
+  his = steps_for(start, sausage.solution) else panic("one of the old butcher's cuts was refused")
+  winning_by(sausage.par, start, his) else panic("the old butcher's steps fall short of his cuts")
 }
 
 pub fn champion_for(day: Day, sausage: Sausage) -> Walkthrough {
@@ -28,8 +32,7 @@ pub fn champion_for(day: Day, sausage: Sausage) -> Walkthrough {
   if winning_by(sausage.par, start, planned) is some(champion) { return champion }
 
   // The planner falls short of the old butcher on about one sausage in 4,000.
-  his = steps_for(start, sausage.solution) else panic("one of the old butcher's cuts was refused")
-  winning_by(sausage.par, start, his) else panic("the old butcher's steps fall short of his cuts")
+  old_butcher_for(day, sausage)
 }
 
 fn winning_by(least: Int, start: Game, steps: [Step]) -> Walkthrough? {
