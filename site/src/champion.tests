@@ -152,6 +152,23 @@ test "the champion's words are only offered once the day has ended with three st
   expect not tab.is_visible(ask)
 }
 
+test "asking for one day's champion's words leaves another day's up" {
+  set_time_limit(180s)
+  tab = open_still(saved: `{"today":"wednesday"}`)
+  chop(tab, "shade pot parcel bake bee storm↓ mi↓nt ladder p↓ie")
+  tab.click("Monday, 0 stars")
+  chop(tab, "orange van brave hammer hair bed")
+  for label in [ask, "Try again"] { tab.click(label) }
+  chop(tab, "orange")
+  for label in ["Wednesday, 3 stars and a rosette", ask, "Monday, 3 stars"] { tab.click(label) }
+  expect tab.texts(css(".champion b")).join(" ") == "ORANGE VAN BEAR HAMMER PEARL BED HILL"
+  tab.click(ask)
+  expect not tab.is_visible(ask)
+  tab.click("Wednesday, 3 stars and a rosette")
+  expect tab.texts(css(".champion b")).join(" ")
+    == "SHADE POT PARCEL BAKE BEE STORM MINT LADDER PIE"
+}
+
 // How far the end of the champion's list is above the bottom of a window this high.
 fn room_below_list(tab: BrowserTab, height: Int) -> F64 {
   list = tab.bounding_box(css(".champion ol"))
