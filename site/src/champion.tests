@@ -1,5 +1,6 @@
 // The champion's margin, the rosette for matching it, and the champion's and old butcher's words.
 import json
+import random
 import test_tabs { BrowserTab, css }
 import ./rules/days { Day, sausage_for }
 import ./rules/week { Round, Week }
@@ -167,6 +168,28 @@ test "asking for one day's champion's words leaves another day's up" {
   tab.click("Wednesday, 3 stars and a rosette")
   expect tab.texts(css(".champion b")).join(" ")
     == "SHADE POT PARCEL BAKE BEE STORM MINT LADDER PIE"
+}
+
+// Two days share a seed, and two seeds share a day.
+const sausages: List<(Day, Int)> = [(:monday, 1), (:monday, 2), (:tuesday, 1)]
+
+test "whatever is opened or closed elsewhere, a sausage's words are up from asking until closing" {
+  set_time_limit(240s)
+  var rng = random.new(each(0..3)), are_up = [false; 3]
+  tab = open_still()
+  for _ in 0..15 {
+    (which, is_won) = (rng.below(3), rng.below(3) > 0)
+    (day, seed) = sausages[which]
+    var week = Week { today: day }
+    week.round() = Round { seed, moves: if is_won { sausage_for(day, seed).solution } else { [] } }
+    tab.store(:local, "week", json.encode(week))
+    expect tab.is_visible(css(".champion ol")) == are_up[which]
+    expect tab.is_visible(ask) == (are_up[which] or is_won)
+    if tab.is_visible(ask) and rng.below(3) > 0 {
+      tab.click(ask)
+      are_up[which] = not are_up[which]
+    }
+  }
 }
 
 // How far the end of the champion's list is above the bottom of a window this high.
