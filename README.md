@@ -96,9 +96,9 @@ Vim 9's English spelling list.
   butcher's. It may not be the best possible. It's shown wherever the stars' goals are.
 - A move that ends the day with at least that lead earns a rosette, which is kept as stars are. A day
   that ended before there were rosettes has none until its last move is made again.
-- After a day ends with three stars, you can ask for the champion's words. They stay up while you try
-  that sausage again, until you close them or reload. Asking scrolls the page just far enough to show
-  the whole list.
+- After a day ends with three stars, you can ask for the champion's words. They stay up for that
+  sausage until you close them or reload, even while you try it again, and whatever you do on other
+  days. Asking scrolls the page just far enough to show the whole list.
 - Cutting them as shown wins by exactly the champion's margin. Each letter is its nearest link, as
   typing picks it, unless it's marked as rescued or a note says that it's further along. They say to
   sweep up only if the shop would still be open after the last of them.
@@ -184,6 +184,7 @@ The rest is only tested:
 - That the last cut is acted out before the shop's sweep.
 - Whether either list says to sweep up, and that asking for the champion's scrolls it into sight in
   three windows.
+- Each sausage's champion's words stay up, whatever is opened or closed for another.
 - That New sausage and Stuff another ask, and what they offer. At four stages of a day, no one press
   in the bar replaces a sausage.
 - The keys can pick the same links as the mouse, and a word with a stray letter in it isn't sold.

@@ -4,17 +4,22 @@ import ./rules/days { Day }
 import ./steps { Steps }
 
 pub view ChampionsWords() {
-  // The day and seed of the sausage that they were asked for. They stay up while it's tried again.
-  var asked_for: (Day, Int)? = none
-  live is_open = @asked_for == (play.day, play.seed)
+  // The day and seed of each sausage whose words are up. They stay up while it's tried again.
+  var asked_for = Set<(Day, Int)>()
+  live sausage = (play.day, play.seed)
+  live is_open = @asked_for.has(@sausage)
 
   if @is_open or (play.game.is_over() and play.stars == 3) {
     <details class="champion" open={@is_open}>
       <summary
         on.click={
           event.prevent_default()
-          @asked_for = if @is_open { none } else { (play.day, play.seed) }
-          if @is_open { bring_into_sight() }
+          if @is_open {
+            _ = @asked_for.swap_remove(@sausage)
+          } else {
+            _ = @asked_for.add(@sausage)
+            bring_into_sight()
+          }
         }
       >
         "How the champion cut it"
