@@ -381,6 +381,13 @@ pub fn Game.preview_turn(self, move: Move) -> Preview {
         == @parcels.flat_map(parcel => parcel.links) + result.chosen
   }
 
+  // The page draws the counter from these three lists, so none of its links is left out.
+  claim every link: Link {
+    result.chosen.count_of(link) + result.trimmings.count_of(link) + result.uncut.count_of(link)
+      == @counter.count_of(link) + Int(result.rescued == link)
+  }
+
+  // It only differs from the move's own preview if no order could be cut from what that leaves.
   claim result.has_sweep
     == (@after(move) is some(next) and not next.counter.is_empty() and not next.has_a_cut())
   claim result.has_sweep or identical(result, @preview(move))
