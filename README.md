@@ -23,10 +23,11 @@ Vim 9's English spelling list.
 - Every letter is in exactly one place: the counter, a parcel, the pavement or a stork.
 - A word reads along the sausage, and may skip letters. All that it skips, before it or inside it,
   falls to the pavement.
-- Typing a word and pressing Enter never sells it with a letter left out. A letter that isn't further
-  along, even one such as É, stops the word: its notice stays, later letters pick nothing, and nothing
-  can be chopped. Backspace takes back just that letter, and anything else that changes or puts back
-  the picks ends the stop too. Like any letter, it calls off Close shop.
+- Typing a word and pressing Enter never sells it with a letter left out, unless that letter was typed
+  with Alt or Ctrl+Alt. A letter that isn't further along, even one such as É, stops the word: its
+  notice stays, later letters pick nothing, and nothing can be chopped. Backspace takes back just that
+  letter, and anything else that changes or puts back the picks ends the stop too. Like any letter, it
+  calls off Close shop.
 - Three of five customers are at the counter. They order 3, 4, 5, 6 and 7 letters, and pay 6, 10,
   15, 21 and 28. Whoever is served goes to the back of the line.
 - Customers refuse slurs and abbreviations like any unknown word, and these don't keep the shop open.
@@ -104,6 +105,14 @@ Vim 9's English spelling list.
   sweep up only if the shop would still be open after the last of them.
 - The old butcher's words are offered whenever a day has ended, with the same notes. Cutting them as
   shown ends with the score that's given for them, which earns three stars.
+
+## Limits
+
+- A letter that's typed with Alt or Ctrl+Alt is ignored, so PATÉ typed that way sells PAT.
+- After a click on the caption or the page's margin, Enter doesn't chop until a letter is typed.
+- After a day's end, a second press on the right of Undo can land on Hint.
+- At 1024 by 600 with a touch screen, the buttons need a scroll.
+- The old butcher's list goes away on Try again.
 
 ## What's proved, and what's tested
 
