@@ -1,50 +1,38 @@
 // The champion's margin, the rosette for matching it, and the champion's and old butcher's words.
-import json
 import random
 import test_tabs { BrowserTab, css }
 import ./rules/days { Day, sausage_for }
 import ./rules/week { Round, Week }
-import ./helpers { chop, open_shop, outlook_of, saved_week, spell, verdict_of }
+import ./helpers { chop, open_shop, open_still, outlook_of, saved_week, spell, verdict_of, week_on }
 
 with test_tabs
-
-fn open_still(saved: Str? = none) -> BrowserTab {
-  tab = open_shop(saved: saved)
-  tab.set_reduced_motion(true)
-  tab
-}
 
 const ask = "How the champion cut it"
 
 // How to follow a list of words, going by nothing but what the page shows.
-data Directions { words: List<(Text, Int)>, sweeps_up: Bool }
+data Directions { words: List<Text>, sweeps_up: Bool }
 
 fn directions_in(tab: BrowserTab, list: Str) -> Directions {
   words = List.filled_by(tab.count(css("{list} li")), index => {
     item = "{list} li:nth-child({index + 1})"
-    var keys = tab.texts(css("{item} b")).join(""), skips = 0
+    var keys = tab.texts(css("{item} b")).join("")
     if tab.count(css("{item} mark")) == 1 {
       end = tab.texts(css("{item} span, {item} mark")).join("").size
       keys = "{keys[..end]}↓{keys[end..]}"
     }
 
     if tab.texts(css("{item} small")).join("").words().list() is ["skip", times, ..] {
-      skips = times.to_int() else panic("{times} isn't a number")
+      keys += "→".repeat(times.to_int() else panic("{times} isn't a number"))
     }
 
-    (keys.lower_ascii(), skips)
+    keys.lower_ascii()
   })
 
   Directions { words, sweeps_up: tab.has_text(css("{list} p"), "sweep up") }
 }
 
 fn cut_by(tab: BrowserTab, directions: Directions) {
-  for (keys, skips) in directions.words {
-    spell(tab, keys)
-    for _ in 0..skips { tab.press("right") }
-    tab.press("enter")
-  }
-
+  chop(tab, directions.words.join(" "))
   if not directions.sweeps_up { return }
   tab.click("Close shop")
   tab.click("Sweep up")
@@ -93,10 +81,8 @@ test "a day that was saved with the lead but no rosette earns it when its last m
 }
 
 // The old butcher's cuts have earned three stars.
-fn open_won(day: Day, seed: Int) -> BrowserTab {
-  var week = Week { today: day }
-  week.round() = Round { seed, moves: sausage_for(day, seed).solution, best: 3 }
-  open_still(saved: json.encode(week))
+fn won_week(day: Day, seed: Int) -> Text {
+  week_on(day, round: Round { seed, moves: sausage_for(day, seed).solution, best: 3 })
 }
 
 test "the champion's words say to sweep up only if the shop would still be open" {
@@ -106,7 +92,7 @@ test "the champion's words say to sweep up only if the shop would still be open"
     (Day.wednesday, 1, "The shop then closes by itself, and you win"),
     (Day.monday, 0, "Then sweep up, to win"),
   )
-  tab = open_won(day, seed)
+  tab = open_still(saved: won_week(day, seed))
   tab.click(ask)
   expect tab.has_text(css(".champion p"), "as typing does. {ending} ")
 }
@@ -124,7 +110,7 @@ test "cutting the champion's words as shown wins by just the champion's margin" 
     (Day.monday, 2915),
     (Day.friday, 1917),
   )
-  tab = open_won(day, seed)
+  tab = open_still(saved: won_week(day, seed))
   tab.click(ask)
   tab.click("Try again")
   goals = outlook_of(tab)
@@ -180,9 +166,8 @@ test "whatever is opened or closed elsewhere, a sausage's words are up from aski
   for _ in 0..15 {
     (which, is_won) = (rng.below(3), rng.below(3) > 0)
     (day, seed) = sausages[which]
-    var week = Week { today: day }
-    week.round() = Round { seed, moves: if is_won { sausage_for(day, seed).solution } else { [] } }
-    tab.store(:local, "week", json.encode(week))
+    round = Round { seed, moves: if is_won { sausage_for(day, seed).solution } else { [] } }
+    tab.store(:local, "week", week_on(day, round: round))
     expect tab.is_visible(css(".champion ol")) == are_up[which]
     expect tab.is_visible(ask) == (are_up[which] or is_won)
     if tab.is_visible(ask) and rng.below(3) > 0 {
@@ -217,7 +202,7 @@ test "asking for the champion's words scrolls just far enough to show them all" 
 
 test "the page doesn't scroll if the words fit, or when they come back with their day" {
   set_time_limit(120s)
-  tab = open_won(:monday, 1)
+  tab = open_still(saved: won_week(:monday, 1))
   tab.resize(1280, 1000)
   tab.click(ask)
   expect tab.bounding_box(css("main > header")).y == 0.0 and room_below_list(tab, 1000) > 0.0
@@ -229,18 +214,10 @@ test "the page doesn't scroll if the words fit, or when they come back with thei
 
 const ask_butcher = "How the old butcher cut it"
 
-// Closes the shop at once, and opens the old butcher's words.
-fn open_answer(day: Day, seed: Int) -> BrowserTab {
-  var week = Week { today: day }
-  week.round() = Round { seed, moves: [:sweep] }
-  tab = open_still(saved: json.encode(week))
-  tab.click(ask_butcher)
-  tab
-}
-
 test "the old butcher's words say where he takes a later link" {
   set_time_limit(120s)
-  tab = open_answer(:friday, 1)
+  tab = open_still(saved: week_on(:friday, round: Round { moves: [:sweep] }))
+  tab.click(ask_butcher)
   expect tab.has_text(css(".answer"), "skip 1 E before its last letter, with →")
   expect tab.texts(css(".answer b"))
     == ["WATCH", "WINDOW", "PIG", "FROST", "JUNGLE", "LETTUCE", "TULIP"]
@@ -264,7 +241,8 @@ test "the old butcher's words say to sweep up only if the shop would still be op
       "The shop then closes by itself, and you win 79 to 10.",
     ),
   )
-  tab = open_answer(day, 1)
+  tab = open_still(saved: week_on(day, round: Round { moves: [:sweep] }))
+  tab.click(ask_butcher)
   expect tab.has_text(css(".answer p"), ending)
   expect tab.texts(css(".answer li")).join(" ") == words
 }
@@ -281,7 +259,8 @@ test "cutting the old butcher's words as shown ends with the score that's given 
     (Day.monday, 2915),
     (Day.friday, 1917),
   )
-  tab = open_answer(day, seed)
+  tab = open_still(saved: week_on(day, round: Round { seed, moves: [:sweep] }))
+  tab.click(ask_butcher)
   (directions, given) = (directions_in(tab, ".answer"), tab.texts(css(".answer p")).join(""))
   tab.click("Try again")
   cut_by(tab, directions)

@@ -1,8 +1,8 @@
 import json
 import test_tabs { BrowserTab, css, wait }
-import ./helpers { chop, letter_counts, open_shop, outlook_of, saved_week, spell, verdict_of }
+import ./helpers { chop, letter_counts, open_shop, saved_week, spell, verdict_of, week_on }
 import ./rules/days { replay, sausage_for }
-import ./rules/week { Week }
+import ./rules/week { Round, Week }
 import ./rules/words { everyday }
 
 with test_tabs
@@ -87,9 +87,8 @@ test "once the hints are spent, no other first or second cut brings a new one" {
 
 // BED is the last word that Monday's customers will buy.
 fn open_at_last_cut(is_still: Bool) -> BrowserTab {
-  var week = Week {}
-  week.round().moves = sausage_for(:monday, 1).solution[..5]
-  tab = open_shop(saved: json.encode(week))
+  round = Round { moves: sausage_for(:monday, 1).solution[..5] }
+  tab = open_shop(saved: week_on(:monday, round: round))
   tab.set_reduced_motion(is_still)
   spell(tab, "bed")
   tab

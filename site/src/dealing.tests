@@ -1,9 +1,7 @@
 // No new sausage spells a slur or an obscenity, but every seed keeps its letters.
-import json
 import test_tabs { BrowserTab, css }
-import ./helpers { open_shop }
+import ./helpers { counter_of, open_shop, week_on }
 import ./rules/days { Day, sausage_for }
-import ./rules/week { Week }
 
 with test_tabs
 
@@ -12,8 +10,6 @@ type NoLottery {}
 NoLottery is Lottery {
   fn draw(self) -> Int { panic("the test gives each draw") }
 }
-
-fn counter_of(tab: BrowserTab) -> Text { tab.texts(css("#counter p")).join("").replace(" ", "") }
 
 test "a draw that would spell a slur deals another sausage, and any other draw stands"
     with Lottery = NoLottery {} {
@@ -24,11 +20,11 @@ test "a draw that would spell a slur deals another sausage, and any other draw s
     (Day.friday, 113, false),
     (Day.friday, 155, true),
   )
-  tab = open_shop(saved: json.encode(Week { today: day }))
+  tab = open_shop(saved: week_on(day))
   tab.click("New sausage")
   Lottery.draw.answer_next(draw)
   tab.click("Start over")
-  dealt = counter_of(tab)
+  dealt = counter_of(tab).replace(" ", "")
   expect not ["COON", "FAG", "KIKE", "WOP", "SLUT", "TWAT"].any(word => dealt.contains(word))
   expect (dealt.bytes == sausage_for(day, draw).letters) == stands
   expect dealt.size == 60 and dealt.bytes != sausage_for(day, 1).letters
@@ -41,7 +37,8 @@ test "a day that was saved on such a sausage keeps its moves, and its letters fo
   set_time_limit(120s)
   letters = "COONACTLBARTRETLMAPULIMPKVINFLEDOVEREITBMBEONHBOBRCHVAGRDOUR"
   tab = open_shop(saved: week_with_155)
-  expect tab.texts(css("#parcels li")) == ["COAT 10"] and counter_of(tab) == letters[7..]
+  expect tab.texts(css("#parcels li")) == ["COAT 10"]
+  expect counter_of(tab).replace(" ", "") == letters[7..]
   for label in ["Close shop", "Sweep up", "Try again"] { tab.click(label) }
-  expect counter_of(tab) == letters
+  expect counter_of(tab).replace(" ", "") == letters
 }

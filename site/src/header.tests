@@ -1,6 +1,8 @@
 import json
 import test_tabs { css, wait }
-import ./helpers { chop, letter_counts, open_shop, outlook_of, saved_week, spell, verdict_of }
+import ./helpers {
+  chop, letter_counts, open_shop, open_still, outlook_of, saved_week, spell, verdict_of,
+}
 import ./rules/days { Day, sausage_for }
 import ./rules/week { Round, Week }
 
@@ -66,8 +68,7 @@ test "a half-cut sausage is only replaced after asking" {
 
 test "New sausage asks after closing and before a cut, and offers the way back to the first" {
   set_time_limit(120s)
-  tab = open_shop()
-  tab.set_reduced_motion(true)
+  tab = open_still()
   chop(tab, "orange van brave hammer hair bed")
   won = saved_week(tab)
   tab.click("New sausage")

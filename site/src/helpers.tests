@@ -2,7 +2,10 @@
 //
 //     A O R A N H G E V A P N L L B R A V E R
 //     H A M M E Y R E H A T I R L B E D I L L
+import json
 import test_tabs { BrowserTab, css, open_blank_tab }
+import ./rules/days { Day }
+import ./rules/week { Round, Week }
 
 pub fn open_shop(saved: Str? = none, has_touch: Bool = false) -> BrowserTab {
   tab = open_blank_tab()
@@ -13,14 +16,33 @@ pub fn open_shop(saved: Str? = none, has_touch: Bool = false) -> BrowserTab {
   tab
 }
 
+// Opens the shop with reduced motion, so that no move is acted out, and cuts the words in `after`.
+pub fn open_still(saved: Str? = none, after: Str = "") -> BrowserTab {
+  tab = open_shop(saved: saved)
+  tab.set_reduced_motion(true)
+  chop(tab, after)
+  tab
+}
+
+// A saved week that shows this day, and is new but for that day's round.
+pub fn week_on(day: Day, round: Round = Round {}) -> Text {
+  var week = Week { today: day }
+  week.round() = round
+  json.encode(week)
+}
+
 pub fn saved_week(tab: BrowserTab) -> Text {
   tab.stored(:local, "week") else panic("nothing was saved")
 }
 
-// A ↓ in the word presses that arrow.
+// A ↓ or a → in the word presses that arrow.
 pub fn spell(tab: BrowserTab, word: Str) {
   for letter in word.chars {
-    tab.press(if letter == '↓' { "down" } else { "{letter}" })
+    match letter {
+      '↓' => tab.press("down")
+      '→' => tab.press("right")
+      else => tab.press("{letter}")
+    }
   }
 }
 
@@ -36,6 +58,8 @@ pub fn verdict_of(tab: BrowserTab) -> Text { tab.texts(css(".verdict")).join("")
 pub fn outlook_of(tab: BrowserTab) -> Text { tab.texts(css(".outlook")).join("") }
 
 pub fn rescues_of(tab: BrowserTab) -> Text { tab.texts(css(".rescues")).join("") }
+
+pub fn counter_of(tab: BrowserTab) -> Text { tab.texts(css("#counter p")).join("") }
 
 pub fn pavement_of(tab: BrowserTab) -> Text { tab.texts(css("#pavement p")).join("") }
 

@@ -1,21 +1,15 @@
 // Rescuing scraps with the keys. ORANGE and VAN leave A, H and P on the pavement.
 import test_tabs { BrowserTab, css }
 import ./helpers {
-  chop, letter_counts, open_shop, outlook_of, pavement_of, rescues_of, spell, verdict_of,
+  chop, letter_counts, open_shop, open_still, outlook_of, pavement_of, rescues_of, spell,
+  verdict_of,
 }
 
 with test_tabs
 
-fn open_after(words: Str) -> BrowserTab {
-  tab = open_shop()
-  tab.set_reduced_motion(true)
-  chop(tab, words)
-  tab
-}
-
 test "a rescue starves the storks, is spent by the chop, and is given back by Undo" {
   set_time_limit(120s)
-  tab = open_after("orange van")
+  tab = open_still(after: "orange van")
   expect pavement_of(tab) == "A H P"
   spell(tab, "bear")
   expect outlook_of(tab) == "11 scraps fall, and the storks eat LARVA for 10."
@@ -34,7 +28,7 @@ test "a rescue starves the storks, is spent by the chop, and is given back by Un
 
 test "the shop stays open for a word that needs a rescue, which no hint gives away" {
   set_time_limit(120s)
-  tab = open_after("orange van bea↓r hammer")
+  tab = open_still(after: "orange van bea↓r hammer")
   spell(tab, "p")
   expect verdict_of(tab).ends_with("Press ↓ to rescue one.")
   spell(tab, "↓earl")
@@ -56,7 +50,7 @@ test "the shop stays open for a word that needs a rescue, which no hint gives aw
 
 test "with no rescue left, the same counter is swept up" {
   set_time_limit(120s)
-  tab = open_after("orange va↓n bea↓r hammer p↓earl bed")
+  tab = open_still(after: "orange va↓n bea↓r hammer p↓earl bed")
   expect verdict_of(tab) == "You beat the storks, 79 to 8!"
   expect pavement_of(tab) == "H H I L L L R V Y"
 }
@@ -75,7 +69,7 @@ test "a letter that's only about to fall can't be rescued" {
 
 test "the stop's notice offers ↓ only when it would work, and a refusal leaves the word stopped" {
   set_time_limit(120s)
-  tab = open_after("orange van")
+  tab = open_still(after: "orange van")
   stop = "There's no P further along the sausage."
   spell(tab, "hamp")
   expect verdict_of(tab) == "{stop} Press ↓ to rescue one."
@@ -97,7 +91,7 @@ test "the stop's notice offers ↓ only when it would work, and a refusal leaves
 
 test "a fourth rescue is refused, and trying again brings back all three" {
   set_time_limit(120s)
-  tab = open_after("orange va↓n bea↓r h↓ammer")
+  tab = open_still(after: "orange va↓n bea↓r h↓ammer")
   expect rescues_of(tab) == "0 rescues left"
   spell(tab, "p")
   expect verdict_of(tab) == "There's no P further along the sausage."
@@ -112,7 +106,7 @@ test "a fourth rescue is refused, and trying again brings back all three" {
 
 test "Backspace puts back the last letter, whether it's a link or a scrap" {
   set_time_limit(120s)
-  tab = open_after("orange van")
+  tab = open_still(after: "orange van")
   spell(tab, "bea↓r")
   for word in ["BEA", "BE", "B"] {
     tab.press("backspace")
@@ -125,7 +119,7 @@ test "Backspace puts back the last letter, whether it's a link or a scrap" {
 
 test "the arrows move a link that follows the scrap, and leave the scrap where it is" {
   set_time_limit(120s)
-  tab = open_after("orange van")
+  tab = open_still(after: "orange van")
   spell(tab, "bea↓")
   tab.press("right")
   expect verdict_of(tab) == "BEA… The orders are for 4, 5 or 7 letters."
@@ -140,7 +134,7 @@ test "the arrows move a link that follows the scrap, and leave the scrap where i
 
 test "whatever puts back all the picks puts back the scrap too" {
   set_time_limit(120s)
-  tab = open_after("orange van")
+  tab = open_still(after: "orange van")
   for way in ["escape", "Put back", "Monday, 0 stars", "Hint (3)", "Undo"] {
     spell(tab, "h↓")
     expect verdict_of(tab).starts_with("H…")

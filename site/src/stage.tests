@@ -2,7 +2,7 @@
 import json
 import random
 import test_tabs { BrowserTab, css, wait }
-import ./helpers { chop, open_shop, saved_week, spell }
+import ./helpers { chop, open_shop, open_still, saved_week, spell }
 import ./rules/days { Day }
 import ./rules/game { Game }
 import ./rules/links { Link }
@@ -95,8 +95,7 @@ test "picking a letter cuts short the last move's playback, so the preview alway
 }
 
 test "with reduced motion, the scraps are on the pavement at once" {
-  tab = open_shop()
-  tab.set_reduced_motion(true)
+  tab = open_still()
   chop(tab, "orange")
   expect colors(tab, [347.0, 396.0], 593.0) == [scrap, scrap]
 }
@@ -108,8 +107,7 @@ fn last_colors(tab: BrowserTab, count: Int) -> List<Text> {
 
 test "before a last cut, each link and scrap is colored for where the sweep leaves it" {
   set_time_limit(120s)
-  tab = open_shop()
-  tab.set_reduced_motion(true)
+  tab = open_still()
   chop(tab, "hair")
 
   // The counter has L B E D I L L, and the pavement has A E H N O P R R. The meal is LOIN.
@@ -195,8 +193,7 @@ test "the closing sign fills in the stars that were earned" {
 
 test "the closing sign has a rosette only for a day that has earned one" {
   set_time_limit(120s)
-  tab = open_shop()
-  tab.set_reduced_motion(true)
+  tab = open_still()
   chop(tab, "orange van bea↓r hammer p↓earl bed h↓ill")
   expect colors(tab, [754.0], 324.0) == ["3f7fe0"]
   tab.click("Undo")

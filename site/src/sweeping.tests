@@ -1,18 +1,11 @@
 // The end of a day, when links are left on the counter.
 import test_tabs { BrowserTab, css, wait }
 import ./helpers {
-  chop, letter_counts, open_shop, outlook_of, pavement_of, rescues_of, spell, verdict_of,
+  chop, counter_of, letter_counts, open_still, outlook_of, pavement_of, rescues_of, spell,
+  verdict_of,
 }
 
 with test_tabs
-
-fn open_still(saved: Str? = none) -> BrowserTab {
-  tab = open_shop(saved: saved)
-  tab.set_reduced_motion(true)
-  tab
-}
-
-fn counter_of(tab: BrowserTab) -> Text { tab.texts(css("#counter p")).join("") }
 
 fn score_of(tab: BrowserTab) -> Text {
   tab.texts(css(".total")).filter_map(text => text.cut_last(' ').1).join(" to ")

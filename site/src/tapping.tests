@@ -1,7 +1,9 @@
 // Rescuing scraps with a mouse or a finger.
 import test_tabs { BrowserTab, css, wait }
 import ./app { expect_all_in_sight }
-import ./helpers { chop, open_shop, outlook_of, rescues_of, saved_week, spell, verdict_of }
+import ./helpers {
+  chop, open_shop, open_still, outlook_of, rescues_of, saved_week, spell, verdict_of,
+}
 import ./scene/geometry { Point }
 import ./scene/layout { Layout, tall, wide }
 
@@ -29,16 +31,9 @@ fn click_scrap(tab: BrowserTab, letter: u8) {
   click(tab, wide.scrap_at("AHP".bytes.find(letter) else panic("it isn't a scrap"), 3))
 }
 
-fn open_with_scraps() -> BrowserTab {
-  tab = open_shop()
-  tab.set_reduced_motion(true)
-  chop(tab, "orange van")
-  tab
-}
-
 test "a click adds a scrap to the word, a second scrap is refused, and a second click puts it back" {
   set_time_limit(120s)
-  tab = open_with_scraps()
+  tab = open_still(after: "orange van")
   click_links(tab, [14, 18])
   click_scrap(tab, 'A')
   click_links(tab, [19])
@@ -53,7 +48,7 @@ test "a click adds a scrap to the word, a second scrap is refused, and a second 
 
 test "the scrap keeps its place as links come and go, and a typed letter always goes last" {
   set_time_limit(120s)
-  tab = open_with_scraps()
+  tab = open_still(after: "orange van")
   click_links(tab, [18])
   click_scrap(tab, 'A')
   for (position, word) in [
@@ -70,7 +65,7 @@ test "the scrap keeps its place as links come and go, and a typed letter always 
 
 test "a click on a scrap ends a stop, and calls off closing" {
   set_time_limit(120s)
-  tab = open_with_scraps()
+  tab = open_still(after: "orange van")
   if each(true, false) { spell(tab, "z") } else { tab.click("Close shop") }
   click_scrap(tab, 'H')
   spell(tab, "air")
@@ -79,7 +74,7 @@ test "a click on a scrap ends a stop, and calls off closing" {
 
 test "a click on a fourth scrap says why it's refused, even when there's nothing left to cut" {
   set_time_limit(120s)
-  tab = open_with_scraps()
+  tab = open_still(after: "orange van")
   chop(tab, "bea↓r h↓ammer p↓earl")
   tab.click("Close shop")
   click(tab, wide.scrap_at(0, 6))
