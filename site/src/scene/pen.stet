@@ -12,20 +12,12 @@ pub const slate = "#343a4e"
 pub data Pen { context: CanvasRenderingContext2D }
 
 // Draws with the origin moved to `at`.
-pub fn Pen.place(
-  self,
-  at: Point,
-  draw: fn(),
-  scale: F64 = 1.0,
-  angle: F64 = 0.0,
-  opacity: F64 = 1.0,
-) {
+pub fn Pen.place(self, at: Point, draw: fn(), scale: F64 = 1.0, angle: F64 = 0.0) {
   context = @context
   context.save()
   context.translate(at.x, at.y)
   context.rotate(angle)
   context.scale(scale, scale)
-  context.global_alpha = context.global_alpha * opacity
   draw()
   context.restore()
 }
@@ -60,17 +52,11 @@ pub fn Pen.box(self, area: Area, color: Str, radius: F64 = 0.0) {
   @context.fill()
 }
 
-pub fn Pen.write(
-  self,
-  text: Str,
-  at: Point,
-  size: F64,
-  color: Str,
-  align: CanvasTextAlign = :center,
-) {
+// The text is centered on `at`.
+pub fn Pen.write(self, text: Str, at: Point, size: F64, color: Str) {
   @context.font = "bold {size}px Rockwell, 'Roboto Slab', 'DejaVu Serif', Georgia, serif"
   @context.fill_style = color
-  @context.text_align = align
+  @context.text_align = :center
 
   // Fonts disagree about their middles, but their capitals are all about this high.
   @context.fill_text(text, at.x, at.y + size * 0.36)
