@@ -1,8 +1,7 @@
 import ./days { Day, sausage_for }
+import ./helpers { move_for }
 import ./links { text_of }
 import ./words { everyday }
-
-fn cut_for(game: Game, text: Str) -> Move { :cut(game.find(text) else panic("{text} isn't there")) }
 
 fn texts(words: [Word]) -> List<Text> { words.map(word => word.text) }
 
@@ -10,7 +9,7 @@ fn orders(game: Game) -> List<Int> { game.line.at_counter().map(customer => cust
 
 test "a cut parcels the word, and drops what's before it and between its letters" {
   var game = Game("XLAZMBQUIT", 2)
-  game.play(cut_for(game, "LAMB"))
+  game.play(move_for(game, "LAMB"))
   expect texts(game.parcels) == ["LAMB"]
   expect text_of(game.pavement) == "XZ"
   expect text_of(game.counter) == "QUIT"
@@ -19,9 +18,9 @@ test "a cut parcels the word, and drops what's before it and between its letters
 
 test "a profitable cut can hand the storks the vowel that they needed" {
   var game = Game("JLNAKMBSTUEAKZ", 3)
-  game.play(cut_for(game, "LAMB"))
-  expect texts(game.preview(cut_for(game, "STEAK")).meal.words) == ["JUNK"]
-  game.play(cut_for(game, "STEAK"))
+  game.play(move_for(game, "LAMB"))
+  expect texts(game.preview(move_for(game, "STEAK")).meal.words) == ["JUNK"]
+  game.play(move_for(game, "STEAK"))
   expect texts(game.eaten) == ["JUNK"] and game.pavement.is_empty()
   expect (game.takings(), game.stork_score(), game.lead()) == (25, 12, 13)
 }
@@ -29,11 +28,11 @@ test "a profitable cut can hand the storks the vowel that they needed" {
 test "the next in line takes the spot of whoever was served" {
   var game = Game("STEAKLAMBHAM", 2)
   expect orders(game) == [4, 5, 6]
-  game.play(cut_for(game, "STEAK"))
+  game.play(move_for(game, "STEAK"))
   expect orders(game) == [4, 3, 6]
-  game.play(cut_for(game, "LAMB"))
+  game.play(move_for(game, "LAMB"))
   expect orders(game) == [7, 3, 6]
-  game.play(cut_for(game, "HAM"))
+  game.play(move_for(game, "HAM"))
   expect orders(game) == [7, 5, 6] and game.is_over()
 }
 
@@ -73,6 +72,9 @@ fn without(take scraps: List<u8>, word: Str) -> List<u8>? {
   scraps
 }
 
+// Marks the letter at `index` as a scrap.
+fn with_arrow(word: Str, index: Int) -> Text { "{word[..=index]}↓{word[index + 1..]}" }
+
 // Each everyday word that's been ordered and can be rescued, with the index of its scrap.
 fn rescuable(game: Game) -> List<(Text, Int?)> {
   var found = List<(Text, Int?)>()
@@ -101,9 +103,7 @@ test "a day of careless cuts and rescues matches a plain model" (
 
     if options.is_empty() { break }
     (word, rescued) = options[Int(choice) % options.size]
-    game.play(
-      if rescued is some(index) { rescue_for(game, word, index) } else { cut_for(game, word) }
-    )
+    game.play(move_for(game, if rescued is some(index) { with_arrow(word, index) } else { word }))
     if rescued is some(index) {
       scraps = without(scraps, word[index..=index]) else panic("that scrap isn't there")
       rescues -= 1
@@ -128,10 +128,6 @@ test "a day of careless cuts and rescues matches a plain model" (
   expect game.lead() == takings - eaten.join("").size * day.storks
 }
 
-fn rescue_for(game: Game, text: Str, index: Int) -> Move {
-  game.find_rescue(text, index) else panic("{text} isn't there")
-}
-
 // LAMB has been sold, which leaves these scraps, and orders for 3, 5 and 6 letters.
 fn with_scraps(scraps: Str, counter: Str) -> Game {
   var game = Game("{scraps}LAMB{counter}", 2)
@@ -142,7 +138,7 @@ fn with_scraps(scraps: Str, counter: Str) -> Game {
 test "a scrap can go at any place in a word, and earns the full price" {
   index = each(0..5)
   var game = with_scraps("CHAIR"[index..=index], "Q{"CHAIR"[..index]}Z{"CHAIR"[index + 1..]}X")
-  game.play(rescue_for(game, "CHAIR", index))
+  game.play(move_for(game, with_arrow("CHAIR", index)))
   expect texts(game.parcels) == ["LAMB", "CHAIR"] and game.takings() == 25
   expect game.rescued == [game.sausage[0]] and game.parcels[1].links[index] == game.sausage[0]
   expect text_of(game.pavement + game.counter) == "QZX" and game.rescues_left() == 2
@@ -150,9 +146,9 @@ test "a scrap can go at any place in a word, and earns the full price" {
 
 test "the storks go without a rescued scrap, but may eat its twin" {
   game = with_scraps("WA", "XCAT")
-  expect texts(game.preview(rescue_for(game, "CAT", 1)).meal.words) == ["WAX"]
+  expect texts(game.preview(move_for(game, "CA↓T")).meal.words) == ["WAX"]
   lone = with_scraps("WA", "XCT")
-  expect lone.preview(rescue_for(lone, "CAT", 1)).meal.words.is_empty()
+  expect lone.preview(move_for(lone, "CA↓T")).meal.words.is_empty()
 }
 
 test "only a link that's already on the pavement can be rescued" {
@@ -165,8 +161,8 @@ test "only a link that's already on the pavement can be rescued" {
 
 test "a fourth rescue is refused, even in a replay" {
   var game = with_scraps("SSSS", "TEAKEAHOPUNSET")
-  for word in ["STEAK", "SEA", "SHOP"] { game.play(rescue_for(game, word, 0)) }
-  fourth = rescue_for(game, "SUNSET", 0)
+  for word in ["S↓TEAK", "S↓EA", "S↓HOP"] { game.play(move_for(game, word)) }
+  fourth = move_for(game, "S↓UNSET")
   expect game.sale_of(game.preview(fourth).chosen).word.text == "SUNSET"
   expect game.play(fourth, is_replay: each(false, true)) fails NoRescue {}
 }
@@ -203,8 +199,8 @@ test "each weeded word is refused in a new cut, and stands in a replay" {
     // Someone at the counter wants three letters once STEAK is sold, and seven once LAMB is.
     opening = if word.size == 3 { "STEAK" } else if word.size == 7 { "STEAK LAMB" } else { "" }
     var game = Game(opening + word, 2)
-    for sold in opening.words() { game.play(cut_for(game, sold)) }
-    cut = cut_for(game, word)
+    for sold in opening.words() { game.play(move_for(game, sold)) }
+    cut = move_for(game, word)
     expect game.play(cut) fails Refusal.not_a_word
     game.play(cut, is_replay: true)
     expect game.parcels.last()?.text == word

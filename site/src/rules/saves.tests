@@ -8,11 +8,10 @@ import sha256
 import ./advice { hint_for }
 import ./days { Day, replay, sausage_for }
 import ./game { Game, Move }
+import ./helpers { fingerprint }
 import ./links { Word, text_of }
 import ./week { Week }
 import ./words { everyday, menu }
-
-pub fn fingerprint(words: [Text]) -> Text { codec.hex(sha256.sha256(words.join(" "))[..8]) }
 
 fn stuffing(day: Day, seed: Int) -> Text {
   sausage = sausage_for(day, seed)

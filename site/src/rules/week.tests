@@ -1,5 +1,6 @@
 import ./days { replay }
 import ./game { Rescue }
+import ./helpers { move_for }
 import ./words { everyday }
 
 const letters = "WAXLAMBJSTUEAKNHAMKBRISKET"
@@ -61,29 +62,16 @@ test "a cut of a weeded word isn't saved, where a replay would sell it" {
   expect week == Week { today: :wednesday }
 }
 
-fn make(edit week: Week, word: Str, rescued: Int? = none) {
-  game = week.game()
-  move = if rescued is some(index) {
-    game.find_rescue(word, index)
-  } else {
-    game.find(word).map(positions => Move.cut(positions))
-  }
-
-  expect week.apply(:make(move else panic("{word} isn't there")), copy week)
-}
-
 test "a rosette takes the champion's lead at the day's end, and nothing takes it away" {
   var week = Week {}
-  for (word, rescued) in [("ORANGE", none), ("VAN", none), ("BEAR", some(2)), ("HAMMER", none)] {
-    make(edit week, word, rescued: rescued)
+  for word in "ORANGE VAN BEA↓R HAMMER P↓EARL BED".words() {
+    expect week.apply(:make(move_for(week.game(), word)), copy week)
   }
 
-  make(edit week, "PEARL", rescued: 0)
-  make(edit week, "BED")
   expect week.apply(:make(:sweep), copy week)
   expect week.game().lead() == 71 and week.round().best == 3 and not week.round().has_rosette
   expect week.apply(:undo, copy week)
-  make(edit week, "HILL", rescued: 0)
+  expect week.apply(:make(move_for(week.game(), "H↓ILL")), copy week)
   expect week.game().lead() == 81
   changes: List<Change> = [:undo, :make(:sweep), :restart(1), :restart(2), :make(:sweep)]
   for change in changes {
@@ -95,9 +83,9 @@ test "a rosette takes the champion's lead at the day's end, and nothing takes it
 // What the player can press. A cut's number chooses among the words that can be cut.
 type Press = cut(u8) | rescue(u8) | close | undo
 
-fn cut_for(press: Press, game: Game) -> Move? {
+fn Press.move_in(self, game: Game) -> Move? {
   words = everyday.filter(word => game.line.spot_for(word.size) is not none)
-  (choice, moves) = match press {
+  (choice, moves) = match self {
     :cut(choice) => (choice, words.filter_map(word => game.find(word).map(at => Move.cut(at))))
     :rescue(choice) => (choice, words.filter_map(word => game.find_rescue(word, 0)))
     :close => return :sweep
@@ -123,7 +111,7 @@ test "each press is one Undo, and a day ends as its cuts and Sweep up would end 
       expect week.apply(:undo, copy week)
       game = earlier.pop() else game
     } else {
-      move = cut_for(press, game) else continue
+      move = press.move_in(game) else continue
       expect week.apply(:make(move), copy week)
       if play_on_stack(move, edit game, edit earlier) and not game.has_a_cut() {
         if not game.is_over() { game.play(:sweep) }

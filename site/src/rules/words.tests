@@ -1,4 +1,4 @@
-import ./saves { fingerprint }
+import ./helpers { fingerprint }
 
 test "customers take real words, including plurals and both spellings" {
   expect ["AAH", "HAM", "STORKS", "COLOR", "COLOUR", "ZYGOTES"].all(word => is_word(word))

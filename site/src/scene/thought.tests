@@ -1,6 +1,7 @@
 import ../rules/advice { cravings_for }
 import ../rules/days { Day, sausage_for }
 import ../rules/game { Preview }
+import ../rules/helpers { game_after, move_for }
 import ../rules/links { text_of }
 import ./layout { wide }
 
@@ -38,24 +39,15 @@ test "the storks only ask for something to be dropped while nothing is about to 
   expect read_bubble("STTH") == ["", "We'll need more than that.", ""]
 }
 
-// Reads it while the last of these words is picked, with a scrap for its letter at `rescued`.
-fn read_last_bubble(day: Day, words: [Text], rescued: Int? = none) -> List<Text> {
-  var game = Game(sausage_for(day, 1).letters, day.storks)
-  for word in words[..words.size - 1] { game.play(:cut(game.find(word) else [])) }
-  last = words[words.size - 1]
-  move = if rescued is some(index) {
-    game.find_rescue(last, index) else panic("{last} isn't there")
-  } else {
-    :cut(game.find(last) else [])
-  }
-
-  read_thought(game, game.preview_turn(move), [])
+// Reads it while a word is picked, after some cuts of the day's first sausage.
+fn read_last_bubble(day: Day, cuts: Str, last: Str) -> List<Text> {
+  game = game_after(day, cuts)
+  read_thought(game, game.preview_turn(move_for(game, last)), [])
 }
 
 test "before a last cut, it has the cut's words first, and the points for the sweep's too" {
-  expect read_last_bubble(:monday, ["HAIR", "BED"]) == ["OUR NEXT MEAL", "LOIN", "for 8 points"]
-  expect read_last_bubble(:monday, ["ORANGE", "VAN", "BRAVE", "HALL"])
+  expect read_last_bubble(:monday, "HAIR", "BED") == ["OUR NEXT MEAL", "LOIN", "for 8 points"]
+  expect read_last_bubble(:monday, "ORANGE VAN BRAVE", "HALL")
     == ["OUR NEXT MEAL", "MEATBALL", "and 2 more words, for 30 points"]
-  expect read_last_bubble(:thursday, ["POND", "ELF"], rescued: 1)
-    == ["OUR NEXT MEAL", "SOUR", "for 16 points"]
+  expect read_last_bubble(:thursday, "POND", "EL↓F") == ["OUR NEXT MEAL", "SOUR", "for 16 points"]
 }
