@@ -1,9 +1,9 @@
 import json
 import test_tabs { BrowserTab, css }
-import ./helpers { chop, click_scene, letter_counts, open_shop, outlook_of, spell, verdict_of }
+import ./helpers { chop, click_links, click_scene, letter_counts, open_shop, outlook_of, spell, verdict_of }
 import ./rules/days { sausage_for }
 import ./rules/week { Week }
-import ./scene/layout { layout_for }
+import ./scene/layout { layout_for, tall, wide }
 
 with test_tabs
 
@@ -222,18 +222,20 @@ test "the storks eat the meal that was previewed" {
 
 test "links are picked by clicking in any order, and a second click puts one back" {
   tab = open_shop()
-  for column in [7, 2, 5, 6, 3, 5] { click_scene(tab, (68.0 + 56.0 * F64(column)) / 1200.0, 0.4) }
+  click_links(tab, [7, 2, 5, 6, 3, 5])
   expect verdict_of(tab) == "Aunt Rose will pay 10 for RAGE."
   tab.press("enter")
-  click_scene(tab, 68.0 / 1200.0, 0.4)
-  click_scene(tab, 0.5, 0.9)
+
+  // Nothing is picked where a link used to be, or on a bare part of the pavement.
+  click_links(tab, [0])
+  click_scene(tab, wide.scraps.at(0.9, 0.5))
   expect verdict_of(tab) == "Spell a word of 3, 5 or 6 letters, from left to right."
 }
 
 test "on a phone, the sausage has ten links to a row" {
   tab = open_shop()
   tab.resize(400, 850)
-  for column in [0, 4] { click_scene(tab, (29.0 + 38.0 * F64(column)) / 400.0, 0.405) }
+  click_links(tab, [10, 14], layout: tall)
   expect verdict_of(tab) == "PB… The orders are for 4, 5 or 6 letters."
 }
 

@@ -6,6 +6,8 @@ import json
 import test_tabs { BrowserTab, css, open_blank_tab }
 import ./rules/days { Day }
 import ./rules/week { Round, Week }
+import ./scene/geometry { Point }
+import ./scene/layout { Layout, wide }
 
 pub fn open_shop(saved: Str? = none, has_touch: Bool = false) -> BrowserTab {
   tab = open_blank_tab()
@@ -68,10 +70,20 @@ pub fn letter_counts(tab: BrowserTab) -> List<Int> {
   tab.texts(css(".ledger small")).filter_map(text => text.cut(' ').0.to_int())
 }
 
-// Clicks a point that's given as fractions of the canvas's width and height.
-pub fn click_scene(tab: BrowserTab, across: F64, down: F64) {
-  box = tab.bounding_box(css("canvas"))
-  tab.point_at(css("canvas"), box.width * across, box.height * down)
+// Where a point of the scene is on the canvas, in pixels.
+pub fn on_canvas(tab: BrowserTab, layout: Layout, point: Point) -> Point {
+  scale = tab.bounding_box(css("canvas")).width / layout.width
+  Point(point.x * scale, point.y * scale)
+}
+
+pub fn click_scene(tab: BrowserTab, point: Point, layout: Layout = wide) {
+  at = on_canvas(tab, layout, point)
+  tab.point_at(css("canvas"), at.x, at.y)
   tab.pointer_down()
   tab.pointer_up()
+}
+
+// These are positions in one of Monday's sausages, which have 40 links.
+pub fn click_links(tab: BrowserTab, positions: [Int], layout: Layout = wide) {
+  for position in positions { click_scene(tab, layout.link_at(position, 40), layout: layout) }
 }

@@ -26,16 +26,32 @@ fn colors(tab: BrowserTab, xs: [F64], y: F64) -> List<Text> {
 
 fn colors_at(tab: BrowserTab, points: [Point]) -> List<Text> {
   wait(400ms)
-  scale = tab.bounding_box(css("canvas")).width / 1200.0
+  scale = tab.bounding_box(css("canvas")).width / wide.width
   points.map(point => {
     color = tab.color_at(css("canvas"), point.x * scale, point.y * scale)
     "{color.r.hex(2)}{color.g.hex(2)}{color.b.hex(2)}"
   })
 }
 
-// The colors of some links in the top row, just to the right of their letters.
-fn link_colors(tab: BrowserTab, columns: [Int]) -> List<Text> {
-  colors(tab, columns.map(column => 68.0 + 56.0 * F64(column) + 17.0), 261.0)
+// The colors of some of Monday's links, just to the right of their letters.
+fn link_colors(tab: BrowserTab, positions: [Int]) -> List<Text> {
+  colors_at(tab, positions.map(position => wide.link_at(position, 40).moved(17.0, -2.0)))
+}
+
+// The same for each scrap, on a pavement that has this many.
+fn scrap_colors(tab: BrowserTab, count: Int) -> List<Text> {
+  colors_at(tab, List.filled_by(count, index => wide.scrap_at(index, count).moved(16.0, -1.0)))
+}
+
+// Those of these links that have a feather, which is the only dark thing at a link's corner.
+fn feathered(tab: BrowserTab, positions: [Int]) -> List<Int> {
+  corners = positions.map(position => wide.link_at(position, 40).moved(16.5, -21.0))
+  var found = List<Int>()
+  for i, color in colors_at(tab, corners) {
+    if color < "6" { found.push(positions[i]) }
+  }
+
+  found
 }
 
 test "picked links, trimmings and uncut links each have their own color" {
@@ -50,9 +66,9 @@ test "the scraps that would be eaten turn dark, on the counter and the pavement"
   wait(3s)
 
   // The pavement has A and H. Picking B and V drops V A P N L L R A, which makes LARVA.
-  expect colors(tab, [347.0, 396.0], 593.0) == [scrap, scrap]
+  expect scrap_colors(tab, 2) == [scrap, scrap]
   spell(tab, "bv")
-  expect colors(tab, [347.0, 396.0], 593.0) == [doomed, scrap]
+  expect scrap_colors(tab, 2) == [doomed, scrap]
   expect link_colors(tab, [8, 9, 10, 12, 13, 15]) == [doomed, doomed, scrap, doomed, scrap, doomed]
 }
 
@@ -63,12 +79,11 @@ test "a rescued scrap turns gold, and the feathers allow for it" {
   wait(3s)
 
   // The pavement has A, H and P, so the M at link 22 would make HAM.
-  (scraps, feather) = ([322.0, 371.0, 421.0], [196.5])
-  expect colors(tab, scraps, 593.0) == [scrap, scrap, scrap]
-  expect colors(tab, feather, 300.0)[0] < "6"
+  expect scrap_colors(tab, 3) == [scrap, scrap, scrap]
+  expect feathered(tab, [22]) == [22]
   spell(tab, "h↓")
-  expect colors(tab, scraps, 593.0) == [scrap, picked, scrap]
-  expect colors(tab, feather, 300.0)[0] > "6"
+  expect scrap_colors(tab, 3) == [scrap, picked, scrap]
+  expect feathered(tab, [22]) == []
 }
 
 test "only the order that the word would fill lights up" {
@@ -83,8 +98,7 @@ test "a feather marks just the links that would finish a word" {
   wait(3s)
 
   // The second row begins H A M M E Y R. An M makes HAM, an E makes VEAL and an R makes LARVA.
-  corners = colors(tab, List.filled_by(7, column => 84.5 + 56.0 * F64(column)), 300.0)
-  expect corners.map(color => color < "6") == [false, false, true, true, true, false, true]
+  expect feathered(tab, [20, 21, 22, 23, 24, 25, 26]) == [22, 23, 24, 26]
 }
 
 test "picking a letter cuts short the last move's playback, so the preview always shows" {
@@ -97,12 +111,7 @@ test "picking a letter cuts short the last move's playback, so the preview alway
 test "with reduced motion, the scraps are on the pavement at once" {
   tab = open_still()
   chop(tab, "orange")
-  expect colors(tab, [347.0, 396.0], 593.0) == [scrap, scrap]
-}
-
-// The colors of the last few links of a Monday.
-fn last_colors(tab: BrowserTab, count: Int) -> List<Text> {
-  colors(tab, List.filled_by(count, i => 85.0 + 56.0 * F64(20 - count + i)), 319.0)
+  expect scrap_colors(tab, 2) == [scrap, scrap]
 }
 
 test "before a last cut, each link and scrap is colored for where the sweep leaves it" {
@@ -112,16 +121,15 @@ test "before a last cut, each link and scrap is colored for where the sweep leav
 
   // The counter has L B E D I L L, and the pavement has A E H N O P R R. The meal is LOIN.
   spell(tab, "bed")
-  expect last_colors(tab, 7) == [doomed, picked, picked, picked, doomed, scrap, scrap]
-  expect colors(tab, List.filled_by(8, i => 198.0 + 49.28 * F64(i)), 593.0)
-    == [scrap, scrap, scrap, doomed, doomed, scrap, scrap, scrap]
+  expect link_colors(tab, [33, 34, 35, 36, 37, 38, 39])
+    == [doomed, picked, picked, picked, doomed, scrap, scrap]
+  expect scrap_colors(tab, 8) == [scrap, scrap, scrap, doomed, doomed, scrap, scrap, scrap]
 
   // The I would finish LOIN, so it has a feather once it's no longer about to fall.
-  feathers = [1036.5, 1092.5, 1148.5]
-  expect colors(tab, feathers, 300.0).all(color => color > "6")
+  expect feathered(tab, [37, 38, 39]) == []
   tab.press("backspace")
-  expect last_colors(tab, 3) == [fresh, fresh, fresh]
-  expect colors(tab, feathers, 300.0).map(color => color < "6") == [true, false, false]
+  expect link_colors(tab, [37, 38, 39]) == [fresh, fresh, fresh]
+  expect feathered(tab, [37, 38, 39]) == [37]
 }
 
 test "before a last cut, a link that would be swept up and not eaten is colored as a scrap" {
@@ -129,7 +137,7 @@ test "before a last cut, a link that would be swept up and not eaten is colored 
   tab = open_shop()
   chop(tab, "valley bea↓d")
   spell(tab, "il↓l")
-  expect last_colors(tab, 3) == [picked, picked, scrap]
+  expect link_colors(tab, [37, 38, 39]) == [picked, picked, scrap]
 }
 
 // The color of each scrap and link of this game, in that order.
@@ -169,15 +177,15 @@ test "the last cut is acted out, then the sweep, and only then does the closing 
   chop(tab, "orange van brave hammer hair bed")
 
   // These are the I that BED leaves, the first order and the sign's first star.
-  (link, order, star) = ([1035.0], [285.0], [538.0])
+  (link, order, star) = ([37], [285.0], [538.0])
 
   // The cleaver hides the I at first.
   wait(400ms)
-  expect colors(tab, link, 319.0) == [fresh] and colors(tab, order, 140.0) == ["ffffff"]
+  expect link_colors(tab, link) == [fresh] and colors(tab, order, 140.0) == ["ffffff"]
   wait(800ms)
-  expect colors(tab, link, 319.0) == [scrap] and colors(tab, order, 140.0) != ["ffffff"]
+  expect link_colors(tab, link) == [scrap] and colors(tab, order, 140.0) != ["ffffff"]
   wait(600ms)
-  expect colors(tab, link, 319.0) != [scrap] and colors(tab, star, 326.0) != ["ffcd4d"]
+  expect link_colors(tab, link) != [scrap] and colors(tab, star, 326.0) != ["ffcd4d"]
   wait(600ms)
   expect colors(tab, star, 326.0) == ["ffcd4d"]
 }
@@ -217,9 +225,9 @@ test "the day's storks are all there, and a served customer gives way to the nex
 
 test "the feathers count the scraps that are about to fall" {
   tab = open_shop()
-  expect colors(tab, [196.5], 300.0)[0] > "6"
+  expect feathered(tab, [22]) == []
 
   // ORANGE would drop A and H, which leaves the storks an M short of HAM.
   spell(tab, "orange")
-  expect colors(tab, [196.5], 300.0)[0] < "6"
+  expect feathered(tab, [22]) == [22]
 }

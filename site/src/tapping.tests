@@ -2,33 +2,17 @@
 import test_tabs { BrowserTab, css, wait }
 import ./app { expect_all_in_sight }
 import ./helpers {
-  chop, open_shop, open_still, outlook_of, rescues_of, saved_week, spell, verdict_of,
+  chop, click_links, click_scene, on_canvas, open_shop, open_still, outlook_of, rescues_of,
+  saved_week, spell, verdict_of,
 }
 import ./scene/geometry { Point }
 import ./scene/layout { Layout, tall, wide }
 
 with test_tabs
 
-// Where a point of the scene is on the canvas, in pixels.
-fn on_canvas(tab: BrowserTab, layout: Layout, point: Point) -> Point {
-  scale = tab.bounding_box(css("canvas")).width / layout.width
-  Point(point.x * scale, point.y * scale)
-}
-
-fn click(tab: BrowserTab, point: Point) {
-  at = on_canvas(tab, wide, point)
-  tab.point_at(css("canvas"), at.x, at.y)
-  tab.pointer_down()
-  tab.pointer_up()
-}
-
-fn click_links(tab: BrowserTab, positions: [Int]) {
-  for position in positions { click(tab, wide.link_at(position, 40)) }
-}
-
 // ORANGE and VAN leave these three on the pavement.
 fn click_scrap(tab: BrowserTab, letter: u8) {
-  click(tab, wide.scrap_at("AHP".bytes.find(letter) else panic("it isn't a scrap"), 3))
+  click_scene(tab, wide.scrap_at("AHP".bytes.find(letter) else panic("it isn't a scrap"), 3))
 }
 
 test "a click adds a scrap to the word, a second scrap is refused, and a second click puts it back" {
@@ -77,13 +61,13 @@ test "a click on a fourth scrap says why it's refused, even when there's nothing
   tab = open_still(after: "orange van")
   chop(tab, "bea↓r h↓ammer p↓earl")
   tab.click("Close shop")
-  click(tab, wide.scrap_at(0, 6))
+  click_scene(tab, wide.scrap_at(0, 6))
   expect verdict_of(tab) == "You have no rescues left."
   chop(tab, "bed")
 
   // Only an older save can have just the sweep left.
   tab.store(:local, "week", saved_week(tab).replace(`,"sweep"`, ""))
-  click(tab, wide.scrap_at(0, 6))
+  click_scene(tab, wide.scrap_at(0, 6))
   expect verdict_of(tab).starts_with("You have no rescues left. No order can be cut")
 }
 
@@ -94,9 +78,9 @@ test "while the storks eat, a click finds the scrap that's drawn there" {
   wait(1200ms)
 
   // Of A A A H L L M M N P R V Y, the storks are about to leave L M N P Y.
-  click(tab, wide.scrap_at(3, 13))
+  click_scene(tab, wide.scrap_at(3, 13))
   expect verdict_of(tab).starts_with("Spell a word")
-  click(tab, wide.scrap_at(12, 13))
+  click_scene(tab, wide.scrap_at(12, 13))
   expect verdict_of(tab).starts_with("Y…")
 }
 

@@ -1,7 +1,7 @@
 // Enter chops the word that was typed, or nothing.
 import random
 import test_tabs { css }
-import ./helpers { chop, click_scene, letter_counts, open_shop, spell, verdict_of }
+import ./helpers { chop, click_links, letter_counts, open_shop, spell, verdict_of }
 import ./rules/days { Day, sausage_for }
 import ./rules/game { Game }
 import ./rules/words { everyday, is_word }
@@ -69,7 +69,7 @@ test "whatever changes the picks or puts them back ends the stop" {
   ] {
     spell(tab, "oraz")
     match way {
-      "click" => click_scene(tab, (68.0 + 56.0 * 4.0) / 1200.0, 0.4)
+      "click" => click_links(tab, [4])
       "right" => tab.press(way)
       else => tab.click(way)
     }

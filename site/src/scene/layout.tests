@@ -3,6 +3,20 @@ fn holds(area: Area, middle: Point, size: F64) -> Bool {
   inner.x <= middle.x <= inner.x + inner.width and inner.y <= middle.y <= inner.bottom()
 }
 
+fn rounded(points: [Point]) -> List<Text> {
+  points.map(point => "{point.x.to_fixed(0)} {point.y.to_fixed(0)}")
+}
+
+// The page tests find links and scraps by the layout, so they wouldn't notice if it moved them.
+test "links lie twenty to a row, or ten in the tall scene, and scraps in a centered row" {
+  expect rounded([0, 1, 19, 20, 39].map(position => wide.link_at(position, 40)))
+    == ["68 263", "124 263", "1132 263", "68 321", "1132 321"]
+  expect rounded([9, 10, 14].map(position => tall.link_at(position, 40)))
+    == ["371 204", "29 244", "181 244"]
+  expect rounded([(0, 2), (1, 2), (1, 3), (7, 8)].map(((i, count)) => wide.scrap_at(i, count)))
+    == ["330 594", "380 594", "355 594", "527 594"]
+}
+
 test "each link lies on the counter, and is found where it's drawn" {
   layout = each(wide, tall)
   count = each(40, 50, 60)
