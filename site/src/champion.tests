@@ -2,7 +2,7 @@
 import random
 import test_tabs { BrowserTab, css }
 import ./rules/days { Day, sausage_for }
-import ./rules/week { Round, Week }
+import ./rules/week { Round }
 import ./helpers { chop, open_shop, open_still, outlook_of, saved_week, spell, verdict_of, week_on }
 
 with test_tabs

@@ -1,5 +1,5 @@
 import json
-import test_tabs { BrowserTab, css, wait }
+import test_tabs { BrowserTab, wait }
 import ./helpers { chop, letter_counts, open_shop, saved_week, spell, verdict_of, week_on }
 import ./rules/days { replay, sausage_for }
 import ./rules/week { Round, Week }

@@ -1,5 +1,5 @@
 // No new sausage spells a slur or an obscenity, but every seed keeps its letters.
-import test_tabs { BrowserTab, css }
+import test_tabs { css }
 import ./helpers { counter_of, open_shop, week_on }
 import ./rules/days { Day, sausage_for }
 

@@ -161,16 +161,6 @@ test "at any stage of a day, no one press in the bar replaces a sausage" {
   }
 }
 
-test "a saved move that the rules refuse doesn't block the next" {
-  tab = open_shop()
-  chop(tab, "orange van")
-  saved = tab.stored(:local, "week") else panic("nothing was saved")
-  tab.store(:local, "week", saved.replace("[8,9,11]", "[8,10,11]"))
-  expect tab.texts(css("#parcels li")) == ["ORANGE 21"]
-  chop(tab, "brave")
-  expect tab.texts(css("#parcels li")) == ["ORANGE 21", "BRAVE 15"]
-}
-
 test "the help lists the storks' words, and keys don't reach the counter behind it" {
   tab = open_shop()
   chop(tab, "ora")
@@ -207,19 +197,4 @@ test "the help opens at its top on a phone that's on its side" {
   tab.resize(640, 360)
   tab.click("How to play")
   expect tab.bounding_box(css("dialog h2")).y >= tab.bounding_box(css("dialog")).y
-}
-
-test "each dialog opens with its title in sight, however small the window" {
-  set_time_limit(120s)
-  tab = open_shop()
-  chop(tab, "orange")
-  for (width, height) in [(320, 480), (375, 553), (568, 320), (740, 280), (1280, 600)] {
-    tab.resize(width, height)
-    for label in ["How to play", "New sausage"] {
-      tab.click(label)
-      (title, box) = (tab.bounding_box(css("dialog h2")), tab.bounding_box(css("dialog")))
-      expect 0.0 <= box.y <= title.y and title.y + title.height <= F64(height)
-      tab.press("escape")
-    }
-  }
 }

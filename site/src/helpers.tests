@@ -85,5 +85,19 @@ pub fn click_scene(tab: BrowserTab, point: Point, layout: Layout = wide) {
 
 // These are positions in one of Monday's sausages, which have 40 links.
 pub fn click_links(tab: BrowserTab, positions: [Int], layout: Layout = wide) {
-  for position in positions { click_scene(tab, layout.link_at(position, 40), layout: layout) }
+  for position in positions {
+    click_scene(tab, layout.link_at(position, 40), layout: layout)
+  }
+}
+
+// All of the scene and the bar are in the window, and neither covers the other.
+pub fn expect_all_in_sight(tab: BrowserTab, width: Int, height: Int) {
+  scene = tab.bounding_box(css("canvas"))
+  for box in [scene] + tab.bounding_boxes(css(".captions p, .buttons button")) {
+    expect box.x >= 0.0 and box.x + box.width <= F64(width)
+    expect box.y >= 0.0 and box.y + box.height <= F64(height)
+  }
+
+  expect not scene.overlaps(tab.bounding_box(css(".controls")))
+  expect not tab.overflows_horizontally(css("html, .buttons button"))
 }

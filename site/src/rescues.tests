@@ -1,5 +1,5 @@
 // Rescuing scraps with the keys. ORANGE and VAN leave A, H and P on the pavement.
-import test_tabs { BrowserTab, css }
+import test_tabs { css }
 import ./helpers {
   chop, letter_counts, open_shop, open_still, outlook_of, pavement_of, rescues_of, spell,
   verdict_of,

@@ -1,12 +1,11 @@
 // Rescuing scraps with a mouse or a finger.
 import test_tabs { BrowserTab, css, wait }
-import ./app { expect_all_in_sight }
 import ./helpers {
-  chop, click_links, click_scene, on_canvas, open_shop, open_still, outlook_of, rescues_of,
-  saved_week, spell, verdict_of,
+  chop, click_links, click_scene, expect_all_in_sight, on_canvas, open_shop, open_still, outlook_of,
+  rescues_of, saved_week, spell, verdict_of,
 }
 import ./scene/geometry { Point }
-import ./scene/layout { Layout, tall, wide }
+import ./scene/layout { tall, wide }
 
 with test_tabs
 

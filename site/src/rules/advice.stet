@@ -1,7 +1,7 @@
 // Help for the player: a word worth cutting, and the letters that the storks are waiting for.
 import ./customers { price_of }
 import ./game { Game }
-import ./links { Link, Word }
+import ./links { Link }
 import ./storks { meal_from }
 import ./words { everyday, menu }
 

@@ -1,5 +1,5 @@
 import ../rules/advice { cravings_for }
-import ../rules/days { Day, sausage_for }
+import ../rules/days { Day }
 import ../rules/game { Preview }
 import ../rules/helpers { game_after, move_for }
 import ../rules/links { text_of }

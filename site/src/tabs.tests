@@ -3,7 +3,7 @@ import json
 import test_tabs { BrowserTab, css }
 import ./helpers { chop, letter_counts, open_shop, rescues_of, saved_week, spell, verdict_of }
 import ./rules/days { sausage_for }
-import ./rules/week { Week }
+import ./rules/week { Change, Week }
 
 with test_tabs
 
@@ -122,4 +122,15 @@ test "going back to the first sausage doesn't lose a cut that another tab has ma
   tab.click("Back to the first sausage")
   expect saved_week(tab) == json.encode(elsewhere)
   expect verdict_of(tab) == "The game had moved on in another tab."
+}
+
+test "a reload keeps the day, and a move in another tab drops this one's picks" {
+  set_time_limit(120s)
+  tab = open_shop()
+  chop(tab, "orange")
+  tab.reload()
+  expect letter_counts(tab) == [32, 6, 2, 0]
+  spell(tab, "ham")
+  chop(open_shop(), "brave")
+  expect letter_counts(tab) == [21, 11, 8, 0] and tab.is_disabled("Chop")
 }
