@@ -1,10 +1,8 @@
 // A save holds only seeds and moves, so it means what the stuffing and the word lists make of it.
 // If one of these fails, your change alters the days that people have under way. Before you update
 // what's pinned, decide what becomes of their saves.
-import codec
 import json
 import random
-import sha256
 import ./advice { hint_for }
 import ./days { Day, replay, sausage_for }
 import ./game { Game, Move }
