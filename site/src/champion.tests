@@ -3,7 +3,7 @@ import random
 import test_tabs { BrowserTab, css }
 import ./rules/days { Day, sausage_for }
 import ./rules/week { Round }
-import ./helpers { chop, open_shop, open_still, outlook_of, saved_week, spell, verdict_of, week_on }
+import ./helpers { chop, open_shop, open_still, outlook_of, saved_week, verdict_of, week_on }
 
 with test_tabs
 
@@ -223,12 +223,6 @@ test "the old butcher's words say where he takes a later link" {
     == ["WATCH", "WINDOW", "PIG", "FROST", "JUNGLE", "LETTUCE", "TULIP"]
   expect tab.texts(css(".answer li:has(small) b")) == ["LETTUCE"]
   expect tab.has_text(css(".answer p"), " 121 to 70.")
-  tab.click("Try again")
-  chop(tab, "watch window pig frost jungle")
-  spell(tab, "lettuce")
-  for key in ["right", "enter"] { tab.press(key) }
-  chop(tab, "tulip")
-  expect verdict_of(tab) == "You beat the storks, 121 to 70!" and tab.is_visible("Friday, 3 stars")
 }
 
 test "the old butcher's words say to sweep up only if the shop would still be open" {

@@ -31,7 +31,7 @@ test "a cut that leaves no order to fill ends the day, and one Undo takes back b
 
 const wednesday_before_pie = "shade pot parcel bake bee storm↓ mi↓nt ladder"
 
-test "the shop's own sweep feeds the storks and earns a rosette, and Undo gives back the rescue" {
+test "a day that the shop sweeps up can earn a rosette, and Undo gives back the last rescue" {
   set_time_limit(120s)
   tab = open_still(saved: `{"today":"wednesday"}`)
   chop(tab, "{wednesday_before_pie} p↓ie")

@@ -2,10 +2,9 @@ import ./days { replay, sausage_for }
 import ./words { everyday }
 
 // A change here moves the goals that people are playing for.
-test "the first five champions win by what they did, which is more than the owner asked for" {
+test "the first five champions win by what they did" {
   margins = Day.all.map(day => champion_for(day, sausage_for(day, 1)).margin())
   expect margins == [81, 88, 71, 73, 71]
-  for i, least in [75, 80, 65, 45, 65] { expect margins[i] >= least }
 }
 
 test "the champion uses everyday words, and beats the old butcher on three sausages in four" {
