@@ -100,7 +100,7 @@ canvas.pointing { cursor: pointer }
 .ledger li { display: flex; justify-content: space-between; margin: 0 }
 .ledger .total, .ledger .rescues { color: var(--cream); font-weight: 700; text-align: right; word-spacing: normal }
 
-.answer, .champion { padding-inline: 1.1rem; border: 0; color: #dccbbb }
+.old-butcher, .champion { padding-inline: 1.1rem; border: 0; color: #dccbbb }
 /* A scroll stops on a whole pixel, which without a margin can clip the last row. */
 .steps { display: flex; flex-wrap: wrap; gap: 0.5rem 2.5rem; margin: 0.25rem 0 0.5rem; scroll-margin: 0.25rem }
 .steps li { margin: 0 }

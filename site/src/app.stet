@@ -4,6 +4,7 @@ import ./controls { Controls }
 import ./dealing
 import ./header { Header }
 import ./ledger { Ledger }
+import ./old_butcher { OldButchersWords }
 import ./play
 import ./question { SausageQuestion }
 import ./sound
@@ -29,6 +30,7 @@ view Page() {
     </div>
     <ChampionsWords/>
     <Ledger/>
+    <OldButchersWords/>
   </main>
 }
 

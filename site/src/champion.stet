@@ -24,7 +24,7 @@ pub view ChampionsWords() {
       >
         "How the champion cut it"
       </summary>
-      if @is_open { <Steps id="champions-words" way={play.champion}/> }
+      if @is_open { <Steps id="champions-words" walkthrough={play.champion}/> }
     </details>
   }
 }

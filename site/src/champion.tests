@@ -1,42 +1,15 @@
-// The champion's margin, the rosette for matching it, and the champion's and old butcher's words.
+// The champion's margin, the rosette for matching it, and the champion's words.
 import random
 import test_tabs { BrowserTab, css }
 import ./rules/days { Day, sausage_for }
 import ./rules/week { Round }
-import ./helpers { chop, open_shop, open_still, outlook_of, saved_week, verdict_of, week_on }
+import ./helpers {
+  chop, cut_by, directions_in, open_shop, open_still, outlook_of, saved_week, verdict_of, week_on,
+}
 
 with test_tabs
 
 const ask = "How the champion cut it"
-
-// How to follow a list of words, going by nothing but what the page shows.
-data Directions { words: List<Text>, sweeps_up: Bool }
-
-fn directions_in(tab: BrowserTab, list: Str) -> Directions {
-  words = List.filled_by(tab.count(css("{list} li")), index => {
-    item = "{list} li:nth-child({index + 1})"
-    var keys = tab.texts(css("{item} b")).join("")
-    if tab.count(css("{item} mark")) == 1 {
-      end = tab.texts(css("{item} span, {item} mark")).join("").size
-      keys = "{keys[..end]}↓{keys[end..]}"
-    }
-
-    if tab.texts(css("{item} small")).join("").words().list() is ["skip", times, ..] {
-      keys += "→".repeat(times.to_int() else panic("{times} isn't a number"))
-    }
-
-    keys.lower_ascii()
-  })
-
-  Directions { words, sweeps_up: tab.has_text(css("{list} p"), "sweep up") }
-}
-
-fn cut_by(tab: BrowserTab, directions: Directions) {
-  chop(tab, directions.words.join(" "))
-  if not directions.sweeps_up { return }
-  tab.click("Close shop")
-  tab.click("Sweep up")
-}
 
 fn cut_as_shown(tab: BrowserTab) { cut_by(tab, directions_in(tab, ".champion")) }
 
@@ -210,55 +183,4 @@ test "the page doesn't scroll if the words fit, or when they come back with thei
   tab.click("Tuesday, 0 stars")
   tab.click("Monday, 3 stars")
   expect tab.bounding_box(css("main > header")).y == 0.0 and room_below_list(tab, 667) < 0.0
-}
-
-const ask_butcher = "How the old butcher cut it"
-
-test "the old butcher's words say where he takes a later link" {
-  set_time_limit(120s)
-  tab = open_still(saved: week_on(:friday, round: Round { moves: [:sweep] }))
-  tab.click(ask_butcher)
-  expect tab.has_text(css(".answer"), "skip 1 E before its last letter, with →")
-  expect tab.texts(css(".answer b"))
-    == ["WATCH", "WINDOW", "PIG", "FROST", "JUNGLE", "LETTUCE", "TULIP"]
-  expect tab.texts(css(".answer li:has(small) b")) == ["LETTUCE"]
-  expect tab.has_text(css(".answer p"), " 121 to 70.")
-}
-
-test "the old butcher's words say to sweep up only if the shop would still be open" {
-  set_time_limit(120s)
-  (day, words, ending) = each(
-    (Day.tuesday, "TIDE WIG WEATHER LAKE PEN LIBRARY FOAM", "Then sweep up, to win 98 to 39."),
-    (
-      Day.monday,
-      "ORANGE VAN BRAVE HAMMER HAIR BED",
-      "The shop then closes by itself, and you win 79 to 10.",
-    ),
-  )
-  tab = open_still(saved: week_on(day, round: Round { moves: [:sweep] }))
-  tab.click(ask_butcher)
-  expect tab.has_text(css(".answer p"), ending)
-  expect tab.texts(css(".answer li")).join(" ") == words
-}
-
-// His list goes with the ended day, so it's read before Try again.
-test "cutting the old butcher's words as shown ends with the score that's given for them" {
-  set_time_limit(300s)
-  (day, seed) = each(
-    (Day.monday, 1),
-    (Day.tuesday, 1),
-    (Day.wednesday, 1),
-    (Day.thursday, 1),
-    (Day.friday, 1),
-    (Day.monday, 2915),
-    (Day.friday, 1917),
-  )
-  tab = open_still(saved: week_on(day, round: Round { seed, moves: [:sweep] }))
-  tab.click(ask_butcher)
-  (directions, given) = (directions_in(tab, ".answer"), tab.texts(css(".answer p")).join(""))
-  tab.click("Try again")
-  cut_by(tab, directions)
-  score = verdict_of(tab).strip_prefix("You beat the storks, ") else panic("the day wasn't won")
-  expect given.ends_with(" {score.replace("!", ".")}")
-    and outlook_of(tab).starts_with("That's three stars")
 }

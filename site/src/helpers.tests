@@ -101,3 +101,32 @@ pub fn expect_all_in_sight(tab: BrowserTab, width: Int, height: Int) {
   expect not scene.overlaps(tab.bounding_box(css(".controls")))
   expect not tab.overflows_horizontally(css("html, .buttons button"))
 }
+
+// How to follow a list of words, going by nothing but what the page shows.
+pub data Directions { words: List<Text>, sweeps_up: Bool }
+
+pub fn directions_in(tab: BrowserTab, list: Str) -> Directions {
+  words = List.filled_by(tab.count(css("{list} li")), index => {
+    item = "{list} li:nth-child({index + 1})"
+    var keys = tab.texts(css("{item} b")).join("")
+    if tab.count(css("{item} mark")) == 1 {
+      end = tab.texts(css("{item} span, {item} mark")).join("").size
+      keys = "{keys[..end]}↓{keys[end..]}"
+    }
+
+    if tab.texts(css("{item} small")).join("").words().list() is ["skip", times, ..] {
+      keys += "→".repeat(times.to_int() else panic("{times} isn't a number"))
+    }
+
+    keys.lower_ascii()
+  })
+
+  Directions { words, sweeps_up: tab.has_text(css("{list} p"), "sweep up") }
+}
+
+pub fn cut_by(tab: BrowserTab, directions: Directions) {
+  chop(tab, directions.words.join(" "))
+  if not directions.sweeps_up { return }
+  tab.click("Close shop")
+  tab.click("Sweep up")
+}

@@ -1,9 +1,7 @@
 // Accounts for every letter of the sausage, in words.
 import ./captions { rescues_text, spelled_out }
 import ./play
-import ./rules/champion { old_butcher_for }
 import ./rules/customers { price_of }
-import ./steps { Steps }
 
 pub view Ledger() {
   game = play.game
@@ -33,14 +31,6 @@ pub view Ledger() {
       <p class="total">"Their score: {game.stork_score()}"</p>
     </Place>
   </div>
-  if game.is_over() { <Answer/> }
-}
-
-view Answer() {
-  <details class="answer">
-    <summary>"How the old butcher cut it"</summary>
-    <Steps way={old_butcher_for(play.day, play.sausage)}/>
-  </details>
 }
 
 view Place(title: Str, letters: Int, children: view(), ...section) {

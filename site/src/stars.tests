@@ -34,9 +34,9 @@ test "a narrow win earns one star, and leads on to the next day" {
   expect tab.is_visible("Monday, 1 star")
   expect outlook_of(tab) == "Win by 35 for two stars, 69 for three, 81 for a rosette."
   tab.click("How the old butcher cut it")
-  expect tab.texts(css(".answer li")) == ["ORANGE", "VAN", "BRAVE", "HAMMER", "HAIR", "BED"]
-  expect tab.has_text(css(".answer p"), " 79 to 10.")
+  expect tab.texts(css(".old-butcher li")) == ["ORANGE", "VAN", "BRAVE", "HAMMER", "HAIR", "BED"]
+  expect tab.has_text(css(".old-butcher p"), " 79 to 10.")
   tab.click("On to Tuesday")
-  expect tab.count(css(".answer")) == 0
+  expect tab.count(css(".old-butcher")) == 0
   expect letter_counts(tab) == [50, 0, 0, 0] and outlook_of(tab).contains("They score 3 a letter.")
 }

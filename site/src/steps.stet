@@ -1,21 +1,21 @@
 // The champion's or the old butcher's words, with all that it takes to cut them as they did.
-import ./rules/champion { Walkthrough }
 import ./rules/steps { Step, leaves_shop_open }
+import ./rules/walkthrough { Walkthrough }
 
-pub view Steps(way: Walkthrough, ...ol) {
-  end = way.game
+pub view Steps(walkthrough: Walkthrough, ...ol) {
+  end = walkthrough.end
 
   <ol ... class="steps">
-    for i, step in way.steps key i { <StepItem step={step}/> }
+    for i, step in walkthrough.steps key i { <StepItem step={step}/> }
   </ol>
   <p>
-    "Take the nearest link for each letter, as typing does. {ending(way)} {end.takings()} to {end.stork_score()}."
+    "Take the nearest link for each letter, as typing does. {ending(walkthrough)} {end.takings()} to {end.stork_score()}."
   </p>
 }
 
-fn ending(way: Walkthrough) -> Str {
-  if not way.game.was_swept() { return "That sells out, and wins" }
-  if leaves_shop_open(way.start, way.steps) { return "Then sweep up, to win" }
+fn ending(walkthrough: Walkthrough) -> Str {
+  if not walkthrough.end.was_swept() { return "That sells out, and wins" }
+  if leaves_shop_open(walkthrough.start, walkthrough.steps) { return "Then sweep up, to win" }
   "The shop then closes by itself, and you win"
 }
 

@@ -1,4 +1,4 @@
-import ./days { replay, sausage_for }
+import ./days { sausage_for }
 import ./words { everyday }
 
 // A change here moves the goals that people are playing for.
@@ -14,7 +14,7 @@ test "the champion uses everyday words, and beats the old butcher on three sausa
   for seed in 0..40 {
     sausage = sausage_for(day, seed)
     (champion, par) = (champion_for(day, sausage), sausage.par)
-    expect champion.game.parcels.map(parcel => parcel.text) == champion.steps.map(step => step.word)
+    expect champion.end.parcels.map(parcel => parcel.text) == champion.steps.map(step => step.word)
     expect champion.steps.all(step => everyday.has(step.word)) and champion.margin() >= par
     ahead += Int(champion.margin() > par)
   }
@@ -29,16 +29,4 @@ test "where the planner falls short, the champion cuts as the old butcher does" 
   expect follow(start, plan_for(sausage.letters, day.storks).steps) is some(planned)
     and planned.lead() < sausage.par
   expect champion_for(day, sausage).margin() == sausage.par
-}
-
-test "the old butcher's words are the ones that he cut, and give both of his scores" {
-  set_time_limit(120s)
-  day = Day.all[each(0..5)]
-  for seed in 0..200 {
-    sausage = sausage_for(day, seed)
-    (his, cut) = (old_butcher_for(day, sausage), replay(day, sausage.letters, sausage.solution))
-    end = follow(Game(sausage.letters, day.storks), his.steps) else panic("a step was refused")
-    expect his.steps.map(step => step.word) == cut.parcels.map(word => word.text)
-    expect (end.takings(), end.stork_score()) == (cut.takings(), cut.stork_score())
-  }
 }
