@@ -29,7 +29,7 @@ fn verdict() -> Text {
 
 fn closing_text() -> Text {
   if play.game.is_over() { return result_text(play.game) }
-  if not play.can_pick {
+  if not play.can_cut {
     return "No order can be cut from what's left, so it's time to sweep up."
   }
 
@@ -55,8 +55,8 @@ fn outlook() -> Text {
 }
 
 fn goals() -> Text {
-  (par, margin) = (play.sausage.par, play.champion.margin())
-  "Win by {par.ceil_div(2)} for two stars, {par} for three, {margin} for a rosette."
+  (old_butchers, champions) = (play.sausage.old_butchers_margin, play.champion.margin())
+  "Win by {old_butchers.ceil_div(2)} for two stars, {old_butchers} for three, {champions} for a rosette."
 }
 
 view MoveButtons() {
@@ -66,7 +66,7 @@ view MoveButtons() {
   if play.is_closing {
     <Button on.press={play.put_back()}>"Stay open"</Button>
   } else if play.preview.chosen.is_empty() {
-    <Button disabled={not play.can_pick} on.press={play.offer_to_close()}>"Close shop"</Button>
+    <Button disabled={not play.can_cut} on.press={play.offer_to_close()}>"Close shop"</Button>
   } else {
     <Button on.press={play.put_back()}>"Put back"</Button>
   }

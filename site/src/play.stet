@@ -40,23 +40,24 @@ pub live game = @showing.game()
 
 // The scene doesn't show a sweep until the cut before it has been acted out.
 pub live staged_game: Game = @playbacks.get(1)?.before else @game
-pub live stars = stars_for(@game.lead(), @sausage.par)
+pub live stars = stars_for(@game.lead(), @sausage.old_butchers_margin)
 
 // A day that ended before there were rosettes may have the lead for one, and not have been given
 // it.
 pub live wins_rosette = @showing.round().has_rosette and @game.lead() >= @champion.margin()
 
-pub live can_pick = @game.has_a_cut()
+// Whether any order can still be cut.
+pub live can_cut = @game.has_a_cut()
 pub live can_undo = @game.moves_made > 0
 pub live hints_left = @showing.round().hints_left()
 
 pub live can_hint = if @hints_left > 0 {
-  @can_pick
+  @can_cut
 } else {
   hint_for(@game) is some(positions) and @showing.round().has_shown(positions)
 }
 
-pub live move: Move = if @is_closing or not @can_pick {
+pub live move: Move = if @is_closing or not @can_cut {
   :sweep
 } else if @rescue is some(rescue) {
   :rescue(@picks, rescue)
@@ -104,7 +105,7 @@ task report_lost_week {
 }
 
 pub fn is_pickable(position: Int) -> Bool {
-  @can_pick and @game.counter.any(link => link.position == position)
+  @can_cut and @game.counter.any(link => link.position == position)
 }
 
 pub fn toggle(position: Int) {
@@ -118,14 +119,14 @@ pub fn toggle_scrap(scrap: Link) {
   if @preview.rescued == scrap {
     @rescue = none
     set_picks(@picks)
-  } else if not refuses_rescue(Char(scrap.letter)) and @can_pick {
+  } else if not refuses_rescue(Char(scrap.letter)) and @can_cut {
     add_scrap(scrap)
   }
 }
 
 // Picks the next link that has this letter, or else stops the word. Either calls off closing.
 pub fn pick_letter(letter: Char) {
-  if not @can_pick or @is_stopped { return }
+  if not @can_cut or @is_stopped { return }
   last = @picks.last() else -1
   if @game.counter.first_where(link => link.position > last and Char(link.letter) == letter)
       is some(link) {

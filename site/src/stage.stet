@@ -26,7 +26,7 @@ pub view Stage() {
       on.mount={await animate(element)}
       on.pointermove={
         @is_over_link =
-          link_under(event) is not none or (play.can_pick and scrap_under(event) is not none)
+          link_under(event) is not none or (play.can_cut and scrap_under(event) is not none)
       }
       on.click={
         if link_under(event) is some(position) { play.toggle(position) }

@@ -13,10 +13,11 @@ test "the champion uses everyday words, and beats the old butcher on three sausa
   var ahead = 0
   for seed in 0..40 {
     sausage = sausage_for(day, seed)
-    (champion, par) = (champion_for(day, sausage), sausage.par)
+    champion = champion_for(day, sausage)
     expect champion.end.parcels.map(parcel => parcel.text) == champion.steps.map(step => step.word)
-    expect champion.steps.all(step => everyday.has(step.word)) and champion.margin() >= par
-    ahead += Int(champion.margin() > par)
+    expect champion.steps.all(step => everyday.has(step.word))
+    expect champion.margin() >= sausage.old_butchers_margin
+    ahead += Int(champion.margin() > sausage.old_butchers_margin)
   }
 
   expect ahead >= 30
@@ -27,6 +28,6 @@ test "where the planner falls short, the champion cuts as the old butcher does" 
   sausage = sausage_for(day, seed)
   start = Game(sausage.letters, day.storks)
   expect follow(start, plan_for(sausage.letters, day.storks).steps) is some(planned)
-    and planned.lead() < sausage.par
-  expect champion_for(day, sausage).margin() == sausage.par
+    and planned.lead() < sausage.old_butchers_margin
+  expect champion_for(day, sausage).margin() == sausage.old_butchers_margin
 }

@@ -18,17 +18,18 @@ Day is Json
 
 pub fn Day.next(self) -> Day? { Day.all.get(Int(self) + 1) }
 
-// `solution` is how the old butcher would cut it, and `par` is how much he'd win by.
-pub data Sausage { letters: List<u8> = [], solution: List<Move> = [], par: Int = 0 }
+// `solution` is how the old butcher would cut it, and his margin is how much he'd win by.
+pub data Sausage { letters: List<u8> = [], solution: List<Move> = [], old_butchers_margin: Int = 0 }
 
-const least_par = 20
+const least_margin = 20
 
 // Common letters are here more often, so that the storks have a fair chance.
 const gristle_letters = "AAAABBCCDDEEEEEEFGGHHIIIKLLLMMNNNOOOPPRRRRSSSTTTUUUVWY"
 
 // Stuffs sausages until the old butcher can win with one, so no day is hopeless.
 pub fn sausage_for(day: Day, seed: Int) -> Sausage {
-  claim result.par > 0 and result.par == replay(day, result.letters, result.solution).lead()
+  claim result.old_butchers_margin > 0
+    and result.old_butchers_margin == replay(day, result.letters, result.solution).lead()
   claim replay(day, result.letters, result.solution).counter.is_empty()
 
   var rng = random.stream(seed, Int(day))
@@ -36,8 +37,8 @@ pub fn sausage_for(day: Day, seed: Int) -> Sausage {
     var sausage = stuff(day, edit rng)
     game = replay(day, sausage.letters, sausage.solution)
     if not game.is_over() { panic("the old butcher left links on the counter") }
-    sausage.par = game.lead()
-    if sausage.par >= least_par { return sausage }
+    sausage.old_butchers_margin = game.lead()
+    if sausage.old_butchers_margin >= least_margin { return sausage }
   }
 }
 
@@ -128,12 +129,12 @@ pub fn replay(day: Day, letters: [u8], moves: [Move]) -> Game {
   game
 }
 
-// A win earns one star, half of par earns two, and par earns three.
-pub fn stars_for(lead: Int, par: Int) -> Int {
+// A win earns one star, half of the old butcher's margin earns two, and all of it earns three.
+pub fn stars_for(lead: Int, margin: Int) -> Int {
   claim 0 <= result <= 3
   claim (result >= 1) == (lead > 0)
-  claim (result >= 2) == (lead > 0 and lead >= par.ceil_div(2))
-  claim (result == 3) == (lead > 0 and lead >= par)
+  claim (result >= 2) == (lead > 0 and lead >= margin.ceil_div(2))
+  claim (result == 3) == (lead > 0 and lead >= margin)
 
-  if lead <= 0 { 0 } else if lead >= par { 3 } else if lead * 2 >= par { 2 } else { 1 }
+  if lead <= 0 { 0 } else if lead >= margin { 3 } else if lead * 2 >= margin { 2 } else { 1 }
 }

@@ -3,7 +3,9 @@ test "the old butcher wins with every sausage, and uses all of it" (day: Day, se
   var game = Game(sausage.letters, day.storks)
   for move in sausage.solution { game.play(move) }
   expect sausage.letters.size == day.links
-  expect game.is_over() and game.lead() == sausage.par and sausage.par > 0
+  expect game.is_over()
+    and game.lead() == sausage.old_butchers_margin
+    and sausage.old_butchers_margin > 0
 }
 
 test "a seed always gives the same sausage, and another seed gives another" {

@@ -13,10 +13,10 @@ import ./words { everyday, menu }
 
 fn stuffing(day: Day, seed: Int) -> Text {
   sausage = sausage_for(day, seed)
-  "{sausage.letters.utf8_lossy()} {sausage.par}"
+  "{sausage.letters.utf8_lossy()} {sausage.old_butchers_margin}"
 }
 
-test "each day's first sausage, and its par, are as they were" {
+test "each day's first sausage, and the old butcher's margin, are as they were" {
   expect Day.all.map(day => stuffing(day, 1)) == [
     "AORANHGEVAPNLLBRAVERHAMMEYREHATIRLBEDILL 69",
     "BTIDSESWIGGNWEATHUERLLAKEUPENRLIBRARHOYCNFOAMUEBPE 59",

@@ -5,7 +5,7 @@ test "the old butcher's cuts can be given as steps that win by as much" (day: Da
   sausage = sausage_for(day, seed)
   start = Game(sausage.letters, day.storks)
   steps = steps_for(start, sausage.solution) else panic("a cut was refused")
-  expect follow(start, steps)?.lead() == sausage.par
+  expect follow(start, steps)?.lead() == sausage.old_butchers_margin
 }
 
 test "a cut only needs a twist if its last link isn't the nearest" {

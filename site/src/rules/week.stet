@@ -84,7 +84,8 @@ pub fn Week.apply(edit self, change: Change, seen: Week) -> Bool {
       and change is :make(move)
       and after_turn(seen.game(), move) is some(next)
       and next.counter.is_empty() {
-    @round().best == max(old @round().best, stars_for(next.lead(), seen.sausage().par))
+    @round().best
+      == max(old @round().best, stars_for(next.lead(), seen.sausage().old_butchers_margin))
   } else {
     @round().best == old @round().best
   }
@@ -117,7 +118,7 @@ pub fn Week.apply(edit self, change: Change, seen: Week) -> Bool {
     :make(move) => {
       next = round.take_turn(move, game) else return true
       if next.is_over() {
-        round.best = max(round.best, stars_for(next.lead(), seen.sausage().par))
+        round.best = max(round.best, stars_for(next.lead(), seen.sausage().old_butchers_margin))
         if next.lead() >= seen.champions_margin() { round.has_rosette = true }
       }
     }

@@ -8,28 +8,28 @@ const letters = "WAXLAMBJSTUEAKNHAMKBRISKET"
 fn game_of(round: Round) -> Game { replay(:monday, letters, round.moves) }
 
 // Some of these will have been cut already, or won't have been ordered.
-table Step | move: Move? {
-  lamb     | :cut([3, 4, 5, 6])
-  steak    | :cut([8, 9, 11, 12, 13])
-  ham      | :cut([15, 16, 17])
-  brisket  | :cut([19, 20, 21, 22, 23, 24, 25])
-  jam      | :rescue([16, 17], Rescue { scrap: 7, after: -1 })
-  sweep    | :sweep
-  undo     | none
+table MoveOrUndo | move: Move? {
+  lamb           | :cut([3, 4, 5, 6])
+  steak          | :cut([8, 9, 11, 12, 13])
+  ham            | :cut([15, 16, 17])
+  brisket        | :cut([19, 20, 21, 22, 23, 24, 25])
+  jam            | :rescue([16, 17], Rescue { scrap: 7, after: -1 })
+  sweep          | :sweep
+  undo           | none
 }
 
 test "from any save, moves and undos match a plain stack of games" (
-  saved: [Step; 3],
-  steps: [Step; 6],
+  saved: [MoveOrUndo; 3],
+  choices: [MoveOrUndo; 6],
 ) {
-  var round = Round { moves: saved.filter_map(step => step.move) }
+  var round = Round { moves: saved.filter_map(choice => choice.move) }
   var game = Game(letters, 2), earlier = List<Game>()
   for move in round.moves {
     if not play_on_stack(move, edit game, edit earlier) { break }
   }
 
-  for step in steps {
-    if step.move is some(move) {
+  for choice in choices {
+    if choice.move is some(move) {
       round.record(move, game)
       _ = play_on_stack(move, edit game, edit earlier)
     } else {
@@ -50,7 +50,10 @@ fn play_on_stack(move: Move, edit game: Game, edit earlier: List<Game>) -> Bool 
 }
 
 test "undo takes back the cut that bared the counter, even if a sweep was saved after it" {
-  var round = Round { moves: [Step.lamb, :steak, :brisket, :sweep].filter_map(step => step.move) }
+  var round = Round {
+    moves: [MoveOrUndo.lamb, :steak, :brisket, :sweep].filter_map(choice => choice.move),
+  }
+
   expect game_of(round).parcels.size == 3
   round.undo(game_of(round))
   expect game_of(round).parcels.map(word => word.text) == ["LAMB", "STEAK"]
@@ -104,7 +107,7 @@ test "each press is one Undo, and a day ends as its cuts and Sweep up would end 
   set_time_limit(120s)
   var week = Week { today: day }
   week.round().seed = seed
-  (par, margin) = (week.sausage().par, week.champions_margin())
+  (old_butchers, champions) = (week.sausage().old_butchers_margin, week.champions_margin())
   var game = week.game(), earlier = List<Game>(), best = 0, has_rosette = false
   for press in presses {
     if press is :undo {
@@ -115,8 +118,8 @@ test "each press is one Undo, and a day ends as its cuts and Sweep up would end 
       expect week.apply(:make(move), copy week)
       if play_on_stack(move, edit game, edit earlier) and not game.has_a_cut() {
         if not game.is_over() { game.play(:sweep) }
-        best = max(best, stars_for(game.lead(), par))
-        if game.lead() >= margin { has_rosette = true }
+        best = max(best, stars_for(game.lead(), old_butchers))
+        if game.lead() >= champions { has_rosette = true }
       }
     }
 
