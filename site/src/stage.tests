@@ -2,7 +2,7 @@
 import json
 import random
 import test_tabs { BrowserTab, css, wait }
-import ./helpers { chop, open_shop, open_still, saved_week, spell }
+import ./helpers { chop, counter_of, open_shop, open_still, saved_week, spell }
 import ./rules/days { Day }
 import ./rules/game { Game }
 import ./rules/links { Link }
@@ -230,4 +230,14 @@ test "the feathers count the scraps that are about to fall" {
   // ORANGE would drop A and H, which leaves the storks an M short of HAM.
   spell(tab, "orange")
   expect feathered(tab, [22]) == [22]
+}
+
+test "of the whole counter, only the letters that the storks crave have a feather" {
+  set_time_limit(120s)
+  (cuts, craved) = each(("orange van brave hammer", "TD"), ("hair", "B"))
+  tab = open_still(after: cuts)
+  letters = counter_of(tab).replace(" ", "")
+  first = 40 - letters.size
+  marked = feathered(tab, List.filled_by(letters.size, i => first + i))
+  expect marked.map(position => letters[position - first]) == craved.bytes
 }

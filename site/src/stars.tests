@@ -1,6 +1,8 @@
 // How a day ends: its stars, and the buttons that follow.
 import test_tabs { css, wait }
-import ./helpers { chop, letter_counts, open_shop, outlook_of, spell, verdict_of }
+import ./helpers {
+  chop, letter_counts, open_shop, open_still, outlook_of, pavement_of, spell, verdict_of, week_on,
+}
 
 with test_tabs
 
@@ -39,4 +41,36 @@ test "a narrow win earns one star, and leads on to the next day" {
   tab.click("On to Tuesday")
   expect tab.count(css(".old-butcher")) == 0
   expect letter_counts(tab) == [50, 0, 0, 0] and outlook_of(tab).contains("They score 3 a letter.")
+}
+
+test "a draw earns no star, and offers another sausage" {
+  tab = open_still(after: "orange brave")
+  for label in ["Close shop", "Sweep up"] { tab.click(label) }
+  expect verdict_of(tab).starts_with("It's a draw, 36 to 36.") and tab.is_visible("Monday, 0 stars")
+  expect tab.texts(css(".buttons button")) == ["Undo", "Try again", "Stuff another"]
+}
+
+test "half of the old butcher's margin earns two stars, and a point less earns one" {
+  set_time_limit(120s)
+  tab = open_still(after: "orange brave meal bed")
+  expect verdict_of(tab) == "You beat the storks, 52 to 18!" and tab.is_visible("Monday, 1 star")
+  tab.click("Tuesday, 0 stars")
+  chop(tab, "tide wig nature library comb")
+  for label in ["Close shop", "Sweep up"] { tab.click(label) }
+  expect verdict_of(tab) == "You beat the storks, 75 to 45!" and tab.is_visible("Tuesday, 2 stars")
+}
+
+test "starving the storks earns three stars, but no rosette without the champion's margin" {
+  set_time_limit(120s)
+  tab = open_still(after: "orange van brave hammer hat bea↓d")
+  expect verdict_of(tab) == "You beat the storks, 79 to 0!"
+  expect pavement_of(tab) == "E H I I L L L L L P R R Y"
+  expect tab.is_visible("Monday, 3 stars") and tab.count(css(".rosette")) == 0
+}
+
+test "Friday has no next day, so even three stars lead on to another sausage" {
+  set_time_limit(120s)
+  tab = open_still(saved: week_on(:friday), after: "watch window pig frost jungle lettuce→ tulip")
+  expect tab.is_visible("Friday, 3 stars")
+  expect tab.texts(css(".buttons button")) == ["Undo", "Try again", "Stuff another"]
 }

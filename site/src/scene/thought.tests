@@ -12,8 +12,14 @@ fn read_bubble(sausage: Str) -> List<Text> {
   read_thought(game, preview, cravings_for(preview.meal.leftovers))
 }
 
-fn read_thought(game: Game, preview: Preview, cravings: [Craving]) -> List<Text> {
-  thought = thought_in(Frame { layout: wide, game, preview, cravings, buyer: none, time: 0.0 })
+fn read_thought(
+  game: Game,
+  preview: Preview,
+  cravings: [Craving],
+  playback: Playback? = none,
+) -> List<Text> {
+  thought =
+    thought_in(Frame { layout: wide, game, preview, cravings, buyer: none, playback, time: 0.0 })
   [
     thought.heading,
     thought.remark + text_of(thought.pieces.map(piece => piece.link)),
@@ -50,4 +56,59 @@ test "before a last cut, it has the cut's words first, and the points for the sw
   expect read_last_bubble(:monday, "ORANGE VAN BRAVE", "HALL")
     == ["OUR NEXT MEAL", "MEATBALL", "and 2 more words, for 30 points"]
   expect read_last_bubble(:thursday, "POND", "EL↓F") == ["OUR NEXT MEAL", "SOUR", "for 16 points"]
+}
+
+// Reads it while nothing is picked.
+fn read_idle_bubble(game: Game) -> List<Text> {
+  read_thought(game, game.preview(:cut([])), cravings_for(game.pavement))
+}
+
+test "it names a few other letters that would feed the storks, and counts more than six" {
+  expect read_idle_bubble(game_after(:monday, "ORANGE VAN BRAVE HAMMER"))
+    == ["WE ONLY NEED ONE D FOR", "LARD", "F, M or T would feed us too"]
+  expect read_idle_bubble(game_after(:monday, "HAIR"))
+    == ["WE ONLY NEED ONE C FOR", "ROACH", "7 other letters would feed us too"]
+}
+
+test "the storks' last word goes by whether they ate at all, and then by who won" {
+  (day, cuts, remark) = each(
+    (Day.monday, "ORANGE BRAVE", "A splendid establishment."),
+    (Day.tuesday, "TIDE WIG NATURE LIBRARY COMB", "We'll be back."),
+    (Day.monday, "ORANGE VAN BRAVE HAMMER HAT BEA↓D", "Not one morsel. Shameful."),
+  )
+  var game = game_after(day, cuts)
+  game.play(:sweep)
+  expect read_idle_bubble(game) == ["", remark, ""]
+}
+
+// Each thing that it says in turn, while the cut of `last` is acted out. The letters in it are the
+// playback's, once they've all come to rest there.
+fn read_playback(day: Day, cuts: Str, last: Str) -> List<Text> {
+  before = game_after(day, cuts)
+  game = game_after(day, "{cuts} {last}")
+  var playback = Playback { before, preview: before.preview(move_for(before, last)), buyer: 0 }
+  var said = List<Text>()
+  while not playback.is_done() {
+    lines = read_thought(game, game.preview(:cut([])), [], playback: playback)
+    spelled = playback.pieces(wide).filter(piece => piece.at.y == wide.thought.at(0.5, 0.49).y)
+    word = text_of(spelled.map(piece => piece.link))
+    is_settled =
+      playback.course() is none or playback.preview.meal.words.any(eaten => eaten.text == word)
+    line = [lines[0], lines[1] + word, lines[2]].join(" ").trim()
+    if is_settled and said.last() != line { said.push(line) }
+    playback.elapsed += 0.05
+  }
+
+  said
+}
+
+test "while a cut is acted out, it remarks on the scraps, and scores each word as it's eaten" {
+  expect read_playback(:thursday, "CLOCK", "SHOE") == ["Not even a crumb?"]
+  expect read_playback(:monday, "", "ORANGE") == ["We can't spell with that."]
+  expect read_playback(:monday, "ORANGE BRAVE", "HERE") == [
+    "How very kind.",
+    "DOWN THE HATCH LARVA 10 points",
+    "DOWN THE HATCH HAM 6 points",
+    "How very kind.",
+  ]
 }
