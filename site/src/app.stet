@@ -40,7 +40,7 @@ fn press(event: KeyEvent) {
     "Backspace" => play.unpick_last()
     "Escape" => play.put_back()
     "ArrowLeft" | "ArrowRight" => {
-      if play.preview.chosen.is_empty() { return }
+      if play.forecast.chosen.is_empty() { return }
       play.slide_last(event.key == "ArrowRight")
     }
     "ArrowDown" => {

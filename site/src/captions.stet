@@ -1,6 +1,7 @@
 // The sentences that tell the player what a move would do.
-import ./rules/game { Game, Preview }
+import ./rules/game { Game }
 import ./rules/links { Link, Word, text_of }
+import ./rules/turn { Forecast }
 
 // Gives "A", "A or B", or "A, B or C".
 pub fn in_a_list(items: [Text], conjunction: Str) -> Text {
@@ -37,21 +38,21 @@ pub fn cut_text(game: Game, chosen: [Link]) -> Text {
   "{customer.title} will pay {customer.price} for {sale.word.text}."
 }
 
-pub fn meal_text(game: Game, preview: Preview) -> Text {
-  if preview.uncut.size == game.counter.size {
+pub fn meal_text(game: Game, forecast: Forecast, will_sweep: Bool) -> Text {
+  if forecast.uncut.size == game.counter.size {
     return "Pick or type its letters. Any that you skip will fall to the storks."
   }
 
-  words = preview.meal.words
+  words = forecast.meal.words
 
   // This is one sentence for both meals, since two can overflow the bar.
-  if preview.has_sweep {
+  if will_sweep {
     if words.is_empty() { return "With the sweep after it, the storks go hungry." }
     return "With the sweep after it, the storks eat {words_and_points(game, words)}."
   }
 
-  if preview.trimmings.is_empty() { return "Nothing falls, so the storks go hungry." }
-  falling = preview.trimmings.size.with_noun("scrap falls", "scraps fall")
+  if forecast.falling.is_empty() { return "Nothing falls, so the storks go hungry." }
+  falling = forecast.falling.size.with_noun("scrap falls", "scraps fall")
   if words.is_empty() { return "{falling}, but the storks can't spell anything yet." }
   "{falling}, and the storks eat {words_and_points(game, words)}."
 }

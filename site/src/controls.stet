@@ -21,7 +21,7 @@ pub view Controls() {
 
 fn verdict() -> Text {
   if play.move is not :sweep {
-    return play.notice else cut_text(play.game, play.preview.chosen)
+    return play.notice else cut_text(play.game, play.forecast.chosen)
   }
 
   if play.notice is some(notice) { "{notice} {closing_text()}" } else { closing_text() }
@@ -46,7 +46,10 @@ fn outlook() -> Text {
     return "That's three stars. The old butcher would be proud. Win by the champion's {play.champion.margin()} for a rosette."
   }
 
-  if play.preview.uncut.size < play.game.sausage.size { return meal_text(play.game, play.preview) }
+  if play.forecast.uncut.size < play.game.sausage.size {
+    return meal_text(play.game, play.forecast, play.will_sweep)
+  }
+
   if play.day == :monday and play.seed == first_seed {
     return "Try ORANGE. Pick or type its letters, and the A and H that you skip will fall to the storks."
   }
@@ -65,7 +68,7 @@ view MoveButtons() {
   </Button>
   if play.is_closing {
     <Button on.press={play.put_back()}>"Stay open"</Button>
-  } else if play.preview.chosen.is_empty() {
+  } else if play.forecast.chosen.is_empty() {
     <Button disabled={not play.can_cut} on.press={play.offer_to_close()}>"Close shop"</Button>
   } else {
     <Button on.press={play.put_back()}>"Put back"</Button>

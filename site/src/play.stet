@@ -4,8 +4,9 @@ import ./dealing { Lottery }
 import ./rules/advice { Craving, cravings_for, hint_for }
 import ./rules/champion { champion_for }
 import ./rules/days { Day, sausage_for, seed_to_deal, stars_for }
-import ./rules/game { Game, Move, Rescue, Sale }
+import ./rules/game { Move, Rescue }
 import ./rules/links { Link, text_of }
+import ./rules/turn { Turn, forecast_of, turn_for }
 import ./rules/week { Change, Week, first_seed }
 import ./scene/playback { Playback }
 import ./sound
@@ -38,8 +39,6 @@ pub live sausage = sausage_for(@day, @seed)
 pub live champion = champion_for(@day, @sausage)
 pub live game = @showing.game()
 
-// The scene doesn't show a sweep until the cut before it has been acted out.
-pub live staged_game: Game = @playbacks.get(1)?.before else @game
 pub live stars = stars_for(@game.lead(), @sausage.old_butchers_margin)
 
 // A day that ended before there were rosettes may have the lead for one, and not have been given
@@ -65,36 +64,37 @@ pub live move: Move = if @is_closing or not @can_cut {
   :cut(@picks)
 }
 
-// A word that's stopped can't be chopped, so no sweep would follow it.
-pub live preview = if @is_stopped { @game.preview(@move) } else { @game.preview_turn(@move) }
+// There's none until the word can be chopped.
+live turn: Turn? = if @is_stopped { none } else { turn_for(@game, @move) }
+pub live forecast = @turn?.forecast() else forecast_of(@game.preview(@move))
+
+// Whether the shop would sweep up by itself after this cut.
+pub live will_sweep = @turn is some(turn) and turn.own_sweep is not none
 
 live ends_in_scrap = @rescue is some(rescue) and @picks.all(pick => pick <= rescue.after)
 
-pub live sale: Sale? = if @is_stopped {
-  none
-} else {
-  some(@game.sale_of(@preview.chosen)) catch _ { none }
-}
+// The spot of the customer who'd buy the word.
+pub live buyer: Int? = if @turn is none { none } else { @game.line.spot_for(@forecast.chosen.size) }
 
 // A playback hides the preview, so no move can be made until it ends.
-pub live is_ready =
-  @playback is none and not @game.is_over() and (@move is :sweep or @sale is not none)
+pub live is_ready = @playback is none and @turn is not none
 
 // Once a meal is coming, another letter could change all of it, so the preview takes over from
 // these. Nor can another letter fall once the shop has swept up.
-pub live cravings: List<Craving> = if @preview.meal.words.is_empty() and not @preview.has_sweep {
-  cravings_for(@preview.meal.leftovers)
+pub live cravings: List<Craving> = if @forecast.meal.words.is_empty() and not @will_sweep {
+  cravings_for(@forecast.meal.leftovers)
 } else {
   []
 }
 
 // A proof can't follow live values, so each page test checks after each event that a move has led
 // to the game that its playback shows.
-tested claim if @playback is some(playback) {
-  @staged_game.counter == playback.preview.uncut
-    and @staged_game.pavement == playback.preview.meal.leftovers
-    and @staged_game.eaten == playback.before.eaten + playback.preview.meal.words
-    and @staged_game.parcels.flat_map(parcel => parcel.links)
+tested claim every i, playback in @playbacks {
+  playback.after == (@playbacks.get(i + 1)?.before else @game)
+    and playback.after.counter == playback.preview.uncut
+    and playback.after.pavement == playback.preview.meal.leftovers
+    and playback.after.eaten == playback.before.eaten + playback.preview.meal.words
+    and playback.after.parcels.flat_map(parcel => parcel.links)
       == playback.before.parcels.flat_map(parcel => parcel.links) + playback.preview.chosen
 }
 
@@ -116,7 +116,7 @@ pub fn toggle(position: Int) {
 
 // Adds a scrap after the links picked so far, or puts it back.
 pub fn toggle_scrap(scrap: Link) {
-  if @preview.rescued == scrap {
+  if @forecast.rescued == scrap {
     @rescue = none
     set_picks(@picks)
   } else if not refuses_rescue(Char(scrap.letter)) and @can_cut {
@@ -151,11 +151,11 @@ fn end_word(others: [Int], position: Int) {
 }
 
 // Whether any letter has been picked or typed, even one that's missing.
-pub live has_letters = @is_stopped or not @preview.chosen.is_empty()
+pub live has_letters = @is_stopped or not @forecast.chosen.is_empty()
 
 // Takes the word's last letter from the pavement instead, or the one that has stopped the word.
 pub fn rescue_last() {
-  letter = @missing else Char((@preview.chosen.last() else return).letter)
+  letter = @missing else Char((@forecast.chosen.last() else return).letter)
   if refuses_rescue(letter) { return }
   scrap = scrap_with(letter) else panic("a letter that isn't on the pavement is refused")
   unpick_last()
@@ -184,7 +184,7 @@ fn refuses_rescue(letter: Char) -> Bool {
   @notice = if @missing is some(missing) {
     "{stop_text(missing)} {reason}"
   } else if @has_letters {
-    "{reason} The word is still {text_of(@preview.chosen)}."
+    "{reason} The word is still {text_of(@forecast.chosen)}."
   } else {
     reason
   }
@@ -196,7 +196,7 @@ fn refuses_rescue(letter: Char) -> Bool {
 // stays after the other picks, so the word doesn't change.
 pub fn slide_last(is_forward: Bool) {
   if @ends_in_scrap { return }
-  last = @preview.chosen.last() else return
+  last = @forecast.chosen.last() else return
   others = @picks.filter(pick => pick != last.position)
   twins = @game.counter
     .filter(link => link.letter == last.letter and others.all(pick => pick < link.position))
@@ -249,17 +249,11 @@ pub fn apply(change: Change, take seen: Week) -> Bool {
 
 pub fn make_move() {
   if not @is_ready { return }
-
-  // A cut and the sweep after it are previewed together, but acted out one at a time.
-  var acts: List<Playback> = [
-    Playback { before: @game, preview: @game.preview(@move), buyer: @sale?.spot },
-  ]
-  if @preview.has_sweep and @game.after(@move) is some(next) {
-    acts.push(Playback { before: next, preview: next.preview(:sweep), buyer: none })
-  }
-
-  if not apply(:make(@move), @showing) { return }
-  if wants_stillness() { sound.make(:chop) } else { @playbacks = acts }
+  made = copy @turn else return
+  if not apply(:make(made.choice.move), @showing) { return }
+  if wants_stillness() { return sound.make(:chop) }
+  @playbacks = [Playback(made.choice)]
+  if made.own_sweep is some(sweep) { @playbacks.push(Playback(sweep)) }
 }
 
 pub fn undo() { _ = apply(:undo, @showing) }

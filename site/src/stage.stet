@@ -52,7 +52,7 @@ fn link_under(event: PointerEvent) -> Int? {
 fn scrap_under(event: PointerEvent) -> Link? {
   (layout, point) = in_scene(event)
   if point.y < layout.ground or play.game.is_over() { return none }
-  pieces = play.playback?.pieces(layout) else pieces_at_rest(layout, play.game, play.preview)
+  pieces = play.playback?.pieces(layout) else pieces_at_rest(layout, play.game, play.forecast)
   link = try piece_under(point, pieces)?.link
   if play.game.pavement.has(link) { link } else { none }
 }
@@ -73,10 +73,10 @@ fn paint(canvas: HTMLCanvasElement, pen: Pen, time: F64) {
   layout = layout_for(F64(canvas.width), F64(canvas.height))
   frame = Frame {
     layout,
-    game: play.staged_game,
-    preview: play.preview,
+    game: play.playback?.after else play.game,
+    forecast: play.forecast,
     cravings: play.cravings,
-    buyer: play.sale?.spot,
+    buyer: play.buyer,
     playback: play.playback,
     stars: play.stars,
     has_rosette: play.wins_rosette,

@@ -24,7 +24,7 @@ pub type Refusal = no_order | not_a_word
 // The scrap isn't on the pavement, or the rescues have all been spent.
 pub data NoRescue {}
 
-// What a move would do. The first three lists divide up the counter, and any rescued scrap.
+// What one move would do. The first three lists divide up the counter, and any rescued scrap.
 pub data Preview {
   // The word, in the order that it's read.
   chosen: List<Link>,
@@ -34,8 +34,6 @@ pub data Preview {
   // All that the storks have to eat from.
   scraps: List<Link>,
   meal: Meal,
-  // Whether this takes in a sweep that the shop would make by itself, after the cut.
-  has_sweep: Bool = false,
 }
 
 // A word, and the spot of the customer who takes it.
@@ -211,7 +209,7 @@ fn is_accepted(text: Str, is_replay: Bool) -> Bool {
 }
 
 pub fn Game.sale_of(self, chosen: [Link], is_replay: Bool = false) -> Sale {
-  // The page offers Chop, and names the buyer, by this.
+  // The caption names the buyer, or says why there is none, by this.
   claim succeeds == @is_wanted(chosen, is_replay)
   claim if succeeds {
     result.word.links == chosen and @line.at_counter()[result.spot].length == chosen.size
@@ -364,48 +362,6 @@ pub fn Game.after(self, move: Move, is_replay: Bool = false) -> Game? {
   var next = copy self
   next.play(move, is_replay: is_replay) catch _ { return none }
   next
-}
-
-// A turn is a move, and then a sweep if that's all that's left to do.
-pub spec fn after_turn(game: Game, move: Move) -> Game? {
-  next = try game.after(move)
-  if next.counter.is_empty() or next.has_a_cut() { next } else { next.after(:sweep) }
-}
-
-// What the player is shown before a move, which takes in any sweep that it would force.
-pub fn Game.preview_turn(self, move: Move) -> Preview {
-  // By the time that the player can move again, every letter is where this put it.
-  claim if after_turn(self, move) is some(end) {
-    end.eaten == @eaten + result.meal.words
-      and end.pavement == result.meal.leftovers
-      and end.counter == result.uncut
-      and end.parcels.flat_map(parcel => parcel.links)
-        == @parcels.flat_map(parcel => parcel.links) + result.chosen
-  }
-
-  // The page draws the counter from these three lists, so none of its links is left out.
-  claim every link: Link {
-    result.chosen.count_of(link) + result.trimmings.count_of(link) + result.uncut.count_of(link)
-      == @counter.count_of(link) + Int(result.rescued == link)
-  }
-
-  // It only differs from the move's own preview if no order could be cut from what that leaves.
-  claim result.has_sweep
-    == (@after(move) is some(next) and not next.counter.is_empty() and not next.has_a_cut())
-  claim result.has_sweep or identical(result, @preview(move))
-
-  cut = @preview(move)
-  next = @after(move) else return cut
-  if not next.has_only_the_sweep() { return cut }
-  meal = next.preview(:sweep).meal
-  Preview {
-    ..cut,
-    trimmings: cut.trimmings + cut.uncut,
-    uncut: [],
-    scraps: cut.scraps + cut.uncut,
-    meal: Meal { words: cut.meal.words + meal.words, leftovers: meal.leftovers },
-    has_sweep: true,
-  }
 }
 
 pub fn Game.rescues_left(self) -> Int {

@@ -3,6 +3,7 @@ import codec
 import sha256
 import ./days { Day, sausage_for }
 import ./game { Game, Move }
+import ./turn { Act, act_for }
 
 // Cuts a word from its nearest links. As on the page, a ↓ rescues the letter before it.
 pub fn move_for(game: Game, word: Str) -> Move {
@@ -22,3 +23,7 @@ pub fn game_after(day: Day, words: Str) -> Game {
 }
 
 pub fn fingerprint(words: [Text]) -> Text { codec.hex(sha256.sha256(words.join(" "))[..8]) }
+
+pub fn act_in(game: Game, move: Move) -> Act {
+  act_for(game, move) else panic("the move was refused")
+}

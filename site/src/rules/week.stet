@@ -3,7 +3,8 @@
 import json { Json }
 import ./champion { champion_for }
 import ./days { Day, Sausage, replay, replayed, sausage_for, stars_for }
-import ./game { Game, Move, after_turn }
+import ./game { Game, Move }
+import ./turn { after_turn, turn_for }
 import ./words { weeded }
 
 // Everyone starts with the same five sausages, so friends can compare scores.
@@ -188,13 +189,15 @@ fn Round.take_turn(edit self, move: Move, game: Game) -> Game? {
   claim identical(self, Round { ..old self, moves: @moves })
 
   // A replay would accept a weeded word, so a move that's refused mustn't be recorded.
-  next = try game.after(move)
+  turn = try turn_for(game, move)
   proof replays_alike(game, move)
   @record(move, game)
-  if not next.has_only_the_sweep() { return next }
-  proof replays_alike(next, :sweep)
-  @record(:sweep, next)
-  next.after(:sweep)
+  if turn.own_sweep is some(sweep) {
+    proof replays_alike(sweep.before, sweep.move)
+    @record(sweep.move, sweep.before)
+  }
+
+  turn.end()
 }
 
 // `game` is this round so far. Any saved moves that it refused are dropped, or they'd block this

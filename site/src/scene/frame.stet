@@ -1,13 +1,15 @@
 import ../rules/advice { Craving }
-import ../rules/game { Game, Preview }
+import ../rules/game { Game }
+import ../rules/turn { Forecast }
 import ./layout { Layout }
 import ./playback { Playback }
 
 // All that one picture is drawn from.
 pub data Frame {
   layout: Layout,
+  // During a playback, this is the game that its move leads to.
   game: read Game,
-  preview: read Preview,
+  forecast: read Forecast,
   cravings: [Craving],
   // The spot of the customer who'd buy the picked word.
   buyer: Int?,

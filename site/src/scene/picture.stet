@@ -30,8 +30,8 @@ pub fn draw_picture(pen: Pen, frame: Frame) {
     for piece in playback.pieces(layout) { draw_piece(pen, piece) }
     draw_cleaver(pen, layout, playback)
   } else {
-    draw_twine(pen, layout, frame.preview.uncut, game.sausage.size)
-    for piece in pieces_at_rest(layout, game, frame.preview) { draw_piece(pen, piece) }
+    draw_twine(pen, layout, frame.forecast.uncut, game.sausage.size)
+    for piece in pieces_at_rest(layout, game, frame.forecast) { draw_piece(pen, piece) }
     draw_feathers(pen, frame)
     if game.is_over() { draw_result(pen, layout, frame.stars, frame.has_rosette) }
   }
@@ -94,12 +94,12 @@ fn pose_of(frame: Frame, index: Int, time: F64) -> Pose {
     return Pose { gape: open * 0.65, tilt: watching.tilt + open * 0.8 }
   }
 
-  if frame.preview.meal.words.is_empty() { return watching }
+  if frame.forecast.meal.words.is_empty() { return watching }
   Pose { gape: 0.16 + (time * 13.0).sin() * 0.09, tilt: 0.1 }
 }
 
 fn draw_feathers(pen: Pen, frame: Frame) {
-  for link in frame.preview.uncut {
+  for link in frame.forecast.uncut {
     if not frame.cravings.any(craving => craving.letter == link.letter) { continue }
     at = frame.layout.link_at(link.position, frame.game.sausage.size)
     draw_feather(pen, at, frame.layout.link_size)

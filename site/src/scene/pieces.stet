@@ -1,6 +1,8 @@
 // Works out where each letter is drawn, and how it looks.
-import ../rules/game { Game, Preview }
+import ../rules/game { Game }
 import ../rules/links { Link }
+import ../rules/storks { Meal }
+import ../rules/turn { Forecast }
 import ./geometry { Point, jitter }
 import ./layout { Layout }
 
@@ -46,20 +48,24 @@ pub fn in_thought(layout: Layout, word: [Link], index: Int, look: Look) -> Piece
 
 fn tilt_of(link: Link) -> F64 { jitter(link.position) * 0.24 }
 
-// The counter and the pavement, marked to show what the previewed move would do.
-pub fn pieces_at_rest(layout: Layout, game: Game, preview: Preview) -> List<Piece> {
+// The counter and the pavement, marked to show what the turn would do.
+pub fn pieces_at_rest(layout: Layout, game: Game, forecast: Forecast) -> List<Piece> {
   count = game.sausage.size
-  game.pavement.map(link => on_pavement(layout, link, game.pavement, fate_of(link, preview)))
-    + preview.uncut.map(link => on_counter(layout, link, count, :fresh))
-    + preview.trimmings.map(link => on_counter(layout, link, count, fate_of(link, preview)))
-    + preview.chosen
-      .filter(link => preview.rescued != link)
+  scraps = game.pavement.map(link => {
+    look = if forecast.rescued == link { Look.rescued } else { fate_of(link, forecast.meal) }
+    on_pavement(layout, link, game.pavement, look)
+  })
+
+  scraps
+    + forecast.uncut.map(link => on_counter(layout, link, count, :fresh))
+    + forecast.falling.map(link => on_counter(layout, link, count, fate_of(link, forecast.meal)))
+    + forecast.chosen
+      .filter(link => forecast.rescued != link)
       .map(link => on_counter(layout, link, count, :picked))
 }
 
-pub fn fate_of(scrap: Link, preview: Preview) -> Look {
-  if preview.rescued == scrap { return :rescued }
-  if preview.meal.leftovers.has(scrap) { :scrap } else { :doomed }
+pub fn fate_of(scrap: Link, meal: Meal) -> Look {
+  if meal.leftovers.has(scrap) { :scrap } else { :doomed }
 }
 
 // Each piece reaches a little past its edge, so that a tap between two of them finds one.

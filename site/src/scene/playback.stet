@@ -4,6 +4,7 @@
 // Nothing here changes the game, so a playback can be dropped at any moment.
 import ../rules/game { Game, Preview }
 import ../rules/links { Link }
+import ../rules/turn { Act }
 import ./geometry { Point, eased, hump, mix }
 import ./layout { Layout }
 import ./pieces { Piece, fate_of, in_thought, on_counter, on_pavement }
@@ -19,7 +20,14 @@ pub const strokes = 3
 
 pub type Cue = chop | coin | gulp
 
-pub data Playback { before: Game, preview: Preview, buyer: Int?, elapsed: F64 = 0.0 }
+// It's always one move. A cut and the shop's own sweep each have theirs.
+pub data Playback { before: Game, after: Game, preview: Preview, buyer: Int?, elapsed: F64 = 0.0 }
+
+pub fn Playback.new(act: Act) -> Playback {
+  preview = act.before.preview(act.move)
+  buyer = act.before.line.spot_for(preview.chosen.size)
+  Playback { before: act.before, after: act.after, preview, buyer }
+}
 
 // How far it has got from one time to another, from 0 to 1.
 pub fn Playback.between(self, start: F64, end: F64) -> F64 {
@@ -115,7 +123,7 @@ fn Playback.being_wrapped(self, layout: Layout, link: Link) -> Piece? {
 
 // A scrap on its way to the pavement, or making room there for the new ones.
 fn Playback.fallen(self, layout: Layout, link: Link) -> Piece {
-  look = fate_of(link, @preview)
+  look = fate_of(link, @preview.meal)
   landed = on_pavement(layout, link, @preview.scraps, look)
   fraction = @between(chopped_at, landed_at)
   if @before.pavement.has(link) {

@@ -1,5 +1,7 @@
 import ../rules/days { Day, sausage_for }
 import ../rules/game { Move, Rescue }
+import ../rules/helpers { act_in }
+import ../rules/turn { forecast_of }
 import ./layout { tall, wide }
 import ./pieces { pieces_at_rest }
 
@@ -9,19 +11,18 @@ fn places(pieces: [Piece]) -> List<Text> {
     .sorted()
 }
 
+// Where each letter is drawn while this move is lined up.
+fn places_at_rest(layout: Layout, game: Game, move: Move) -> List<Text> {
+  places(pieces_at_rest(layout, game, forecast_of(game.preview(move))))
+}
+
 test "a playback goes from one picture to the next, and never shows a letter twice" {
   day = each(Day.monday, Day.friday)
   sausage = sausage_for(day, each(0..4))
   var game = Game(sausage.letters, day.storks)
   for move in sausage.solution {
-    preview = game.preview(move)
-    var playback = Playback {
-      before: game,
-      preview,
-      buyer: game.line.spot_for(preview.chosen.size),
-    }
-
-    expect places(playback.pieces(wide)) == places(pieces_at_rest(wide, game, preview))
+    var playback = Playback(act_in(game, move))
+    expect places(playback.pieces(wide)) == places_at_rest(wide, game, move)
     while not playback.is_done() {
       playback.elapsed += 0.2
       positions = playback.pieces(wide).map(piece => piece.link.position)
@@ -29,8 +30,7 @@ test "a playback goes from one picture to the next, and never shows a letter twi
     }
 
     game.play(move)
-    expect places(playback.pieces(wide))
-      == places(pieces_at_rest(wide, game, game.preview(:cut([]))))
+    expect places(playback.pieces(wide)) == places_at_rest(wide, game, :cut([]))
   }
 }
 
@@ -50,8 +50,7 @@ fn exit_for(link: Link, playback: Playback, layout: Layout) -> Point? {
 
 // Follows each letter from one frame to the next, until the move has been acted out.
 fn follow_letters(game: Game, move: Move, layout: Layout) {
-  preview = game.preview(move)
-  var playback = Playback { before: game, preview, buyer: game.line.spot_for(preview.chosen.size) }
+  var playback = Playback(act_in(game, move))
   var earlier = playback.pieces(layout)
   expect earlier.map(piece => piece.link).sorted_by(link => link.position)
     == (game.counter + game.pavement).sorted_by(link => link.position)
@@ -91,9 +90,8 @@ test "a rescued scrap travels from its place on the pavement to its buyer" {
 
   // This is BEAR, with the A that ORANGE dropped.
   move = Move.rescue([14, 18, 19], Rescue { scrap: 0, after: 18 })
-  preview = game.preview(move)
-  playback = Playback { before: game, preview, buyer: 0 }
-  expect places(playback.pieces(layout)) == places(pieces_at_rest(layout, game, preview))
+  playback = Playback(act_in(game, move))
+  expect places(playback.pieces(layout)) == places_at_rest(layout, game, move)
   expect playback.pieces(layout).filter(piece => piece.look == :rescued).map(piece => piece.at)
     == [layout.scrap_at(0, 3)]
   follow_letters(game, move, layout)
@@ -105,7 +103,7 @@ test "no letter goes missing when the storks hurry through a whole sausage" {
 
 test "each noise is made once, in order" {
   game = Game("WAXLAMB", 2)
-  var playback = Playback { before: game, preview: game.preview(:cut([3, 4, 5, 6])), buyer: 0 }
+  var playback = Playback(act_in(game, :cut([3, 4, 5, 6])))
   var heard = List<Cue>()
   while not playback.is_done() {
     heard += playback.cues_within(0.05)

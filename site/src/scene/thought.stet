@@ -20,11 +20,11 @@ pub data Thought {
 
 pub fn thought_in(frame: Frame) -> Thought {
   if frame.playback is some(playback) { return while_eating(playback) }
-  meal = frame.preview.meal
+  meal = frame.forecast.meal
   if frame.game.is_over() { return Thought { remark: last_word(frame.game) } }
   if not meal.words.is_empty() { return of_meal(frame.layout, frame.game, meal.words) }
   if not frame.cravings.is_empty() { return of_cravings(frame.layout, frame.cravings) }
-  if frame.preview.trimmings.is_empty() { return Thought { remark: "Drop something, butcher." } }
+  if frame.forecast.falling.is_empty() { return Thought { remark: "Drop something, butcher." } }
   Thought { remark: "We'll need more than that." }
 }
 

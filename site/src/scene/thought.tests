@@ -1,25 +1,25 @@
 import ../rules/advice { cravings_for }
 import ../rules/days { Day }
-import ../rules/game { Preview }
-import ../rules/helpers { game_after, move_for }
+import ../rules/helpers { act_in, game_after, move_for }
 import ../rules/links { text_of }
+import ../rules/turn { Forecast, forecast_of, turn_for }
 import ./layout { wide }
 
 // Reads the bubble from top to bottom, while the last link of this sausage is picked.
 fn read_bubble(sausage: Str) -> List<Text> {
   game = Game(sausage, 3)
-  preview = game.preview(:cut([sausage.size - 1]))
-  read_thought(game, preview, cravings_for(preview.meal.leftovers))
+  forecast = forecast_of(game.preview(:cut([sausage.size - 1])))
+  read_thought(game, forecast, cravings_for(forecast.meal.leftovers))
 }
 
 fn read_thought(
   game: Game,
-  preview: Preview,
+  forecast: Forecast,
   cravings: [Craving],
   playback: Playback? = none,
 ) -> List<Text> {
   thought =
-    thought_in(Frame { layout: wide, game, preview, cravings, buyer: none, playback, time: 0.0 })
+    thought_in(Frame { layout: wide, game, forecast, cravings, buyer: none, playback, time: 0.0 })
   [
     thought.heading,
     thought.remark + text_of(thought.pieces.map(piece => piece.link)),
@@ -48,7 +48,8 @@ test "the storks only ask for something to be dropped while nothing is about to 
 // Reads it while a word is picked, after some cuts of the day's first sausage.
 fn read_last_bubble(day: Day, cuts: Str, last: Str) -> List<Text> {
   game = game_after(day, cuts)
-  read_thought(game, game.preview_turn(move_for(game, last)), [])
+  turn = turn_for(game, move_for(game, last)) else panic("{last} was refused")
+  read_thought(game, turn.forecast(), [])
 }
 
 test "before a last cut, it has the cut's words first, and the points for the sweep's too" {
@@ -60,7 +61,7 @@ test "before a last cut, it has the cut's words first, and the points for the sw
 
 // Reads it while nothing is picked.
 fn read_idle_bubble(game: Game) -> List<Text> {
-  read_thought(game, game.preview(:cut([])), cravings_for(game.pavement))
+  read_thought(game, forecast_of(game.preview(:cut([]))), cravings_for(game.pavement))
 }
 
 test "it names a few other letters that would feed the storks, and counts more than six" {
@@ -85,11 +86,11 @@ test "the storks' last word goes by whether they ate at all, and then by who won
 // playback's, once they've all come to rest there.
 fn read_playback(day: Day, cuts: Str, last: Str) -> List<Text> {
   before = game_after(day, cuts)
-  game = game_after(day, "{cuts} {last}")
-  var playback = Playback { before, preview: before.preview(move_for(before, last)), buyer: 0 }
+  var playback = Playback(act_in(before, move_for(before, last)))
+  idle = forecast_of(playback.after.preview(:cut([])))
   var said = List<Text>()
   while not playback.is_done() {
-    lines = read_thought(game, game.preview(:cut([])), [], playback: playback)
+    lines = read_thought(playback.after, idle, [], playback: playback)
     spelled = playback.pieces(wide).filter(piece => piece.at.y == wide.thought.at(0.5, 0.49).y)
     word = text_of(spelled.map(piece => piece.link))
     is_settled =
