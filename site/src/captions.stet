@@ -1,28 +1,21 @@
-// The sentences that tell the player what a move would do.
+// The two lines under the scene. The verdict is about the move that's lined up, and the outlook is
+// about what would come of it.
+import ./phrases { in_a_list }
+import ./play
 import ./rules/game { Game }
 import ./rules/links { Link, Word, text_of }
 import ./rules/turn { Forecast }
+import ./rules/week { first_seed }
 
-// Gives "A", "A or B", or "A, B or C".
-pub fn in_a_list(items: [Text], conjunction: Str) -> Text {
-  if items.size < 2 { return items.join("") }
-  "{items[..items.size - 1].join(", ")} {conjunction} {items[items.size - 1]}"
+pub fn verdict() -> Text {
+  if play.move is not :sweep {
+    return play.notice else cut_text(play.game, play.forecast.chosen)
+  }
+
+  if play.notice is some(notice) { "{notice} {closing_text()}" } else { closing_text() }
 }
 
-pub fn spelled_out(links: [Link]) -> Text {
-  if links.is_empty() { "Nothing" } else { links.map(link => "{Char(link.letter)}").join(" ") }
-}
-
-pub fn orders_text(game: Game) -> Text {
-  lengths = game.line.at_counter().map(customer => customer.length).sorted()
-  "{in_a_list(lengths.map(length => "{length}"), "or")} letters"
-}
-
-pub fn rescues_text(game: Game) -> Text {
-  "{game.rescues_left().with_noun("rescue", "rescues")} left"
-}
-
-pub fn cut_text(game: Game, chosen: [Link]) -> Text {
+fn cut_text(game: Game, chosen: [Link]) -> Text {
   if chosen.is_empty() {
     return "Spell a word of {orders_text(game)}, from left to right."
   }
@@ -38,11 +31,38 @@ pub fn cut_text(game: Game, chosen: [Link]) -> Text {
   "{customer.title} will pay {customer.price} for {sale.word.text}."
 }
 
-pub fn meal_text(game: Game, forecast: Forecast, will_sweep: Bool) -> Text {
-  if forecast.uncut.size == game.counter.size {
-    return "Pick or type its letters. Any that you skip will fall to the storks."
+fn orders_text(game: Game) -> Text {
+  lengths = game.line.at_counter().map(customer => customer.length).sorted()
+  "{in_a_list(lengths.map(length => "{length}"), "or")} letters"
+}
+
+fn closing_text() -> Text {
+  if play.game.is_over() { return result_text(play.game) }
+  if not play.can_cut {
+    return "No order can be cut from what's left, so it's time to sweep up."
   }
 
+  "Closing sweeps the rest of the sausage onto the pavement."
+}
+
+fn result_text(game: Game) -> Text {
+  score = "{game.takings()} to {game.stork_score()}"
+  if game.lead() > 0 { return "You beat the storks, {score}!" }
+  if game.lead() == 0 { "It's a draw, {score}." } else { "You lost to the storks, {score}." }
+}
+
+pub fn outlook() -> Text {
+  if play.game.is_over() { return stars_text() }
+
+  // Only a move that takes links off the counter can feed the storks. A scrap alone takes none.
+  if play.move.takes_links() { return meal_text(play.game, play.forecast, play.will_sweep) }
+
+  // The day's news only stays until its first cut.
+  if play.game.moves_made == 0 { return opening_text() }
+  "Pick or type its letters. Any that you skip will fall to the storks."
+}
+
+fn meal_text(game: Game, forecast: Forecast, will_sweep: Bool) -> Text {
   words = forecast.meal.words
 
   // This is one sentence for both meals, since two can overflow the bar.
@@ -61,8 +81,24 @@ fn words_and_points(game: Game, words: [Word]) -> Text {
   "{in_a_list(words.map(word => word.text), "and")} for {game.points_for(words)}"
 }
 
-pub fn result_text(game: Game) -> Text {
-  score = "{game.takings()} to {game.stork_score()}"
-  if game.lead() > 0 { return "You beat the storks, {score}!" }
-  if game.lead() == 0 { "It's a draw, {score}." } else { "You lost to the storks, {score}." }
+fn opening_text() -> Text {
+  if play.day == :monday and play.seed == first_seed {
+    return "Try ORANGE. Pick or type its letters, and the A and H that you skip will fall to the storks."
+  }
+
+  "{play.day.news} They score {play.day.storks} a letter. {goals()}"
+}
+
+fn stars_text() -> Text {
+  if play.wins_rosette {
+    return "That's three stars and a rosette. The champion wins by {play.champion.margin()}."
+  }
+
+  if play.stars < 3 { return goals() }
+  "That's three stars. The old butcher would be proud. Win by the champion's {play.champion.margin()} for a rosette."
+}
+
+fn goals() -> Text {
+  (old_butchers, champions) = (play.sausage.old_butchers_margin, play.champion.margin())
+  "Win by {old_butchers.ceil_div(2)} for two stars, {old_butchers} for three, {champions} for a rosette."
 }

@@ -1,8 +1,7 @@
 // The bar under the scene, which says what the next move would do and has its buttons.
-import ./captions { cut_text, meal_text, result_text }
+import ./captions { outlook, verdict }
 import ./play
 import ./question
-import ./rules/week { first_seed }
 
 pub view Controls() {
   <div class="controls">
@@ -17,49 +16,6 @@ pub view Controls() {
       if play.game.is_over() { <EndButtons/> } else { <MoveButtons/> }
     </div>
   </div>
-}
-
-fn verdict() -> Text {
-  if play.move is not :sweep {
-    return play.notice else cut_text(play.game, play.forecast.chosen)
-  }
-
-  if play.notice is some(notice) { "{notice} {closing_text()}" } else { closing_text() }
-}
-
-fn closing_text() -> Text {
-  if play.game.is_over() { return result_text(play.game) }
-  if not play.can_cut {
-    return "No order can be cut from what's left, so it's time to sweep up."
-  }
-
-  "Closing sweeps the rest of the sausage onto the pavement."
-}
-
-fn outlook() -> Text {
-  if play.game.is_over() {
-    if play.wins_rosette {
-      return "That's three stars and a rosette. The champion wins by {play.champion.margin()}."
-    }
-
-    if play.stars < 3 { return goals() }
-    return "That's three stars. The old butcher would be proud. Win by the champion's {play.champion.margin()} for a rosette."
-  }
-
-  if play.forecast.uncut.size < play.game.sausage.size {
-    return meal_text(play.game, play.forecast, play.will_sweep)
-  }
-
-  if play.day == :monday and play.seed == first_seed {
-    return "Try ORANGE. Pick or type its letters, and the A and H that you skip will fall to the storks."
-  }
-
-  "{play.day.news} They score {play.day.storks} a letter. {goals()}"
-}
-
-fn goals() -> Text {
-  (old_butchers, champions) = (play.sausage.old_butchers_margin, play.champion.margin())
-  "Win by {old_butchers.ceil_div(2)} for two stars, {old_butchers} for three, {champions} for a rosette."
 }
 
 view MoveButtons() {

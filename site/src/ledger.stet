@@ -1,7 +1,8 @@
 // Accounts for every letter of the sausage, in words.
-import ./captions { rescues_text, spelled_out }
+import ./phrases { rescues_text }
 import ./play
 import ./rules/customers { price_of }
+import ./rules/links { Link }
 
 pub view Ledger() {
   game = play.game
@@ -38,4 +39,8 @@ view Place(title: Str, letters: Int, children: view(), ...section) {
     <h2>"{title} " <small>{letters.with_noun("letter", "letters")}</small></h2>
     children()
   </section>
+}
+
+fn spelled_out(links: [Link]) -> Text {
+  if links.is_empty() { "Nothing" } else { links.map(link => "{Char(link.letter)}").join(" ") }
 }

@@ -191,6 +191,14 @@ fn Move.picks(self, link: Link) -> Bool {
   }
 }
 
+// Whether it's a sweep, or has any link picked.
+pub fn Move.takes_links(self) -> Bool {
+  match self {
+    :cut(positions) | :rescue(positions, _) => not positions.is_empty()
+    :sweep => true
+  }
+}
+
 fn Game.scrap_for(self, move: Move) -> Link? {
   :rescue(_, rescue) = move else return none
   @pavement.first_where(link => link.position == rescue.scrap)

@@ -1,5 +1,5 @@
 // The scenery: the shop's wall and awning, its counter, and the street outside.
-import ../captions { rescues_text }
+import ../phrases { rescues_text }
 import ../rules/game { Game }
 import ./geometry { Area, Point, jitter }
 import ./layout { Layout }

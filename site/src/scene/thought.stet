@@ -1,5 +1,5 @@
 // The storks' thought bubble, which previews their next meal.
-import ../captions { in_a_list }
+import ../phrases { in_a_list }
 import ../rules/advice { Craving }
 import ../rules/game { Game }
 import ../rules/links { Word, links_of }
