@@ -17,8 +17,8 @@ with sound.Speaker = sound.BrowserSpeaker {}
 claim never uses Storage.set except [play.apply, play.go_to, sound.toggle]
 
 // No sausage is replaced without the player being asked.
-claim never uses play.stuff_another except [SausageQuestion]
-claim never uses play.go_back_to_first except [SausageQuestion]
+claim never uses dealing.stuff_another except [SausageQuestion]
+claim never uses dealing.go_back_to_first except [SausageQuestion]
 
 view Page() {
   <main class="light" on.keydown={press(event)}>

@@ -6,10 +6,11 @@ import ./rules/game { Game }
 import ./rules/links { Link, Word, text_of }
 import ./rules/turn { Forecast }
 import ./rules/week { first_seed }
+import ./today
 
 pub fn verdict() -> Text {
   if play.move is not :sweep {
-    return play.notice else cut_text(play.game, play.forecast.chosen)
+    return play.notice else cut_text(today.game, play.forecast.chosen)
   }
 
   if play.notice is some(notice) { "{notice} {closing_text()}" } else { closing_text() }
@@ -37,8 +38,8 @@ fn orders_text(game: Game) -> Text {
 }
 
 fn closing_text() -> Text {
-  if play.game.is_over() { return result_text(play.game) }
-  if not play.can_cut {
+  if today.game.is_over() { return result_text(today.game) }
+  if not today.can_cut {
     return "No order can be cut from what's left, so it's time to sweep up."
   }
 
@@ -52,13 +53,13 @@ fn result_text(game: Game) -> Text {
 }
 
 pub fn outlook() -> Text {
-  if play.game.is_over() { return stars_text() }
+  if today.game.is_over() { return stars_text() }
 
   // Only a move that takes links off the counter can feed the storks. A scrap alone takes none.
-  if play.move.takes_links() { return meal_text(play.game, play.forecast, play.will_sweep) }
+  if play.move.takes_links() { return meal_text(today.game, play.forecast, play.will_sweep) }
 
   // The day's news only stays until its first cut.
-  if play.game.moves_made == 0 { return opening_text() }
+  if today.game.moves_made == 0 { return opening_text() }
   "Pick or type its letters. Any that you skip will fall to the storks."
 }
 
@@ -82,23 +83,23 @@ fn words_and_points(game: Game, words: [Word]) -> Text {
 }
 
 fn opening_text() -> Text {
-  if play.day == :monday and play.seed == first_seed {
+  if today.day == :monday and today.seed == first_seed {
     return "Try ORANGE. Pick or type its letters, and the A and H that you skip will fall to the storks."
   }
 
-  "{play.day.news} They score {play.day.storks} a letter. {goals()}"
+  "{today.day.news} They score {today.day.storks} a letter. {goals()}"
 }
 
 fn stars_text() -> Text {
-  if play.wins_rosette {
-    return "That's three stars and a rosette. The champion wins by {play.champion.margin()}."
+  if today.wins_rosette {
+    return "That's three stars and a rosette. The champion wins by {today.champion.margin()}."
   }
 
-  if play.stars < 3 { return goals() }
-  "That's three stars. The old butcher would be proud. Win by the champion's {play.champion.margin()} for a rosette."
+  if today.stars < 3 { return goals() }
+  "That's three stars. The old butcher would be proud. Win by the champion's {today.champion.margin()} for a rosette."
 }
 
 fn goals() -> Text {
-  (old_butchers, champions) = (play.sausage.old_butchers_margin, play.champion.margin())
+  (old_butchers, champions) = (today.sausage.old_butchers_margin, today.champion.margin())
   "Win by {old_butchers.ceil_div(2)} for two stars, {old_butchers} for three, {champions} for a rosette."
 }

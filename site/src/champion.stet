@@ -1,15 +1,15 @@
 // The champion's words, for a player who has earned three stars.
-import ./play
 import ./rules/days { Day }
 import ./steps { Steps }
+import ./today
 
 pub view ChampionsWords() {
   // The day and seed of each sausage whose words are up. They stay up while it's tried again.
   var asked_for = Set<(Day, Int)>()
-  live sausage = (play.day, play.seed)
+  live sausage = (today.day, today.seed)
   live is_open = @asked_for.has(@sausage)
 
-  if @is_open or (play.game.is_over() and play.stars == 3) {
+  if @is_open or (today.game.is_over() and today.stars == 3) {
     <details class="champion" open={@is_open}>
       <summary
         on.click={
@@ -24,7 +24,7 @@ pub view ChampionsWords() {
       >
         "How the champion cut it"
       </summary>
-      if @is_open { <Steps id="champions-words" walkthrough={play.champion}/> }
+      if @is_open { <Steps id="champions-words" walkthrough={today.champion}/> }
     </details>
   }
 }

@@ -2,6 +2,7 @@
 import ./captions { outlook, verdict }
 import ./play
 import ./question
+import ./today
 
 pub view Controls() {
   <div class="controls">
@@ -10,22 +11,22 @@ pub view Controls() {
       <p class="outlook">{outlook()}</p>
     </div>
     <div class="buttons">
-      <Button class="ghost" can_repeat={true} disabled={not play.can_undo} on.press={play.undo()}>
+      <Button class="ghost" can_repeat={true} disabled={not today.can_undo} on.press={play.undo()}>
         "Undo"
       </Button>
-      if play.game.is_over() { <EndButtons/> } else { <MoveButtons/> }
+      if today.game.is_over() { <EndButtons/> } else { <MoveButtons/> }
     </div>
   </div>
 }
 
 view MoveButtons() {
-  <Button class="ghost" disabled={not play.can_hint} on.press={play.hint()}>
-    "Hint ({play.hints_left})"
+  <Button class="ghost" disabled={not today.can_hint} on.press={play.hint()}>
+    "Hint ({today.hints_left})"
   </Button>
   if play.is_closing {
     <Button on.press={play.put_back()}>"Stay open"</Button>
   } else if play.forecast.chosen.is_empty() {
-    <Button disabled={not play.can_cut} on.press={play.offer_to_close()}>"Close shop"</Button>
+    <Button disabled={not today.can_cut} on.press={play.offer_to_close()}>"Close shop"</Button>
   } else {
     <Button on.press={play.put_back()}>"Put back"</Button>
   }
@@ -37,7 +38,7 @@ view MoveButtons() {
 
 view EndButtons() {
   <Button on.press={play.try_again()}>"Try again"</Button>
-  if play.stars > 0 and play.day.next() is some(next) {
+  if today.stars > 0 and today.day.next() is some(next) {
     <Button class="primary" on.press={play.go_to(next)}>"On to {next.title}"</Button>
   } else {
     <Button class="primary" on.press={question.ask()}>"Stuff another"</Button>

@@ -5,6 +5,7 @@ import ./play
 import ./question
 import ./rules/days { Day }
 import ./sound
+import ./today
 
 pub view Header() {
   var shows_help = false
@@ -28,12 +29,12 @@ pub view Header() {
 }
 
 view DayButton(day: Day) {
-  stars = play.best_on(day)
-  has_rosette = play.has_rosette_on(day)
+  stars = today.best_on(day)
+  has_rosette = today.has_rosette_on(day)
 
   <button
     aria-label="{day.title}, {stars.with_noun("star", "stars")}{if has_rosette { " and a rosette" } else { "" }}"
-    aria-pressed={day == play.day}
+    aria-pressed={day == today.day}
     on.click={play.go_to(day)}
   >
     {day.title.first_bytes(3)}

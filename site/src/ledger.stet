@@ -1,11 +1,11 @@
 // Accounts for every letter of the sausage, in words.
 import ./phrases { rescues_text }
-import ./play
 import ./rules/customers { price_of }
 import ./rules/links { Link }
+import ./today
 
 pub view Ledger() {
-  game = play.game
+  game = today.game
 
   <div class="ledger">
     <Place id="counter" title="On the counter" letters={game.counter.size}>

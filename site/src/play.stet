@@ -1,17 +1,12 @@
-// The day that's being played, and the move that the player is lining up.
-import storage
-import ./dealing { Lottery }
+// The move that the player is lining up, and the presses that change the week.
+import ./acting
 import ./rules/advice { Craving, cravings_for, hint_for }
-import ./rules/champion { champion_for }
-import ./rules/days { Day, sausage_for, seed_to_deal, stars_for }
+import ./rules/days { Day }
 import ./rules/game { Move, Rescue }
 import ./rules/links { Link, text_of }
 import ./rules/turn { Turn, forecast_of, turn_for }
-import ./rules/week { Change, Week, first_seed }
-import ./scene/playback { Playback }
-import ./sound
-
-live week = storage.slot("week", Week {}, on.outside_change: put_back())
+import ./rules/week { Change, Week }
+import ./today
 
 // The positions of the picked links, in order.
 var picks: List<Int> = []
@@ -28,35 +23,7 @@ live is_stopped = @missing is not none
 // Why the last thing that the player tried did nothing.
 pub var notice: Text? = none
 
-// The latest move and any sweep that followed it, each until it has been acted out.
-var playbacks: List<Playback> = []
-pub live playback: Playback? = @playbacks.first()
-
-pub live showing = @week.value
-pub live day = @showing.today
-pub live seed = @showing.round().seed
-pub live sausage = sausage_for(@day, @seed)
-pub live champion = champion_for(@day, @sausage)
-pub live game = @showing.game()
-
-pub live stars = stars_for(@game.lead(), @sausage.old_butchers_margin)
-
-// A day that ended before there were rosettes may have the lead for one, and not have been given
-// it.
-pub live wins_rosette = @showing.round().has_rosette and @game.lead() >= @champion.margin()
-
-// Whether any order can still be cut.
-pub live can_cut = @game.has_a_cut()
-pub live can_undo = @game.moves_made > 0
-pub live hints_left = @showing.round().hints_left()
-
-pub live can_hint = if @hints_left > 0 {
-  @can_cut
-} else {
-  hint_for(@game) is some(positions) and @showing.round().has_shown(positions)
-}
-
-pub live move: Move = if @is_closing or not @can_cut {
+pub live move: Move = if @is_closing or not today.can_cut {
   :sweep
 } else if @rescue is some(rescue) {
   :rescue(@picks, rescue)
@@ -65,8 +32,8 @@ pub live move: Move = if @is_closing or not @can_cut {
 }
 
 // There's none until the word can be chopped.
-live turn: Turn? = if @is_stopped { none } else { turn_for(@game, @move) }
-pub live forecast = @turn?.forecast() else forecast_of(@game.preview(@move))
+live turn: Turn? = if @is_stopped { none } else { turn_for(today.game, @move) }
+pub live forecast = @turn?.forecast() else forecast_of(today.game.preview(@move))
 
 // Whether the shop would sweep up by itself after this cut.
 pub live will_sweep = @turn is some(turn) and turn.own_sweep is not none
@@ -74,10 +41,14 @@ pub live will_sweep = @turn is some(turn) and turn.own_sweep is not none
 live ends_in_scrap = @rescue is some(rescue) and @picks.all(pick => pick <= rescue.after)
 
 // The spot of the customer who'd buy the word.
-pub live buyer: Int? = if @turn is none { none } else { @game.line.spot_for(@forecast.chosen.size) }
+pub live buyer: Int? = if @turn is none {
+  none
+} else {
+  today.game.line.spot_for(@forecast.chosen.size)
+}
 
 // A playback hides the preview, so no move can be made until it ends.
-pub live is_ready = @playback is none and @turn is not none
+pub live is_ready = acting.playback is none and @turn is not none
 
 // Once a meal is coming, another letter could change all of it, so the preview takes over from
 // these. Nor can another letter fall once the shop has swept up.
@@ -87,25 +58,14 @@ pub live cravings: List<Craving> = if @forecast.meal.words.is_empty() and not @w
   []
 }
 
-// A proof can't follow live values, so each page test checks after each event that a move has led
-// to the game that its playback shows.
-tested claim every i, playback in @playbacks {
-  playback.after == (@playbacks.get(i + 1)?.before else @game)
-    and playback.after.counter == playback.preview.uncut
-    and playback.after.pavement == playback.preview.meal.leftovers
-    and playback.after.eaten == playback.before.eaten + playback.preview.meal.words
-    and playback.after.parcels.flat_map(parcel => parcel.links)
-      == playback.before.parcels.flat_map(parcel => parcel.links) + playback.preview.chosen
-}
-
 task report_lost_week {
-  run while @week.is_unreadable
+  run while today.is_unreadable
 
   @notice = "Your saved week couldn't be read, so this is a new one."
 }
 
 pub fn is_pickable(position: Int) -> Bool {
-  @can_cut and @game.counter.any(link => link.position == position)
+  today.can_cut and today.game.counter.any(link => link.position == position)
 }
 
 pub fn toggle(position: Int) {
@@ -119,16 +79,16 @@ pub fn toggle_scrap(scrap: Link) {
   if @forecast.rescued == scrap {
     @rescue = none
     set_picks(@picks)
-  } else if not refuses_rescue(Char(scrap.letter)) and @can_cut {
+  } else if not refuses_rescue(Char(scrap.letter)) and today.can_cut {
     add_scrap(scrap)
   }
 }
 
 // Picks the next link that has this letter, or else stops the word. Either calls off closing.
 pub fn pick_letter(letter: Char) {
-  if not @can_cut or @is_stopped { return }
+  if not today.can_cut or @is_stopped { return }
   last = @picks.last() else -1
-  if @game.counter.first_where(link => link.position > last and Char(link.letter) == letter)
+  if today.game.counter.first_where(link => link.position > last and Char(link.letter) == letter)
       is some(link) {
     end_word(@picks, link.position)
   } else {
@@ -163,7 +123,7 @@ pub fn rescue_last() {
 }
 
 fn scrap_with(letter: Char) -> Link? {
-  @game.pavement.first_where(scrap => Char(scrap.letter) == letter)
+  today.game.pavement.first_where(scrap => Char(scrap.letter) == letter)
 }
 
 fn add_scrap(scrap: Link) {
@@ -173,7 +133,7 @@ fn add_scrap(scrap: Link) {
 
 fn why_not_rescue(letter: Char) -> Text? {
   if @rescue is not none { return "A word takes one scrap." }
-  if @game.rescues_left() == 0 { return "You have no rescues left." }
+  if today.game.rescues_left() == 0 { return "You have no rescues left." }
   if scrap_with(letter) is none { "There's no {letter} on the pavement." } else { none }
 }
 
@@ -198,7 +158,7 @@ pub fn slide_last(is_forward: Bool) {
   if @ends_in_scrap { return }
   last = @forecast.chosen.last() else return
   others = @picks.filter(pick => pick != last.position)
-  twins = @game.counter
+  twins = today.game.counter
     .filter(link => link.letter == last.letter and others.all(pick => pick < link.position))
     .map(link => link.position)
   twin = if is_forward {
@@ -229,7 +189,7 @@ fn set_picks(take positions: List<Int>) {
   @is_closing = false
   @missing = none
   @notice = none
-  @playbacks = []
+  acting.stop()
 }
 
 // This only previews the sweep, which the player then has to confirm.
@@ -241,7 +201,7 @@ pub fn offer_to_close() {
 // Saves a change, and puts back any picks. `seen` is what was showing when the player asked for it.
 // If another tab has changed the round since, this returns false and shows the newer one.
 pub fn apply(change: Change, take seen: Week) -> Bool {
-  is_made = @week.change(it => it.apply(change, seen))
+  is_made = today.save_change(change, seen)
   put_back()
   if not is_made { @notice = "The game had moved on in another tab." }
   is_made
@@ -250,51 +210,25 @@ pub fn apply(change: Change, take seen: Week) -> Bool {
 pub fn make_move() {
   if not @is_ready { return }
   made = copy @turn else return
-  if not apply(:make(made.choice.move), @showing) { return }
-  if wants_stillness() { return sound.make(:chop) }
-  @playbacks = [Playback(made.choice)]
-  if made.own_sweep is some(sweep) { @playbacks.push(Playback(sweep)) }
+  if apply(:make(made.choice.move), today.week) { acting.start(made) }
 }
 
-pub fn undo() { _ = apply(:undo, @showing) }
+pub fn undo() { _ = apply(:undo, today.week) }
 
 pub fn hint() {
-  if not @can_hint { return }
-  positions = hint_for(@game) else {
+  if not today.can_hint { return }
+  positions = hint_for(today.game) else {
     put_back()
     @notice = "No hint comes to mind, though there's still a word to be found."
     return
   }
 
-  if apply(:hint(positions), @showing) { set_picks(positions) }
+  if apply(:hint(positions), today.week) { set_picks(positions) }
 }
 
-pub fn best_on(other: Day) -> Int { @showing.rounds[Int(other)].best }
-
-pub fn has_rosette_on(other: Day) -> Bool { @showing.rounds[Int(other)].has_rosette }
-
 pub fn go_to(other: Day) {
-  @week.change(it => it.today = other)
+  today.save_day(other)
   put_back()
 }
 
-pub fn try_again() { _ = apply(:restart(@seed), @showing) }
-
-pub fn stuff_another(seen: Week) {
-  _ = apply(:restart(seed_to_deal(seen.today, Lottery.draw())), seen)
-}
-
-pub fn go_back_to_first(seen: Week) { _ = apply(:restart(first_seed), seen) }
-
-pub fn wants_stillness() -> Bool { Window.matches_media("(prefers-reduced-motion: reduce)") }
-
-pub fn advance(seconds: F64) {
-  // A hidden tab gets no frames, and shouldn't catch up on its noises when it's shown again.
-  if seconds < 0.5 {
-    for cue in @playback?.cues_within(seconds) else [] { sound.make(cue) }
-  }
-
-  if @playbacks.is_empty() { return }
-  @playbacks[0].elapsed += seconds
-  if @playbacks[0].is_done() { _ = @playbacks.remove(0) }
-}
+pub fn try_again() { _ = apply(:restart(today.seed), today.week) }

@@ -1,12 +1,13 @@
 // The question that comes before a sausage is replaced.
 import widgets/dialog
-import ./play
+import ./dealing
 import ./rules/week { Week, first_seed }
+import ./today
 
 // What was showing when it was asked. Another tab may play on while the question is up.
 var asked_about: Week? = none
 
-pub fn ask() { @asked_about = play.showing }
+pub fn ask() { @asked_about = today.week }
 
 fn close() { @asked_about = none }
 
@@ -26,7 +27,7 @@ pub view SausageQuestion() {
       if seen.round().seed != first_seed {
         <button
           on.click={
-            play.go_back_to_first(seen)
+            dealing.go_back_to_first(seen)
             close()
           }
         >
@@ -37,7 +38,7 @@ pub view SausageQuestion() {
       <button
         class="primary"
         on.click={
-          play.stuff_another(seen)
+          dealing.stuff_another(seen)
           close()
         }
       >

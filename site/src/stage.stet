@@ -1,5 +1,6 @@
 // The canvas, which keeps the picture up to date and turns clicks into picks.
 import browser
+import ./acting
 import ./play
 import ./rules/links { Link }
 import ./scene/frame { Frame }
@@ -8,6 +9,7 @@ import ./scene/layout { Layout, layout_for }
 import ./scene/pen { Pen }
 import ./scene/picture { draw_picture }
 import ./scene/pieces { piece_under, pieces_at_rest }
+import ./today
 
 pub view Stage() {
   var is_over_link = false
@@ -26,7 +28,7 @@ pub view Stage() {
       on.mount={await animate(element)}
       on.pointermove={
         @is_over_link =
-          link_under(event) is not none or (play.can_cut and scrap_under(event) is not none)
+          link_under(event) is not none or (today.can_cut and scrap_under(event) is not none)
       }
       on.click={
         if link_under(event) is some(position) { play.toggle(position) }
@@ -44,26 +46,26 @@ fn in_scene(event: PointerEvent) -> (Layout, Point) {
 
 fn link_under(event: PointerEvent) -> Int? {
   (layout, point) = in_scene(event)
-  position = try layout.position_under(point, play.game.sausage.size)
+  position = try layout.position_under(point, today.game.sausage.size)
   if play.is_pickable(position) { position } else { none }
 }
 
 // Scraps shift about during a playback, so this goes by where they're drawn.
 fn scrap_under(event: PointerEvent) -> Link? {
   (layout, point) = in_scene(event)
-  if point.y < layout.ground or play.game.is_over() { return none }
-  pieces = play.playback?.pieces(layout) else pieces_at_rest(layout, play.game, play.forecast)
+  if point.y < layout.ground or today.game.is_over() { return none }
+  pieces = acting.playback?.pieces(layout) else pieces_at_rest(layout, today.game, play.forecast)
   link = try piece_under(point, pieces)?.link
-  if play.game.pavement.has(link) { link } else { none }
+  if today.game.pavement.has(link) { link } else { none }
 }
 
 fn animate(canvas: HTMLCanvasElement) {
   pen = Pen { context: canvas.get_context("2d") else return }
   var last_frame = await Window.next_frame()
   loop {
-    paint(canvas, pen, if play.wants_stillness() { 0.0 } else { last_frame / 1000.0 })
+    paint(canvas, pen, if acting.wants_stillness() { 0.0 } else { last_frame / 1000.0 })
     now = await Window.next_frame()
-    play.advance((now - last_frame) / 1000.0)
+    acting.advance((now - last_frame) / 1000.0)
     last_frame = now
   }
 }
@@ -73,13 +75,13 @@ fn paint(canvas: HTMLCanvasElement, pen: Pen, time: F64) {
   layout = layout_for(F64(canvas.width), F64(canvas.height))
   frame = Frame {
     layout,
-    game: play.playback?.after else play.game,
+    game: acting.playback?.after else today.game,
     forecast: play.forecast,
     cravings: play.cravings,
     buyer: play.buyer,
-    playback: play.playback,
-    stars: play.stars,
-    has_rosette: play.wins_rosette,
+    playback: acting.playback,
+    stars: today.stars,
+    has_rosette: today.wins_rosette,
     time,
   }
 
