@@ -5,6 +5,7 @@ import ./dealing
 import ./header { Header }
 import ./ledger { Ledger }
 import ./old_butcher { OldButchersWords }
+import ./picking
 import ./play
 import ./question { SausageQuestion }
 import ./sound
@@ -37,21 +38,21 @@ view Page() {
 fn press(event: KeyEvent) {
   if event.ctrl or event.meta or event.alt { return }
   match event.key {
-    "Backspace" => play.unpick_last()
-    "Escape" => play.put_back()
+    "Backspace" => picking.unpick_last()
+    "Escape" => picking.put_back()
     "ArrowLeft" | "ArrowRight" => {
-      if play.forecast.chosen.is_empty() { return }
-      play.slide_last(event.key == "ArrowRight")
+      if picking.forecast.chosen.is_empty() { return }
+      picking.slide_last(event.key == "ArrowRight")
     }
     "ArrowDown" => {
-      if not play.has_letters { return }
-      if not event.repeat { play.rescue_last() }
+      if not picking.has_letters { return }
+      if not event.repeat { picking.rescue_last() }
     }
     else => {
       // No link has a letter such as É, but it mustn't be passed over.
       [letter] = event.key.chars.list() else return
       if not unicode.is_letter(letter) or event.repeat { return }
-      play.pick_letter(unicode.upper_char(letter))
+      picking.pick_letter(unicode.upper_char(letter))
     }
   }
 

@@ -1,7 +1,8 @@
 // The two lines under the scene. The verdict is about the move that's lined up, and the outlook is
 // about what would come of it.
 import ./phrases { in_a_list }
-import ./play
+import ./picking { Notice }
+import ./rules/draft { Obstacle }
 import ./rules/game { Game }
 import ./rules/links { Link, Word, text_of }
 import ./rules/turn { Forecast }
@@ -9,12 +10,40 @@ import ./rules/week { first_seed }
 import ./today
 
 pub fn verdict() -> Text {
-  if play.move is not :sweep {
-    return play.notice else cut_text(today.game, play.forecast.chosen)
+  notice = picking.notice.map(notice_text)
+  if picking.move is not :sweep { return notice else word_text() }
+  if notice is some(text) { "{text} {closing_text()}" } else { closing_text() }
+}
+
+fn notice_text(notice: Notice) -> Text {
+  match notice {
+    :no_rescue(obstacle) => refusal_text(obstacle)
+    :no_hint => "No hint comes to mind, though there's still a word to be found."
+    :moved_on => "The game had moved on in another tab."
+    :lost_week => "Your saved week couldn't be read, so this is a new one."
+  }
+}
+
+// It says why the rescue was refused, and that the word is as it was.
+fn refusal_text(obstacle: Obstacle) -> Text {
+  reason: Text = match obstacle {
+    :second_scrap => "A word takes one scrap."
+    :none_left => "You have no rescues left."
+    :not_on_pavement(letter) => "There's no {letter} on the pavement."
   }
 
-  if play.notice is some(notice) { "{notice} {closing_text()}" } else { closing_text() }
+  if picking.missing is some(letter) { return "{stop_text(letter)} {reason}" }
+  if not picking.has_letters { return reason }
+  "{reason} The word is still {text_of(picking.forecast.chosen)}."
 }
+
+fn word_text() -> Text {
+  letter = picking.missing else return cut_text(today.game, picking.forecast.chosen)
+  can_rescue = picking.picks.why_not_rescue(today.game, letter) is none
+  if can_rescue { "{stop_text(letter)} Press ↓ to rescue one." } else { stop_text(letter) }
+}
+
+fn stop_text(letter: Char) -> Text { "There's no {letter} further along the sausage." }
 
 fn cut_text(game: Game, chosen: [Link]) -> Text {
   if chosen.is_empty() {
@@ -56,7 +85,9 @@ pub fn outlook() -> Text {
   if today.game.is_over() { return stars_text() }
 
   // Only a move that takes links off the counter can feed the storks. A scrap alone takes none.
-  if play.move.takes_links() { return meal_text(today.game, play.forecast, play.will_sweep) }
+  if picking.move.takes_links() {
+    return meal_text(today.game, picking.forecast, picking.will_sweep)
+  }
 
   // The day's news only stays until its first cut.
   if today.game.moves_made == 0 { return opening_text() }

@@ -1,5 +1,6 @@
 // The bar under the scene, which says what the next move would do and has its buttons.
 import ./captions { outlook, verdict }
+import ./picking
 import ./play
 import ./question
 import ./today
@@ -23,16 +24,16 @@ view MoveButtons() {
   <Button class="ghost" disabled={not today.can_hint} on.press={play.hint()}>
     "Hint ({today.hints_left})"
   </Button>
-  if play.is_closing {
-    <Button on.press={play.put_back()}>"Stay open"</Button>
-  } else if play.forecast.chosen.is_empty() {
-    <Button disabled={not today.can_cut} on.press={play.offer_to_close()}>"Close shop"</Button>
+  if picking.is_closing {
+    <Button on.press={picking.put_back()}>"Stay open"</Button>
+  } else if picking.forecast.chosen.is_empty() {
+    <Button disabled={not today.can_cut} on.press={picking.offer_to_close()}>"Close shop"</Button>
   } else {
-    <Button on.press={play.put_back()}>"Put back"</Button>
+    <Button on.press={picking.put_back()}>"Put back"</Button>
   }
 
   <Button class="primary" disabled={not play.is_ready} on.press={play.make_move()}>
-    if play.move is :sweep { "Sweep up" } else { "Chop" }
+    if picking.move is :sweep { "Sweep up" } else { "Chop" }
   </Button>
 }
 

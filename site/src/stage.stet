@@ -1,6 +1,7 @@
 // The canvas, which keeps the picture up to date and turns clicks into picks.
 import browser
 import ./acting
+import ./picking
 import ./play
 import ./rules/links { Link }
 import ./scene/frame { Frame }
@@ -31,8 +32,8 @@ pub view Stage() {
           link_under(event) is not none or (today.can_cut and scrap_under(event) is not none)
       }
       on.click={
-        if link_under(event) is some(position) { play.toggle(position) }
-        if scrap_under(event) is some(scrap) { play.toggle_scrap(scrap) }
+        if link_under(event) is some(position) { picking.toggle(position) }
+        if scrap_under(event) is some(scrap) { picking.toggle_scrap(scrap) }
       }
     ></canvas>
   </div>
@@ -47,14 +48,14 @@ fn in_scene(event: PointerEvent) -> (Layout, Point) {
 fn link_under(event: PointerEvent) -> Int? {
   (layout, point) = in_scene(event)
   position = try layout.position_under(point, today.game.sausage.size)
-  if play.is_pickable(position) { position } else { none }
+  if picking.is_pickable(position) { position } else { none }
 }
 
 // Scraps shift about during a playback, so this goes by where they're drawn.
 fn scrap_under(event: PointerEvent) -> Link? {
   (layout, point) = in_scene(event)
   if point.y < layout.ground or today.game.is_over() { return none }
-  pieces = acting.playback?.pieces(layout) else pieces_at_rest(layout, today.game, play.forecast)
+  pieces = acting.playback?.pieces(layout) else pieces_at_rest(layout, today.game, picking.forecast)
   link = try piece_under(point, pieces)?.link
   if today.game.pavement.has(link) { link } else { none }
 }
@@ -76,9 +77,9 @@ fn paint(canvas: HTMLCanvasElement, pen: Pen, time: F64) {
   frame = Frame {
     layout,
     game: acting.playback?.after else today.game,
-    forecast: play.forecast,
-    cravings: play.cravings,
-    buyer: play.buyer,
+    forecast: picking.forecast,
+    cravings: picking.cravings,
+    buyer: picking.buyer,
     playback: acting.playback,
     stars: today.stars,
     has_rosette: today.wins_rosette,

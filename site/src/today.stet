@@ -1,13 +1,13 @@
 // The saved week, and all that follows from it about the day that's showing.
 import storage
-import ./play
+import ./picking
 import ./rules/advice { hint_for }
 import ./rules/champion { champion_for }
 import ./rules/days { Day, sausage_for, stars_for }
 import ./rules/week { Change, Week }
 
 // Picks only make sense in the game that they were made in, so another tab's change puts them back.
-live saved = storage.slot("week", Week {}, on.outside_change: play.put_back())
+live saved = storage.slot("week", Week {}, on.outside_change: picking.put_back())
 
 pub live week = @saved.value
 pub live is_unreadable = @saved.is_unreadable
