@@ -13,7 +13,7 @@ pub data Frame {
   cravings: [Craving],
   // The spot of the customer who'd buy the picked word.
   buyer: Int?,
-  playback: Playback? = none,
+  playback: read Playback? = none,
   // What the day has earned, once it's over.
   stars: Int = 0,
   has_rosette: Bool = false,
